@@ -1,0 +1,82 @@
+// The assistant, who walks on with each new plate. He only proposes a spot: `Plates.raise` decides.
+import math { pi, tau }
+import random
+import ./pass { Side }
+import ./plates { Plates }
+import ./skater { ticks_per_second }
+import ./stage { Point, Spot }
+
+const stride = 250.0 / F64(ticks_per_second)
+const rest_ticks = 3 * ticks_per_second
+
+// He rests just off the stage, and stands beside a pole to raise it.
+const resting_radius = F64(stage.radius) + 14.0
+const elbow_room = Point { x: -24.0, y: -2.0 }
+
+const golden_angle = pi * (3.0 - 5.0.sqrt())
+const mark_spacing = 101.0
+
+// A place for a pole, and the side that its plate will want.
+pub data Mark { spot: Spot, side: Side }
+
+pub type Errand = resting(ticks_left: Int) | carrying(Mark)
+
+pub type Assistant {
+  marks: List<Mark>,
+  pub readonly position: Point = Point { x: 0.0, y: -resting_radius },
+  pub readonly errand: Errand = :resting(rest_ticks),
+  pub readonly is_walking: Bool = false,
+}
+
+// He chalks twenty marks like the seeds of a sunflower, which spiral outward and never crowd. So
+// each new pole is a little farther out, and her figure has to grow.
+pub fn Assistant.new(seed: Int) -> Assistant {
+  var rng = random.new(seed), marks = List<Mark>()
+  first_angle = rng.float() * tau
+  twist = if rng.chance(0.5) { golden_angle } else { -golden_angle }
+  for n in 0..plates.total {
+    point = stage.direction(first_angle + twist * F64(n)) * mark_spacing * (F64(n) + 0.5).sqrt()
+    marks.push(Mark {
+      spot: Spot.nearest(point),
+      side: if rng.chance(0.5) { :left } else { :right },
+    })
+  }
+
+  Assistant { marks }
+}
+
+// The innermost mark that has room, which may be one where a plate has fallen.
+pub fn Assistant.free_mark(self, set: Plates) -> Mark? {
+  if set.waiting == 0 { return none }
+  @marks.first_where(mark => set.has_room_at(mark.spot))
+}
+
+// Gets on with his errand for a tick. Returns true if he has just put a plate up.
+pub fn Assistant.advance(edit self, edit set: Plates, skater_spot: Spot) -> Bool {
+  match copy @errand {
+    :resting(ticks_left) => {
+      @walk_to(@position.normalize_or_zero() * resting_radius)
+      if ticks_left > 0 {
+        @errand = :resting(ticks_left - 1)
+      } else if @free_mark(set) is some(mark) {
+        @errand = :carrying(mark)
+      }
+
+      false
+    }
+    :carrying(mark) => {
+      @walk_to(mark.spot.point() + elbow_room)
+
+      // If she's in the way, he holds the pole until she has gone by.
+      if @is_walking or not set.raise(mark.spot, mark.side, skater_spot) { return false }
+      @errand = :resting(rest_ticks)
+      true
+    }
+  }
+}
+
+fn Assistant.walk_to(edit self, goal: Point) {
+  way = goal - @position
+  @is_walking = way.length() > stride
+  @position = if @is_walking { @position + way.normalize_or_zero() * stride } else { goal }
+}
