@@ -1,0 +1,106 @@
+// A whole act, from the first three plates to the curtain. It moves in fixed ticks, so it plays the
+// same on every screen.
+import ./assistant { Assistant }
+import ./pass { Speed }
+import ./plate { Pass, Plate }
+import ./plates { Plates }
+import ./skater { Hook, Skater, ticks_per_second }
+import ./stage { Point, Spot }
+
+const opening_plates = 3
+
+// Once the last plate is up, she has to keep them going for this long.
+const drumroll_ticks = 15 * ticks_per_second
+
+// `drag` is the spin that each plate loses in a tick.
+pub table Bill | title: Str     | top_speed: Speed | drag: u16 {
+  matinee      | "Matinée"      | 2500             | 17
+  evening      | "Evening show" | 3000             | 28
+  gala         | "Royal gala"   | 3400             | 46
+}
+
+// `turn` runs from -1 for hard left to 1 for hard right.
+pub data Steering { turn: F64 = 0.0, wants_hook: Bool = false }
+
+pub type Event = passed(Pass) | hooked | raised(Plate) | broke(Plate)
+
+pub type Act {
+  pub readonly bill: Bill,
+  pub readonly plates: Plates,
+  pub readonly skater: Skater,
+  pub readonly assistant: Assistant,
+  pub readonly ticks: Int = 0,
+  drumroll_left: Int = drumroll_ticks,
+}
+
+pub fn Act.new(bill: Bill, seed: Int) -> Act {
+  assistant = Assistant(seed)
+  skater = Skater { position: Point { x: -420.0, y: 260.0 }, heading: 0.0, speed: 1400 }
+  var plates = Plates()
+  for _ in 0..opening_plates {
+    mark = assistant.free_mark(plates) else panic("an empty stage has room")
+    _ = plates.raise(mark.spot, mark.side, Spot.nearest(skater.position))
+  }
+
+  Act { bill, plates, skater, assistant }
+}
+
+pub fn Act.is_over(self) -> Bool {
+  @plates.waiting == 0 and (@drumroll_left == 0 or @plates.spinning.is_empty())
+}
+
+// The seconds until the curtain, rounded up. It's none until the last plate is up.
+pub fn Act.countdown(self) -> Int? {
+  if @plates.waiting == 0 { @drumroll_left.ceil_div(ticks_per_second) } else { none }
+}
+
+// Plays one tick, and returns what happened in it.
+pub fn Act.advance(edit self, steering: Steering) -> List<Event> {
+  var events = List<Event>()
+  if @is_over() { return events }
+  @ticks += 1
+  if @plates.waiting == 0 { @drumroll_left -= 1 }
+
+  @move_skater(steering)
+  @count_passes(edit events)
+  if steering.wants_hook { @reach_for_pole(edit events) }
+  @run_plates_down(edit events)
+  if @assistant.advance(edit @plates, Spot.nearest(@skater.position)) {
+    if @plates.spinning.last() is some(newest) { events.push(:raised(newest)) }
+  }
+
+  events
+}
+
+fn Act.move_skater(edit self, steering: Steering) {
+  if not steering.wants_hook { @skater.hook = none }
+  for plate in @plates.spinning { @skater.dodge(plate.spot) }
+  @skater.advance(steering.turn, @bill.top_speed)
+}
+
+fn Act.count_passes(edit self, edit events: List<Event>) {
+  for index in 0..@plates.spinning.size {
+    sighting = @skater.sight(@plates.spinning[index].spot)
+    counted = @plates.meet(index, sighting, edit @skater.speed) else continue
+    events.push(:passed(counted))
+  }
+}
+
+// She catches a pole as she comes alongside it, so the hook can be held out ahead of time.
+fn Act.reach_for_pole(edit self, edit events: List<Event>) {
+  if @skater.hook is not none { return }
+  for plate in @plates.spinning {
+    :alongside(side) = @skater.sight(plate.spot) else continue
+    @skater.hook = Hook { pole: plate.spot, side }
+    events.push(:hooked)
+    return
+  }
+}
+
+fn Act.run_plates_down(edit self, edit events: List<Event>) {
+  @plates.slow_down(@bill.drag)
+  while @plates.drop_stopped() is some(fallen) {
+    if @skater.hook?.pole == fallen.spot { @skater.hook = none }
+    events.push(:broke(fallen))
+  }
+}

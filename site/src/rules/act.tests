@@ -1,0 +1,113 @@
+import ./pass { Side }
+
+// An act with one plate in the middle, and the skater 1.5 m to its left, heading past it at 3 m/s.
+fn run_up(side: Side, miss: F64) -> Act {
+  skater = Skater { position: Point { x: -150.0, y: miss }, heading: 0.0, speed: 3000 }
+  var plates = Plates()
+  expect plates.raise(Spot { x: 0, y: 0 }, side, Spot.nearest(skater.position))
+  plates.slow_down(40_000)
+  Act { bill: :evening, plates, skater, assistant: Assistant(1) }
+}
+
+fn play(edit act: Act, ticks: Int, steering: Steering = Steering {}) -> List<Event> {
+  var events = List<Event>()
+  for _ in 0..ticks { events.append(act.advance(steering)) }
+  events
+}
+
+fn spin_changes(events: [Event]) -> List<Int> {
+  events.filter_map(event => if event is :passed(counted) { counted.spin_change } else { none })
+}
+
+test "an act opens with three plates up" (bill: Bill, seed: Int) {
+  expect Act(bill, seed).plates.spinning.size == 3
+}
+
+test "skating through a ring on the correct side counts once, and slows her" {
+  var act = run_up(:right, -30.0)
+  expect spin_changes(play(edit act, 31)) == [666 * 80]
+  expect act.skater.speed < 2400
+  expect play(edit act, 60).is_empty()
+}
+
+test "skating through a ring on the wrong side slows the plate" {
+  var act = run_up(:left, -30.0)
+  expect spin_changes(play(edit act, 60)) == [-666 * 40]
+}
+
+test "skating by outside the ring does nothing" {
+  var act = run_up(:right, -57.0)
+  expect play(edit act, 60).is_empty()
+  expect act.plates.spinning[0].spin == 30_000 - 60 * 28
+}
+
+test "a hook holds her for as long as it's wanted, and its laps are all one pass" {
+  var act = run_up(:right, -45.0)
+  events = play(edit act, 600, steering: Steering { wants_hook: true })
+  expect spin_changes(events).size == 1 and events.count(event => event == :hooked) == 1
+  expect act.skater.position.length() < 35.0 and act.skater.speed == pass.slowest
+
+  _ = play(edit act, 60)
+  expect act.skater.position.length() > 70.0
+}
+
+test "pumping the hook doesn't make more passes" {
+  var act = run_up(:right, -30.0), events = List<Event>()
+  for _ in 0..30 {
+    events.append(play(edit act, 9, steering: Steering { wants_hook: true }))
+    events.append(play(edit act, 1))
+  }
+
+  expect spin_changes(events).size == 1
+}
+
+test "she's let go when the pole that she has hooked falls" {
+  var act = run_up(:left, -30.0)
+  _ = play(edit act, 60, steering: Steering { wants_hook: true })
+  expect act.skater.hook is not none
+  _ = play(edit act, 70, steering: Steering { wants_hook: true })
+  expect act.plates.broken.size == 1 and act.skater.hook is none
+}
+
+test "the act ends fifteen seconds after the last plate goes up, and then stays as it is" {
+  var act = Act(:matinee, 5)
+  while act.countdown() is none { _ = act.advance(Steering {}) }
+  expect act.countdown() == 15 and act.plates.raised() == 20
+  _ = play(edit act, 15 * 60 - 1)
+  expect act.countdown() == 1 and not act.is_over()
+  _ = play(edit act, 1)
+  expect act.is_over()
+
+  ended = copy act
+  expect play(edit act, 10).is_empty() and act.skater == ended.skater
+}
+
+data Move { turn: i8, wants_hook: Bool }
+
+// This watches from outside, with its own idea of a visit: it lasts until she's 70 cm from the
+// pole.
+test "in any act, she keeps moving, and a visit to a pole counts once" (
+  bill: Bill,
+  seed: u8,
+  moves: List<Move>,
+) {
+  var act = Act(bill, seed), visited: Spot? = none
+  for move in moves {
+    for _ in 0..40 {
+      before = act.skater.position
+      steering = Steering { turn: F64(move.turn) / 50.0, wants_hook: move.wants_hook }
+      for event in act.advance(steering) {
+        :passed(counted) = event else continue
+        expect visited is none
+        expect (counted.plate.spot.point() - act.skater.position).length() <= 56.0
+        visited = counted.plate.spot
+      }
+
+      if visited is some(pole) and (pole.point() - act.skater.position).length() > 70.0 {
+        visited = none
+      }
+
+      expect act.is_over() or (act.skater.position - before).length() > 1.0
+    }
+  }
+}
