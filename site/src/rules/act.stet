@@ -1,6 +1,7 @@
 // A whole act, from the first three plates to the curtain. It moves in fixed ticks, so it plays the
 // same on every screen.
 import ./assistant { Assistant }
+import ./figure { Figures }
 import ./pass { Speed }
 import ./plate { Pass, Plate }
 import ./plates { Plates }
@@ -22,14 +23,17 @@ pub table Bill | title: Str     | top_speed: Speed | drag: u16 {
 // `turn` runs from -1 for hard left to 1 for hard right.
 pub data Steering { turn: F64 = 0.0, wants_hook: Bool = false }
 
-pub type Event = passed(Pass) | hooked | raised(Plate) | broke(Plate)
+pub type Event = passed(Pass) | hooked | raised(Plate) | broke(Plate) | closed_figure(size: Int)
 
 pub type Act {
   pub readonly bill: Bill,
   pub readonly plates: Plates,
   pub readonly skater: Skater,
   pub readonly assistant: Assistant,
+  pub readonly figures: Figures = Figures(),
   pub readonly ticks: Int = 0,
+  pub readonly correct_passes: Int = 0,
+  pub readonly wrong_passes: Int = 0,
   drumroll_left: Int = drumroll_ticks,
 }
 
@@ -54,6 +58,12 @@ pub fn Act.countdown(self) -> Int? {
   if @plates.waiting == 0 { @drumroll_left.ceil_div(ticks_per_second) } else { none }
 }
 
+// The score so far. At the curtain, each plate that's still spinning adds to it.
+pub fn Act.applause(self) -> Int {
+  ovation = if @is_over() { @plates.spinning.size * figure.applause_at_curtain } else { 0 }
+  @figures.applause + ovation
+}
+
 // Plays one tick, and returns what happened in it.
 pub fn Act.advance(edit self, steering: Steering) -> List<Event> {
   var events = List<Event>()
@@ -65,6 +75,7 @@ pub fn Act.advance(edit self, steering: Steering) -> List<Event> {
   @count_passes(edit events)
   if steering.wants_hook { @reach_for_pole(edit events) }
   @run_plates_down(edit events)
+  if @figures.close(@plates.spinning) { events.push(:closed_figure(@plates.spinning.size)) }
   if @assistant.advance(edit @plates, Spot.nearest(@skater.position)) {
     if @plates.spinning.last() is some(newest) { events.push(:raised(newest)) }
   }
@@ -82,6 +93,8 @@ fn Act.count_passes(edit self, edit events: List<Event>) {
   for index in 0..@plates.spinning.size {
     sighting = @skater.sight(@plates.spinning[index].spot)
     counted = @plates.meet(index, sighting, edit @skater.speed) else continue
+    if counted.is_correct { @correct_passes += 1 } else { @wrong_passes += 1 }
+    @figures.record(counted)
     events.push(:passed(counted))
   }
 }

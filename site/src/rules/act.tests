@@ -27,12 +27,16 @@ test "skating through a ring on the correct side counts once, and slows her" {
   var act = run_up(:right, -30.0)
   expect spin_changes(play(edit act, 31)) == [666 * 80]
   expect act.skater.speed < 2400
+
+  // With one plate up, that pass is a whole figure.
+  expect (act.correct_passes, act.wrong_passes, act.applause()) == (1, 0, 30)
   expect play(edit act, 60).is_empty()
 }
 
 test "skating through a ring on the wrong side slows the plate" {
   var act = run_up(:left, -30.0)
   expect spin_changes(play(edit act, 60)) == [-666 * 40]
+  expect (act.correct_passes, act.wrong_passes, act.applause()) == (0, 1, 0)
 }
 
 test "skating by outside the ring does nothing" {
@@ -75,8 +79,10 @@ test "the act ends fifteen seconds after the last plate goes up, and then stays 
   expect act.countdown() == 15 and act.plates.raised() == 20
   _ = play(edit act, 15 * 60 - 1)
   expect act.countdown() == 1 and not act.is_over()
+  expect act.applause() == act.figures.applause
   _ = play(edit act, 1)
-  expect act.is_over()
+  expect act.is_over() and act.plates.spinning.size > 0
+  expect act.applause() == act.figures.applause + 100 * act.plates.spinning.size
 
   ended = copy act
   expect play(edit act, 10).is_empty() and act.skater == ended.skater

@@ -1,0 +1,57 @@
+// The score. A figure is a tour that takes in every spinning plate, and the audience loves one.
+import ./plate { Pass, Plate }
+
+pub const applause_for_joining = 10
+pub const applause_for_closing = 20
+pub const applause_at_curtain = 100
+
+pub type Figures {
+  // The numbers of the plates that the present figure has taken in.
+  joined: Set<Int> = Set(),
+  pub readonly closed: Int = 0,
+  pub readonly largest: Int = 0,
+  pub readonly applause: Int = 0,
+}
+
+pub fn Figures.new() -> Figures { Figures {} }
+
+pub fn Figures.includes(self, plate: Plate) -> Bool { @joined.has(plate.number) }
+
+// How many of these plates the present figure has taken in.
+pub fn Figures.progress(self, spinning: [Plate]) -> Int {
+  spinning.count(plate => @includes(plate))
+}
+
+// A correct pass brings its plate into the figure. A wrong one puts it out and takes its applause
+// back, so there's nothing to be had from going to and fro at one pole.
+pub fn Figures.record(edit self, counted: Pass) {
+  claim @includes(counted.plate) == counted.is_correct
+  claim @applause - old @applause == (@joined.size - old @joined.size) * applause_for_joining
+
+  if counted.is_correct == @includes(counted.plate) { return }
+  if counted.is_correct {
+    @joined.add(counted.plate.number)
+    @applause += applause_for_joining
+  } else {
+    @joined.swap_remove(counted.plate.number)
+    @applause -= applause_for_joining
+  }
+}
+
+// Closes the figure if it has taken in every spinning plate, and then begins another.
+pub fn Figures.close(edit self, spinning: [Plate]) -> Bool {
+  spec is_whole = every plate in spinning { (old @joined).has(plate.number) }
+  claim result == (spinning.size > 0 and is_whole)
+  claim if result {
+    @applause == old @applause + spinning.size * applause_for_closing and @joined.is_empty()
+  } else {
+    identical(self, old self)
+  }
+
+  if spinning.is_empty() or not spinning.all(plate => @includes(plate)) { return false }
+  @joined = Set()
+  @closed += 1
+  @largest = max(@largest, spinning.size)
+  @applause += spinning.size * applause_for_closing
+  true
+}
