@@ -1,0 +1,22 @@
+import ./act { Bill }
+
+fn performed(bill: Bill, seed: Int) -> Act {
+  var show = Act(bill, seed)
+  while not show.is_over() { _ = show.advance(steering(show)) }
+  show
+}
+
+fn idled(bill: Bill, seed: Int) -> Act {
+  var show = Act(bill, seed)
+  while not show.is_over() { _ = show.advance(Steering {}) }
+  show
+}
+
+test "every bill can be won, by steering alone" {
+  show = performed(each(Bill.matinee, Bill.evening, Bill.gala), 1)
+  expect show.plates.spinning.size == 20 and show.figures.largest == 20
+}
+
+test "an act that nobody steers still ends, with most of its plates broken" {
+  expect idled(:evening, 1).plates.broken.size > 10
+}
