@@ -12,6 +12,8 @@ pub data Plate {
   is_counted: Bool = false,
 }
 
+pub fn Plate.is_wobbling(self) -> Bool { @spin < pass.full_spin / 4 }
+
 // Where a pole is, as the skater sees it. `near` covers her way in and her way out.
 pub type Sighting = far | near | alongside(Side)
 

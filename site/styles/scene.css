@@ -1,0 +1,19 @@
+/* The scene gets a layer of its own, so that a frame doesn't repaint the tent behind it. */
+.scene { will-change: transform; }
+
+.pool { fill: #07122855; stroke: var(--way); stroke-opacity: 0.25; stroke-width: 2; }
+.gauge { fill: none; stroke: var(--way); stroke-width: 6; }
+.arrows { fill: var(--way); }
+.star { fill: var(--cream); }
+.in-figure .arrows { opacity: 0.5; }
+.wobbling .pool { fill: #ff554655; stroke: var(--alarm); stroke-opacity: 0.9; }
+.wobbling .gauge { stroke: var(--alarm); }
+.wobbling .arrows { opacity: 1; }
+
+.foot { fill: #b8873a; }
+.cane { fill: none; stroke: #e9d3a3; stroke-width: 3; stroke-linecap: round; }
+.underside { fill: #a9a3b5; }
+.china { fill: #fffdf8; }
+.glaze { fill: none; stroke: color-mix(in srgb, var(--way) 85%, black); stroke-width: 8; stroke-dasharray: 1.3 0.7; }
+.well { fill: #e4dfe6; }
+.alarm { fill: var(--alarm); font: 900 34px var(--font-sans); text-anchor: middle; stroke: var(--night); stroke-width: 5; paint-order: stroke; }
