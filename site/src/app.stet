@@ -1,14 +1,12 @@
-import ./rules/act { Act }
+import ./show
 import ./views/scene { Scene }
 import ./views/tent { Tent }
-
-var opening = Act(:evening, 1)
 
 view Page() {
   <main class="theater dark">
     <div class="stage">
       <Tent/>
-      <Scene act={@opening}/>
+      <Scene act={show.act} skater={show.drawn_skater}/>
     </div>
   </main>
 }

@@ -17,3 +17,22 @@
 .glaze { fill: none; stroke: color-mix(in srgb, var(--way) 85%, black); stroke-width: 8; stroke-dasharray: 1.3 0.7; }
 .well { fill: #e4dfe6; }
 .alarm { fill: var(--alarm); font: 900 34px var(--font-sans); text-anchor: middle; stroke: var(--night); stroke-width: 5; paint-order: stroke; }
+
+.shadow { fill: #050b1a66; }
+.heading { fill: var(--rose); stroke: var(--cream); stroke-width: 1.5; stroke-linejoin: round; }
+.skin { fill: #f2b98f; }
+.limb { fill: none; stroke: #f2b98f; stroke-width: 5; stroke-linecap: round; stroke-linejoin: round; }
+.limb.arm { stroke-width: 3.6; }
+.costume { fill: var(--rose); }
+.skirt { fill: #ff8cbf; }
+.sash { stroke: var(--cream); stroke-width: 2.5; }
+.hair { fill: #d8502a; }
+.boot { fill: white; }
+.wheel { fill: var(--rose); }
+.crook { fill: none; stroke: var(--cream); stroke-width: 3; stroke-linecap: round; }
+
+.trousers { fill: none; stroke: #120c22; stroke-width: 6; stroke-linecap: round; stroke-linejoin: round; }
+.jacket { fill: #8566c9; }
+.sleeve { fill: none; stroke: #8566c9; stroke-width: 5; stroke-linecap: round; }
+.buttons { stroke: var(--gold); stroke-width: 2.5; stroke-dasharray: 0 6; stroke-linecap: round; }
+.stacked { fill: #fffdf8; stroke: #a9a3b5; stroke-width: 0.8; }

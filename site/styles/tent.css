@@ -1,6 +1,6 @@
-.coat-0 { fill: #2b1633; }
-.coat-1 { fill: #3f1d38; }
-.coat-2 { fill: #1e1530; }
+.coat-0 { fill: #26122e; }
+.coat-1 { fill: #321531; }
+.coat-2 { fill: #181026; }
 
 .doorway { fill: #0b0510; }
 .drape { fill: var(--velvet); }

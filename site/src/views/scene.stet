@@ -1,15 +1,44 @@
 // Everything on the stage that moves.
 import ../rules/act { Act }
+import ../rules/plate { Plate }
+import ../rules/skater { Skater }
 import ./camera
+import ./performers { AssistantFigure, SkaterFigure, Spotlight }
 import ./poles { Pole, Ring }
 
-pub view Scene(act: Act) {
+type Role = pole(Plate) | skater | assistant
+data Upright { key id: Int, depth: F64, role: Role }
+
+// All that stands up from the floor, from back to front. The performers' ids can't be a plate's.
+fn uprights(act: Act) -> List<Upright> {
+  var all = act.plates.spinning.map(plate => {
+    Upright { id: plate.number, depth: F64(plate.spot.y), role: :pole(plate) }
+  })
+
+  all.push(Upright { id: -1, depth: act.skater.position.y, role: :skater })
+  all.push(Upright { id: -2, depth: act.assistant.position.y, role: :assistant })
+  all.sort_by(upright => upright.depth)
+  all
+}
+
+// `skater` is where to draw her, which may be part of a tick ahead of the act.
+pub view Scene(act: Act, skater: Skater) {
   <svg class="scene" viewBox={camera.view_box} role="img" aria-label="The stage">
+    <Spotlight skater={skater}/>
     for plate in act.plates.spinning {
       <Ring plate={plate} is_in_figure={act.figures.includes(plate)} ticks={act.ticks}/>
     }
-    for plate in act.plates.spinning.sorted_by(plate => plate.spot.y) {
-      <Pole plate={plate} ticks={act.ticks}/>
+    for upright in uprights(act) {
+      match upright.role {
+        :pole(plate) => <Pole plate={plate} ticks={act.ticks}/>
+        :skater => <SkaterFigure skater={skater} ticks={act.ticks}/>
+        :assistant => <AssistantFigure
+          assistant={act.assistant}
+          skater={skater}
+          stack={act.plates.waiting}
+          ticks={act.ticks}
+        />
+      }
     }
   </svg>
 }

@@ -48,8 +48,8 @@ pub view Tent() {
         <stop offset="1" stop-color="#ffe2a8" stop-opacity="0"/>
       </radialGradient>
       <radialGradient id="house-lights">
-        <stop offset="0.45" stop-color="#8a3448"/>
-        <stop offset="1" stop-color="#8a3448" stop-opacity="0"/>
+        <stop offset="0.45" stop-color="#64243c"/>
+        <stop offset="1" stop-color="#64243c" stop-opacity="0"/>
       </radialGradient>
     </defs>
     <ellipse rx="1080" ry="780" fill="url(#house-lights)"/>
