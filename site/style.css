@@ -1,6 +1,7 @@
 @import "stet/look";
 @import "./styles/tent.css";
 @import "./styles/scene.css";
+@import "./styles/poster.css";
 
 @palette { color: #ffc857 }
 
@@ -19,8 +20,8 @@
 body { margin: 0; background: var(--night); }
 
 .theater { position: fixed; inset: 0; overflow: hidden; background: var(--night); color: var(--cream); }
-.stage, .stage > svg { position: absolute; inset: 0; width: 100%; height: 100%; }
-.stage > svg { overflow: visible; }
+.stage { position: absolute; inset: 0; touch-action: none; user-select: none; -webkit-user-select: none; }
+.stage > svg { position: absolute; inset: 0; width: 100%; height: 100%; overflow: visible; }
 
 /* A plate's color says which way it turns, as the arrows in its ring do. */
 .right { --way: var(--gold); }

@@ -1,5 +1,5 @@
 // Reads the picture back, so that page tests can see what a player sees.
-import test_tabs { BrowserTab, css }
+import test_tabs { BrowserTab, css, open_tab }
 import ./rules/stage { Point }
 
 pub fn attribute(tab: BrowserTab, selector: Str, name: Str) -> Text {
@@ -20,4 +20,13 @@ pub fn numbers_in(text: Str) -> List<F64> {
 pub fn place_of(tab: BrowserTab, selector: Str) -> Point {
   numbers = numbers_in(attribute(tab, selector, "transform"))
   Point { x: numbers[0], y: numbers[1] / 0.66 }
+}
+
+// The way that she's heading, in degrees clockwise from the audience's right.
+pub fn heading(tab: BrowserTab) -> F64 { numbers_in(attribute(tab, ".heading", "transform"))[0] }
+
+pub fn on_stage() -> BrowserTab {
+  tab = open_tab("/")
+  tab.click("Take the stage")
+  tab
 }

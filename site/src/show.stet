@@ -1,5 +1,6 @@
 // The show that's on the page, and the clock that drives it.
-import ./rules/act { Act }
+import ./controls
+import ./rules/act { Act, Bill }
 import ./rules/skater { Skater, ticks_per_second }
 import ./rules/understudy
 
@@ -8,7 +9,19 @@ const tick_ms = 1000.0 / F64(ticks_per_second)
 // A frame that's later than this slows the act down, so that it never jumps ahead of the player.
 const longest_frame_ms = 100.0
 
-pub var act = new_act()
+// The act behind the title is joined part way through, when there's more to see.
+const warm_up_ticks = 40 * ticks_per_second
+
+pub type Phase = title | skating
+
+pub var phase = Phase.title
+pub var bill = Bill.evening
+pub var act = warmed_up_act()
+
+// Whether the understudy has the stage, as she does behind the title.
+pub var is_watching = true
+
+pub live is_steering = @phase == :skating and not @is_watching
 
 // The time that has passed since the last tick.
 var spare_ms = 0.0
@@ -20,7 +33,28 @@ pub live drawn_skater = Skater {
     + @act.skater.forward() * @act.skater.stride() * @spare_ms / tick_ms,
 }
 
-fn new_act() -> Act { Act(:evening, Random.below(1_000_000)) }
+fn new_seed() -> Int { Random.below(1_000_000) }
+
+fn warmed_up_act() -> Act {
+  var warming = Act(:evening, new_seed())
+  for _ in 0..warm_up_ticks { _ = warming.advance(understudy.steering(warming)) }
+  warming
+}
+
+pub fn choose(chosen: Bill) { @bill = chosen }
+
+pub fn begin(is_understudy: Bool) {
+  controls.release_all()
+  @act = Act(@bill, new_seed())
+  @is_watching = is_understudy
+  @phase = :skating
+}
+
+pub fn return_to_title() {
+  @act = warmed_up_act()
+  @is_watching = true
+  @phase = :title
+}
 
 task run_clock {
   var last_frame = await Window.next_frame()
@@ -36,6 +70,7 @@ task run_clock {
 }
 
 fn tick() {
-  _ = @act.advance(understudy.steering(@act))
-  if @act.is_over() { @act = new_act() }
+  steering = if @is_watching { understudy.steering(@act) } else { controls.steering(@act.skater) }
+  _ = @act.advance(steering)
+  if @act.is_over() { return_to_title() }
 }

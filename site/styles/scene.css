@@ -36,3 +36,4 @@
 .sleeve { fill: none; stroke: #8566c9; stroke-width: 5; stroke-linecap: round; }
 .buttons { stroke: var(--gold); stroke-width: 2.5; stroke-dasharray: 0 6; stroke-linecap: round; }
 .stacked { fill: #fffdf8; stroke: #a9a3b5; stroke-width: 0.8; }
+.target { fill: none; stroke: var(--rose); stroke-width: 3; stroke-dasharray: 6 4.2; }

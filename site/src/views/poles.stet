@@ -8,7 +8,7 @@ pub const pole_height = 84.0
 const reach = F64(stage.reach)
 
 // Three of these go round the ring, and point clockwise until they're mirrored.
-const arrow = "M-37-9A38 38 0 0 1 2-40L1-50L24-33L-2-24L-1-33A33 33 0 0 0-37-9Z"
+pub const arrow = "M-37-9A38 38 0 0 1 2-40L1-50L24-33L-2-24L-1-33A33 33 0 0 0-37-9Z"
 
 pub view Ring(plate: Plate, is_in_figure: Bool, ticks: Int) {
   <g

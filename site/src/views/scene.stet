@@ -2,6 +2,7 @@
 import ../rules/act { Act }
 import ../rules/plate { Plate }
 import ../rules/skater { Skater }
+import ../rules/stage { Point }
 import ./camera
 import ./performers { AssistantFigure, SkaterFigure, Spotlight }
 import ./poles { Pole, Ring }
@@ -22,11 +23,14 @@ fn uprights(act: Act) -> List<Upright> {
 }
 
 // `skater` is where to draw her, which may be part of a tick ahead of the act.
-pub view Scene(act: Act, skater: Skater) {
+pub view Scene(act: Act, skater: Skater, target: Point?) {
   <svg class="scene" viewBox={camera.view_box} role="img" aria-label="The stage">
     <Spotlight skater={skater}/>
     for plate in act.plates.spinning {
       <Ring plate={plate} is_in_figure={act.figures.includes(plate)} ticks={act.ticks}/>
+    }
+    if target is some(point) {
+      <circle class="target" r="13" transform="{camera.standing_at(point)} {camera.flat}"/>
     }
     for upright in uprights(act) {
       match upright.role {

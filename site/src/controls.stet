@@ -1,0 +1,66 @@
+// What the player is holding down or pointing at, and the steering that it adds up to.
+import ./rules/act { Steering }
+import ./rules/skater { Skater }
+import ./rules/stage { Point }
+import ./views/camera
+
+pub type Control = left | right | hook
+
+// A control is held for as long as anything that pressed it is still down.
+type Source = key(code: Text) | pointer(id: Int)
+var held = Map<Source, Control>()
+
+// The place on the floor that she's following, if she's being led and not turned.
+pub var target: Point? = none
+
+// Keys go by their place, so that A and D are under the left hand on any keyboard.
+table control_for(code: Str) -> Control? {
+  "ArrowLeft" or "KeyA"  => :left
+  "ArrowRight" or "KeyD" => :right
+  "Space"                => :hook
+  else                   => none
+}
+
+pub fn is_held(control: Control) -> Bool { @held.any((_, other) => other == control) }
+
+pub fn steering(performer: Skater) -> Steering {
+  by_hand = (if is_held(:right) { 1.0 } else { 0.0 }) - (if is_held(:left) { 1.0 } else { 0.0 })
+  turn = if @target is some(point) { performer.turn_toward(point) } else { by_hand }
+  Steering { turn, wants_hook: is_held(:hook) }
+}
+
+fn hold(take source: Source, control: Control) {
+  @held[source] = control
+  if control != :hook { @target = none }
+}
+
+pub fn release_all() {
+  @held = Map()
+  @target = none
+}
+
+pub fn press_key(event: KeyEvent) {
+  if event.ctrl or event.meta or event.alt { return }
+  control = control_for(event.code) else return
+  event.prevent_default()
+  hold(:key(event.code), control)
+}
+
+pub fn release_key(event: KeyEvent) {
+  // Some browsers press the focused button when Space comes up.
+  if @held.swap_remove(:key(event.code)) is not none { event.prevent_default() }
+}
+
+// A pointer mustn't take over from a key that's being held, as it would if the mouse were nudged.
+pub fn point(event: PointerEvent) {
+  if is_held(:left) or is_held(:right) { return }
+  pixel = Point { x: event.x, y: event.y }
+  @target = camera.floor_under(pixel, Point { x: event.width, y: event.height })
+}
+
+pub fn press_stage(event: PointerEvent) {
+  point(event)
+  if event.button == 0 { hold(:pointer(event.id), :hook) }
+}
+
+pub fn release_pointer(event: PointerEvent) { _ = @held.swap_remove(:pointer(event.id)) }

@@ -1,0 +1,58 @@
+// The poster that opens the show, and explains it.
+import ../rules/act { Bill }
+import ../show
+import ./poles
+
+pub view Title() {
+  <section class="poster" aria-labelledby="title">
+    <hgroup>
+      <p class="billing">"One skater · Twenty plates · No brakes"</p>
+      <h1 id="title">"Skating " <em>"among the "</em> "Plates"</h1>
+    </hgroup>
+    <Lessons/>
+    <div class="segmented" role="group" aria-label="Difficulty">
+      for bill in Bill.all {
+        <button aria-pressed={bill == show.bill} on.click={show.choose(bill)}>{bill.title}</button>
+      }
+    </div>
+    <button class="primary" autofocus on.click={show.begin(false)}>"Take the stage"</button>
+    <button class="ghost" on.click={show.begin(true)}>"Watch the understudy"</button>
+    <Instructions/>
+  </section>
+}
+
+view Lessons() {
+  <ul class="lessons">
+    <li>
+      <Diagram route="M-78-30Q0-56 62-38m-16-15l16 15l-21 8" tone="correct"/>
+      <p><b>"Go with the arrows. "</b> "Skate through a ring, and your speed becomes its spin."</p>
+    </li>
+    <li>
+      <Diagram route="M78-30Q0-56-62-38m16-15l-16 15l21 8" tone="wrong"/>
+      <p><b>"Never against them. "</b> "The wrong side slows a plate, and one that stops falls."</p>
+    </li>
+    <li>
+      <Diagram route="M-78-42H0A42 42 0 0 1 0 42H-66m19-13l-19 13l19 13" tone="correct"/>
+      <p><b>"Hook a pole "</b> "to whip round it. Let go to fly off."</p>
+    </li>
+  </ul>
+}
+
+// A ring from above, with a route through it.
+view Diagram(route: Literal, tone: Literal) {
+  <svg class="diagram right" viewBox="-84 -64 168 128" aria-hidden="true">
+    <circle class="edge" r="56"/>
+    for n in 0..3 {
+      <path class="arrows" d={poles.arrow} transform="rotate({n * 120}) scale(0.68)"/>
+    }
+    <circle class="foot" r="6"/>
+    <path class="way {tone}" d={route}/>
+  </svg>
+}
+
+pub view Instructions() {
+  <p class="instructions">
+    "Lead her with the pointer, or carve with " <kbd>"←"</kbd> " " <kbd>"→"</kbd>
+    ". Hold the mouse button or " <kbd>"Space"</kbd> " to hook."
+  </p>
+}

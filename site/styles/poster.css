@@ -1,0 +1,61 @@
+/* A poster hangs beside the stage, which moves over to make room. On a tall screen it goes below. */
+.theater { --poster-width: min(26rem, 48vw); }
+.stage { transition: inset 0.5s ease; }
+.theater:has(.poster) .stage { left: calc(var(--poster-width) + 1.5rem); }
+
+.poster {
+  position: absolute;
+  top: 50%;
+  left: 1.5rem;
+  translate: 0 -50%;
+  box-sizing: border-box;
+  width: var(--poster-width);
+  max-height: calc(100% - 1.5rem);
+  overflow-y: auto;
+  display: grid;
+  gap: 0.7rem;
+  padding: 1.6rem 1.7rem 1.4rem;
+  border: 2px solid #d9a441;
+  border-radius: 1rem;
+  background: #190c24f2;
+  box-shadow: inset 0 0 0 5px #190c24, inset 0 0 0 6px #d9a44155, 0 1.5rem 4rem #000a;
+}
+
+.poster hgroup { text-align: center; }
+.poster h1 { margin: 0.3rem 0 0; font: 700 3.4rem/0.92 var(--font-heading); color: var(--cream); outline: none; }
+.poster h1 em { display: block; font-size: 0.5em; font-weight: 400; line-height: 1.35; color: var(--rose); }
+.poster .billing { margin: 0; font-size: 0.7rem; font-weight: 600; letter-spacing: 0.13em; text-transform: uppercase; color: var(--gold); }
+.poster .segmented { display: flex; width: 100%; }
+.poster .segmented button { flex: 1 1 auto; padding-inline: 0.4rem; }
+.poster .segmented [aria-pressed="true"] { background: var(--velvet); color: var(--cream); }
+.poster > .primary { min-height: 3rem; font-size: 1.1rem; font-weight: 700; }
+
+.lessons { display: grid; gap: 0.5rem; margin: 0.4rem 0; padding: 0; list-style: none; }
+.lessons li { display: grid; grid-template-columns: 4.6rem 1fr; gap: 0.8rem; align-items: center; margin: 0; }
+.lessons p { margin: 0; font-size: 0.92rem; line-height: 1.35; color: #d9cbdc; }
+.lessons b { color: var(--cream); }
+.diagram .edge { fill: #183558; stroke: var(--way); stroke-width: 4; }
+.diagram .way { fill: none; stroke: var(--cream); stroke-width: 7; stroke-linecap: round; stroke-linejoin: round; }
+.diagram .way.wrong { stroke: var(--alarm); }
+
+.instructions { margin: 0; font-size: 0.85rem; line-height: 1.7; text-align: center; color: #c3b2c8; }
+
+@media (max-aspect-ratio: 1) {
+  .theater { --poster-width: min(30rem, 100vw - 1rem); --stage-height: min(36%, 80vw); }
+  .theater:has(.poster) .stage { left: 0; bottom: calc(100% - var(--stage-height)); }
+  .poster { top: var(--stage-height); left: 50%; translate: -50% 0; max-height: calc(100% - var(--stage-height) - 0.5rem); }
+}
+
+@media (max-width: 600px), (max-height: 680px) {
+  .poster { gap: 0.45rem; padding: 1rem 1.1rem; }
+  .poster h1 { font-size: 1.7rem; }
+  .poster h1 em { display: inline; font-size: 0.7em; }
+  .poster .billing { font-size: 0.62rem; }
+  .lessons { gap: 0.2rem; margin: 0.1rem 0; }
+  .lessons li { grid-template-columns: 3.6rem 1fr; }
+  .lessons p { font-size: 0.85rem; }
+}
+
+@media (prefers-reduced-motion: reduce) {
+  .stage { transition: none; }
+}
