@@ -2,6 +2,7 @@
 @import "./styles/tent.css";
 @import "./styles/scene.css";
 @import "./styles/poster.css";
+@import "./styles/readouts.css";
 
 @palette { color: #ffc857 }
 

@@ -1,20 +1,61 @@
 // A game about a plate spinner on roller skates. Its rules are in rules/, and its drawings in
 // views/.
+import icons { Icon }
+import widgets/shortcuts
+import widgets/tooltips
 import ./controls
 import ./show
+import ./views/interval { Interval }
+import ./views/readouts { Readouts }
 import ./views/scene { Scene }
 import ./views/tent { Tent }
 import ./views/title { Title }
 
+type Shortcut = pause
+
+const commands = [
+  shortcuts.Command { id: Shortcut.pause, label: "Pause", keys: "p" },
+  shortcuts.Command { id: Shortcut.pause, label: "Pause", keys: "escape" },
+]
+
+var listener = shortcuts.Listener()
+
+fn press_key(event: KeyEvent) {
+  if show.is_steering { controls.press_key(event) }
+  if event.repeat { return }
+  shortcut = @listener.press(event, commands) else return
+  match shortcut {
+    :pause => show.pause()
+  }
+}
+
 view Page() {
-  <main
-    class="theater dark"
-    on.keydown={if show.is_steering { controls.press_key(event) }}
-    on.keyup={controls.release_key(event)}
-  >
+  <main class="theater dark" on.keydown={press_key(event)} on.keyup={controls.release_key(event)}>
     <Stage/>
-    if show.phase == :title { <Title/> }
+    match show.phase {
+      :title => <Title/>
+      :skating | :paused => <Readouts act={show.act}/>
+    }
+    <Toolbar/>
+    if show.phase == :paused { <Interval/> }
+    <tooltips.Tooltips/>
   </main>
+}
+
+view Toolbar() {
+  <div class="toolbar">
+    if show.phase is :skating | :paused {
+      <button
+        class="icon"
+        aria-label="Pause"
+        data-tip="Pause"
+        data-tip-keys="P"
+        on.click={show.pause()}
+      >
+        <Icon name={icons.pause}/>
+      </button>
+    }
+  </div>
 }
 
 view Stage() {

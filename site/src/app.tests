@@ -1,5 +1,5 @@
 import test_tabs { css, open_tab, wait }
-import ./helpers { on_stage, place_of }
+import ./helpers { heading, on_stage, place_of, text_of }
 
 with test_tabs
 
@@ -32,4 +32,65 @@ test "plates run down faster on a harder bill" {
   tab.click("Take the stage")
   wait(5s)
   expect tab.count(css(".gauge[stroke-dasharray='{left} 100']")) == 3
+}
+
+test "the readouts start from nothing, and her speed builds to the bill's best" {
+  tab = on_stage()
+  expect text_of(tab, ".tally div") == "Spinning 3 | Waiting 17 | Broken 0"
+  expect text_of(tab, ".readout strong") == "0 | ★ 0 of 3 | 1.4 m/s"
+  wait(3s)
+  expect text_of(tab, ".speed strong") == "3.0 m/s"
+  expect tab.attribute(css(".speed .bar i"), "style")?.contains("100%") == true
+}
+
+test "plates that are left alone wobble and break, and the tally still comes to twenty" {
+  tab = on_stage()
+  tab.set_frame_rate(10)
+
+  // On the evening bill, a new plate wobbles after 26.8 seconds, and falls after 41.7.
+  wait(26s)
+  expect tab.count(css(".ring.wobbling")) == 0
+  wait(1s)
+  expect tab.count(css(".ring.wobbling")) == 3 and tab.count(css(".dots .wobbling")) == 3
+  wait(15s)
+  spinning = tab.count(css(".pole"))
+  expect tab.texts(css(".tally dd")) == ["{spinning}", "{17 - spinning}", "3"]
+  dots = ["spinning", "waiting", "broken"].map(kind => tab.count(css(".dots .{kind}")))
+  expect dots == [spinning, 17 - spinning, 3]
+}
+
+test "nothing moves in the interval, and the act goes on from where it was" {
+  key = each("p", "escape")
+  tab = on_stage()
+  wait(1s)
+  tab.press(key)
+  paused_at = place_of(tab, ".skater")
+  wait(1m)
+  expect tab.is_visible("Interval") and place_of(tab, ".skater") == paused_at
+
+  tab.press(key)
+  wait(200ms)
+  expect not tab.is_visible("Interval")
+  expect 20.0 < (place_of(tab, ".skater") - paused_at).length() < 60.0
+}
+
+test "leaving the window pauses the act, and lets go of the keys" {
+  tab = on_stage()
+  tab.key_down("right")
+  tab.hide()
+  tab.show()
+  tab.click("Skate on")
+  wait(500ms)
+  expect heading(tab) == 0.0
+}
+
+test "from the interval, she can start again or leave" {
+  tab = on_stage()
+  wait(9s)
+  tab.click("Pause")
+  tab.click("Start a new act")
+  expect tab.texts(css(".tally dd")) == ["3", "17", "0"]
+  tab.click("Pause")
+  tab.click("Leave the stage")
+  expect tab.is_focused("Take the stage")
 }

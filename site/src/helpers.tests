@@ -30,3 +30,5 @@ pub fn on_stage() -> BrowserTab {
   tab.click("Take the stage")
   tab
 }
+
+pub fn text_of(tab: BrowserTab, selector: Str) -> Text { tab.texts(css(selector)).join(" | ") }

@@ -12,7 +12,7 @@ const longest_frame_ms = 100.0
 // The act behind the title is joined part way through, when there's more to see.
 const warm_up_ticks = 40 * ticks_per_second
 
-pub type Phase = title | skating
+pub type Phase = title | skating | paused
 
 pub var phase = Phase.title
 pub var bill = Bill.evening
@@ -56,7 +56,28 @@ pub fn return_to_title() {
   @phase = :title
 }
 
+pub fn pause() {
+  if @phase != :skating { return }
+  controls.release_all()
+  @phase = :paused
+}
+
+pub fn resume() {
+  if @phase == :paused { @phase = :skating }
+}
+
+// A player who has gone to another window can't steer, and a key that's let go there is never
+// heard.
+task pause_when_away {
+  loop {
+    await Window.wait_for(["blur"])
+    if @is_steering { pause() }
+  }
+}
+
 task run_clock {
+  run while @phase != :paused
+
   var last_frame = await Window.next_frame()
   loop {
     now = await Window.next_frame()

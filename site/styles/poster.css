@@ -23,9 +23,9 @@
 
 .poster hgroup { text-align: center; }
 .poster h1 { margin: 0.3rem 0 0; font: 700 3.4rem/0.92 var(--font-heading); color: var(--cream); outline: none; }
-.poster h1 em { display: block; font-size: 0.5em; font-weight: 400; line-height: 1.35; color: var(--rose); }
+.poster h1 em { display: block; letter-spacing: 0; font-size: 0.5em; font-weight: 400; line-height: 1.35; color: var(--rose); }
 .poster .billing { margin: 0; font-size: 0.7rem; font-weight: 600; letter-spacing: 0.13em; text-transform: uppercase; color: var(--gold); }
-.poster .segmented { display: flex; width: 100%; }
+.poster .segmented { display: flex; width: 100%; background: #2e1a3c; }
 .poster .segmented button { flex: 1 1 auto; padding-inline: 0.4rem; }
 .poster .segmented [aria-pressed="true"] { background: var(--velvet); color: var(--cream); }
 .poster > .primary { min-height: 3rem; font-size: 1.1rem; font-weight: 700; }
@@ -39,6 +39,11 @@
 .diagram .way.wrong { stroke: var(--alarm); }
 
 .instructions { margin: 0; font-size: 0.85rem; line-height: 1.7; text-align: center; color: #c3b2c8; }
+
+.interval { width: min(21rem, 90vw); border: 2px solid #d9a441; background: #190c24; color: var(--cream); text-align: center; }
+.interval[open] { display: grid; gap: 0.6rem; }
+.interval h2 { margin: 0; font: 700 2.2rem var(--font-heading); }
+.interval > * { margin: 0; }
 
 @media (max-aspect-ratio: 1) {
   .theater { --poster-width: min(30rem, 100vw - 1rem); --stage-height: min(36%, 80vw); }
