@@ -1,6 +1,7 @@
 @import "stet/look";
 @import "./styles/tent.css";
 @import "./styles/scene.css";
+@import "./styles/flourishes.css";
 @import "./styles/poster.css";
 @import "./styles/readouts.css";
 

@@ -34,7 +34,7 @@ view Page() {
     <Stage/>
     match show.phase {
       :title => <Title/>
-      :skating | :paused => <Readouts act={show.act}/>
+      :skating | :paused => <Readouts act={show.act} remark={show.remark}/>
     }
     <Toolbar/>
     if show.phase == :paused { <Interval/> }
@@ -66,10 +66,11 @@ view Stage() {
     on.pointerup={controls.release_pointer(event)}
     on.pointercancel={controls.release_pointer(event)}
   >
-    <Tent/>
+    <Tent is_cheering={show.highlights.any(highlight => highlight.event is :closed_figure(_))}/>
     <Scene
       act={show.act}
       skater={show.drawn_skater}
+      highlights={show.highlights}
       target={if show.is_steering { controls.target } else { none }}
     />
   </div>

@@ -1,5 +1,5 @@
 import test_tabs { css, open_tab, wait }
-import ./helpers { heading, on_stage, place_of, text_of }
+import ./helpers { gauge_of, heading, on_stage, pass_through, place_of, take_a_run_up, text_of }
 
 with test_tabs
 
@@ -57,6 +57,8 @@ test "plates that are left alone wobble and break, and the tally still comes to 
   expect tab.texts(css(".tally dd")) == ["{spinning}", "{17 - spinning}", "3"]
   dots = ["spinning", "waiting", "broken"].map(kind => tab.count(css(".dots .{kind}")))
   expect dots == [spinning, 17 - spinning, 3]
+  expect tab.count(css(".shards")) == 3
+  expect tab.is_visible("Crash! That's 3 plates broken.")
 }
 
 test "nothing moves in the interval, and the act goes on from where it was" {
@@ -93,4 +95,53 @@ test "from the interval, she can start again or leave" {
   tab.click("Pause")
   tab.click("Leave the stage")
   expect tab.is_focused("Take the stage")
+}
+
+test "going with the arrows fills a plate, stars it and costs her speed" {
+  tab = on_stage()
+  expect tab.is_visible("Skate through a ring, the way that its arrows point.")
+  ring = take_a_run_up(tab)
+  lacking = 100 - pass_through(tab, ring, true).to_int_clamped(0, 100)
+
+  // A pass at 3 m/s is worth 53%, which is more than the plate lacks.
+  expect text_of(tab, ".verdict text") == "+{lacking}%" and gauge_of(tab, ring) == 100.0
+  expect text_of(tab, ".readout strong") == "10 | ★ 1 of 3 | 2.3 m/s"
+  expect tab.count(css(".star")) == 1
+  expect tab.is_visible("That's it! Star every plate to close a figure.")
+}
+
+test "going against the arrows slows the plate, and earns nothing" {
+  tab = on_stage()
+  ring = take_a_run_up(tab)
+  before = pass_through(tab, ring, false)
+
+  // At 3 m/s that takes 26.6%, and the gauge is in whole numbers.
+  expect text_of(tab, ".verdict.wrong text") == "−27%"
+  expect (before - gauge_of(tab, ring)).is_near(26.5, 0.5)
+  expect text_of(tab, ".readout strong") == "0 | ★ 0 of 3 | 2.3 m/s"
+  expect tab.is_visible("Wrong side! That slowed it. Go with the arrows.")
+}
+
+test "holding Space hooks the pole, and going round and round it earns nothing more" {
+  tab = on_stage()
+  tab.key_down("space")
+  ring = take_a_run_up(tab)
+  _ = pass_through(tab, ring, true)
+  wait(5s)
+  pole = place_of(tab, ring)
+  expect tab.count(css(".crook")) == 1 and (place_of(tab, ".skater") - pole).length() < 36.0
+  expect gauge_of(tab, ring) == 92.0 and text_of(tab, ".applause strong") == "10"
+
+  tab.key_up("space")
+  wait(600ms)
+  expect tab.count(css(".crook")) == 0 and (place_of(tab, ".skater") - pole).length() > 56.0
+}
+
+test "closing a figure brings applause and a cheer, and clears the stars" {
+  tab = open_tab("/")
+  tab.click("Watch the understudy")
+  expect test_tabs.becomes_true(20s, () => tab.count(css(".cheering")) == 1)
+  size = tab.count(css(".pole"))
+  expect tab.is_visible("A figure of {size}! +{size * 20} applause.")
+  expect text_of(tab, ".applause strong") == "{size * 30}" and tab.count(css(".star")) == 0
 }

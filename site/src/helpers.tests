@@ -1,5 +1,5 @@
 // Reads the picture back, so that page tests can see what a player sees.
-import test_tabs { BrowserTab, css, open_tab }
+import test_tabs { BrowserTab, css, open_tab, wait }
 import ./rules/stage { Point }
 
 pub fn attribute(tab: BrowserTab, selector: Str, name: Str) -> Text {
@@ -32,3 +32,38 @@ pub fn on_stage() -> BrowserTab {
 }
 
 pub fn text_of(tab: BrowserTab, selector: Str) -> Text { tab.texts(css(selector)).join(" | ") }
+
+// A ring's spin, as a percentage.
+pub fn gauge_of(tab: BrowserTab, ring: Str) -> F64 {
+  numbers_in(attribute(tab, "{ring} .gauge", "stroke-dasharray"))[0]
+}
+
+// Lets her cross the stage and get up to full speed, and returns a selector for the nearest ring.
+pub fn take_a_run_up(tab: BrowserTab) -> Text {
+  wait(3500ms)
+  here = place_of(tab, ".skater")
+  rings = [1, 2, 3].map(n => ".ring:nth-child({n} of .ring)")
+  rings.min_by(ring => (place_of(tab, ring) - here).length()) else panic("there are no rings")
+}
+
+// Steers by the keys until a pass counts, going with the ring's arrows or against them. Returns its
+// gauge from just before the pass.
+pub fn pass_through(tab: BrowserTab, ring: Str, with_arrows: Bool) -> F64 {
+  pole = place_of(tab, ring)
+  is_clockwise = attribute(tab, "{ring} .arrows", "transform").starts_with("scale(1")
+  berth = if is_clockwise == with_arrows { 30.0 } else { -30.0 }
+  for _ in 0..600 {
+    here = place_of(tab, ".skater")
+    toward = (pole - here).normalize_or_zero()
+    way = pole + Point { x: toward.y, y: -toward.x } * berth - here
+    bearing = (stage.angle_of(way).to_degrees() - heading(tab) + 180.0).floor_mod(360.0) - 180.0
+    key = if bearing > 0.0 { "right" } else { "left" }
+    gauge = gauge_of(tab, ring)
+    if bearing.abs() > 4.0 { tab.key_down(key) }
+    wait(17ms)
+    if bearing.abs() > 4.0 { tab.key_up(key) }
+    if tab.count(css(".verdict")) > 0 { return gauge }
+  }
+
+  panic("she never reached the ring")
+}

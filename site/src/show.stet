@@ -1,6 +1,7 @@
 // The show that's on the page, and the clock that drives it.
 import ./controls
-import ./rules/act { Act, Bill }
+import ./rules/act { Act, Bill, Event }
+import ./rules/commentary
 import ./rules/skater { Skater, ticks_per_second }
 import ./rules/understudy
 
@@ -12,6 +13,12 @@ const longest_frame_ms = 100.0
 // The act behind the title is joined part way through, when there's more to see.
 const warm_up_ticks = 40 * ticks_per_second
 
+const highlight_ticks = 3 * ticks_per_second / 2
+const remark_ticks = 4 * ticks_per_second
+
+// Something that happened a moment ago, and is still being drawn.
+pub data Highlight { key id: Int, event: Event, until_tick: Int }
+
 pub type Phase = title | skating | paused
 
 pub var phase = Phase.title
@@ -22,6 +29,13 @@ pub var act = warmed_up_act()
 pub var is_watching = true
 
 pub live is_steering = @phase == :skating and not @is_watching
+
+pub var highlights = List<Highlight>()
+var highlights_made = 0
+
+var last_remark = ""
+var remark_until_tick = 0
+pub live remark = if @act.ticks < @remark_until_tick { @last_remark } else { "" }
 
 // The time that has passed since the last tick.
 var spare_ms = 0.0
@@ -46,12 +60,15 @@ pub fn choose(chosen: Bill) { @bill = chosen }
 pub fn begin(is_understudy: Bool) {
   controls.release_all()
   @act = Act(@bill, new_seed())
+  @highlights.clear()
   @is_watching = is_understudy
+  say(commentary.welcome, ticks: 3 * remark_ticks)
   @phase = :skating
 }
 
 pub fn return_to_title() {
   @act = warmed_up_act()
+  @highlights.clear()
   @is_watching = true
   @phase = :title
 }
@@ -92,6 +109,24 @@ task run_clock {
 
 fn tick() {
   steering = if @is_watching { understudy.steering(@act) } else { controls.steering(@act.skater) }
-  _ = @act.advance(steering)
+  for event in take @act.advance(steering) { announce(event) }
+  now = @act.ticks
+  @highlights.retain(highlight => highlight.until_tick > now)
   if @act.is_over() { return_to_title() }
+}
+
+fn announce(event: Event) {
+  @highlights_made += 1
+  @highlights.push(Highlight {
+    id: @highlights_made,
+    event,
+    until_tick: @act.ticks + highlight_ticks,
+  })
+
+  if commentary.remark(event, @act) is some(words) { say(words) }
+}
+
+fn say(words: Str, ticks: Int = remark_ticks) {
+  @last_remark = words
+  @remark_until_tick = @act.ticks + ticks
 }

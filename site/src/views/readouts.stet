@@ -3,7 +3,7 @@ import ../rules/act { Act }
 import ../rules/pass
 import ../rules/plates { Plates }
 
-pub view Readouts(act: Act) {
+pub view Readouts(act: Act, remark: Str) {
   live spinning = act.plates.spinning.size
   live progress = act.figures.progress(act.plates.spinning)
 
@@ -22,6 +22,12 @@ pub view Readouts(act: Act) {
     <strong>"{(F64(act.skater.speed) / 1000.0).to_fixed(1)} m/s"</strong>
     // The bar shows the speed that she has to spare, which is what a pass draws on.
     <Bar filled={act.skater.speed - pass.slowest} whole={act.bill.top_speed - pass.slowest}/>
+  </div>
+  <div class="ringmaster">
+    if act.countdown() is some(seconds) { <p class="countdown">"Curtain in {seconds}"</p> }
+    <p role="status">
+      if not remark.is_empty() { <span>{remark}</span> }
+    </p>
   </div>
 }
 

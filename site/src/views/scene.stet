@@ -3,7 +3,9 @@ import ../rules/act { Act }
 import ../rules/plate { Plate }
 import ../rules/skater { Skater }
 import ../rules/stage { Point }
+import ../show { Highlight }
 import ./camera
+import ./flourishes { Flourish, Shards }
 import ./performers { AssistantFigure, SkaterFigure, Spotlight }
 import ./poles { Pole, Ring }
 
@@ -23,8 +25,9 @@ fn uprights(act: Act) -> List<Upright> {
 }
 
 // `skater` is where to draw her, which may be part of a tick ahead of the act.
-pub view Scene(act: Act, skater: Skater, target: Point?) {
+pub view Scene(act: Act, skater: Skater, target: Point?, highlights: [Highlight]) {
   <svg class="scene" viewBox={camera.view_box} role="img" aria-label="The stage">
+    for plate in act.plates.broken { <Shards plate={plate}/> }
     <Spotlight skater={skater}/>
     for plate in act.plates.spinning {
       <Ring plate={plate} is_in_figure={act.figures.includes(plate)} ticks={act.ticks}/>
@@ -44,5 +47,6 @@ pub view Scene(act: Act, skater: Skater, target: Point?) {
         />
       }
     }
+    for highlight in highlights { <Flourish event={highlight.event}/> }
   </svg>
 }

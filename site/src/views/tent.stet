@@ -35,8 +35,8 @@ fn star(points: Int, outer: F64, inner: F64) -> Text {
   "M{corners.join("L")}Z"
 }
 
-pub view Tent() {
-  <svg class="tent" viewBox={camera.view_box} aria-hidden="true">
+pub view Tent(is_cheering: Bool) {
+  <svg class="tent" class.cheering={is_cheering} viewBox={camera.view_box} aria-hidden="true">
     <defs>
       <radialGradient id="boards">
         <stop offset="0" stop-color="#24507a"/>
