@@ -145,3 +145,11 @@ test "closing a figure brings applause and a cheer, and clears the stars" {
   expect tab.is_visible("A figure of {size}! +{size * 20} applause.")
   expect text_of(tab, ".applause strong") == "{size * 30}" and tab.count(css(".star")) == 0
 }
+
+test "her trail runs back from her skates to where she began" {
+  tab = on_stage()
+  wait(1s)
+  trail = helpers.numbers_in(helpers.attribute(tab, ".trail path:first-child", "d"))
+  expect trail[0].is_near(place_of(tab, ".skater").x, 0.1)
+  expect trail[trail.size - 2].is_near(-420.0, 6.0) and trail[trail.size - 1] == 260.0
+}

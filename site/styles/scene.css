@@ -18,6 +18,7 @@
 .well { fill: #e4dfe6; }
 .alarm { fill: var(--alarm); font: 900 34px var(--font-sans); text-anchor: middle; stroke: var(--night); stroke-width: 5; paint-order: stroke; }
 
+.trail { fill: none; stroke: var(--rose); stroke-opacity: 0.3; stroke-width: 7; stroke-linecap: round; stroke-linejoin: round; }
 .shadow { fill: #050b1a66; }
 .heading { fill: var(--rose); stroke: var(--cream); stroke-width: 1.5; stroke-linejoin: round; }
 .skin { fill: #f2b98f; }

@@ -5,10 +5,12 @@ import ./figure { Figures }
 import ./pass { Speed }
 import ./plate { Pass, Plate }
 import ./plates { Plates }
+import ./route { Route }
 import ./skater { Hook, Skater, ticks_per_second }
 import ./stage { Point, Spot }
 
 const opening_plates = 3
+const ticks_per_route_point = 2
 
 // Once the last plate is up, she has to keep them going for this long.
 const drumroll_ticks = 15 * ticks_per_second
@@ -30,6 +32,7 @@ pub type Act {
   pub readonly plates: Plates,
   pub readonly skater: Skater,
   pub readonly assistant: Assistant,
+  pub readonly route: Route,
   pub readonly figures: Figures = Figures(),
   pub readonly ticks: Int = 0,
   pub readonly correct_passes: Int = 0,
@@ -46,7 +49,7 @@ pub fn Act.new(bill: Bill, seed: Int) -> Act {
     _ = plates.raise(mark.spot, mark.side, Spot.nearest(skater.position))
   }
 
-  Act { bill, plates, skater, assistant }
+  Act { bill, plates, skater, assistant, route: Route(skater.position, plates.raised()) }
 }
 
 pub fn Act.is_over(self) -> Bool {
@@ -80,6 +83,7 @@ pub fn Act.advance(edit self, steering: Steering) -> List<Event> {
     if @plates.spinning.last() is some(newest) { events.push(:raised(newest)) }
   }
 
+  if @ticks % ticks_per_route_point == 0 { @route.record(@skater.position, @plates.raised()) }
   events
 }
 

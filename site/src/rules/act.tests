@@ -6,7 +6,7 @@ fn run_up(side: Side, miss: F64) -> Act {
   var plates = Plates()
   expect plates.raise(Spot { x: 0, y: 0 }, side, Spot.nearest(skater.position))
   plates.slow_down(40_000)
-  Act { bill: :evening, plates, skater, assistant: Assistant(1) }
+  Act { bill: :evening, plates, skater, assistant: Assistant(1), route: Route(skater.position, 1) }
 }
 
 fn play(edit act: Act, ticks: Int, steering: Steering = Steering {}) -> List<Event> {

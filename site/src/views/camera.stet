@@ -18,6 +18,11 @@ pub fn project(point: Point) -> Point { Point { x: point.x, y: point.y * tilt } 
 // A point as SVG writes it.
 pub fn pair(point: Point) -> Text { "{point.x.to_fixed(1)} {point.y.to_fixed(1)}" }
 
+// The path that joins some points with straight lines.
+pub fn line_through(points: [Point]) -> Text {
+  if points.is_empty() { "" } else { "M{points.map(pair).join("L")}" }
+}
+
 // The transform for something that stands upright at a point on the floor.
 pub fn standing_at(point: Point) -> Text { "translate({pair(project(point))})" }
 

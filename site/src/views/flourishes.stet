@@ -49,10 +49,10 @@ fn pieces(plate: Plate) -> Text {
   for piece in 0..9 {
     middle = stage.direction(F64(piece) * 0.7 + rng.float()) * (10.0 + rng.float() * 34.0)
     corners = [0.0, 2.1, 4.2].map(angle => {
-      camera.pair(middle + stage.direction(angle + rng.float() * 1.5) * (4.0 + rng.float() * 8.0))
+      middle + stage.direction(angle + rng.float() * 1.5) * (4.0 + rng.float() * 8.0)
     })
 
-    path.add("M{corners.join("L")}Z")
+    path.add("{camera.line_through(corners)}Z")
   }
 
   path

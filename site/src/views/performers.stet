@@ -1,5 +1,6 @@
 // The skater and the assistant. Each is drawn standing at the origin and facing right.
 import ../rules/assistant { Assistant }
+import ../rules/route { Route }
 import ../rules/skater { Skater }
 import ../rules/stage { Point }
 import ./camera
@@ -16,6 +17,15 @@ pub view Spotlight(skater: Skater) {
       d="M34-10L54 0L34 10L39 0Z"
       transform="rotate({skater.heading.to_degrees().floor_mod(360.0).to_fixed(1)})"
     />
+  </g>
+}
+
+// Her track is a few lines of different lengths on top of each other, so it fades out behind her.
+pub view Trail(route: Route, skater: Skater) {
+  <g class="trail" transform={camera.flat}>
+    for length in [75, 50, 32, 18, 8] {
+      <path d={camera.line_through([skater.position] + route.latest(length))}/>
+    }
   </g>
 }
 

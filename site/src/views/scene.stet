@@ -6,7 +6,7 @@ import ../rules/stage { Point }
 import ../show { Highlight }
 import ./camera
 import ./flourishes { Flourish, Shards }
-import ./performers { AssistantFigure, SkaterFigure, Spotlight }
+import ./performers { AssistantFigure, SkaterFigure, Spotlight, Trail }
 import ./poles { Pole, Ring }
 
 type Role = pole(Plate) | skater | assistant
@@ -28,10 +28,11 @@ fn uprights(act: Act) -> List<Upright> {
 pub view Scene(act: Act, skater: Skater, target: Point?, highlights: [Highlight]) {
   <svg class="scene" viewBox={camera.view_box} role="img" aria-label="The stage">
     for plate in act.plates.broken { <Shards plate={plate}/> }
-    <Spotlight skater={skater}/>
     for plate in act.plates.spinning {
       <Ring plate={plate} is_in_figure={act.figures.includes(plate)} ticks={act.ticks}/>
     }
+    <Trail route={act.route} skater={skater}/>
+    <Spotlight skater={skater}/>
     if target is some(point) {
       <circle class="target" r="13" transform="{camera.standing_at(point)} {camera.flat}"/>
     }

@@ -29,10 +29,10 @@ fn spectators(row: Int, coat: Int) -> Text {
 fn star(points: Int, outer: F64, inner: F64) -> Text {
   corners = List.filled_by(2 * points, corner => {
     radius = if corner % 2 == 0 { outer } else { inner }
-    camera.pair(stage.direction(F64(corner) * pi / F64(points)) * radius)
+    stage.direction(F64(corner) * pi / F64(points)) * radius
   })
 
-  "M{corners.join("L")}Z"
+  "{camera.line_through(corners)}Z"
 }
 
 pub view Tent(is_cheering: Bool) {
