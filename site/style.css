@@ -4,6 +4,7 @@
 @import "./styles/flourishes.css";
 @import "./styles/poster.css";
 @import "./styles/readouts.css";
+@import "./styles/finale.css";
 
 @palette { color: #ffc857 }
 

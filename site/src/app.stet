@@ -5,6 +5,7 @@ import widgets/shortcuts
 import widgets/tooltips
 import ./controls
 import ./show
+import ./views/finale { Finale }
 import ./views/interval { Interval }
 import ./views/readouts { Readouts }
 import ./views/scene { Scene }
@@ -35,6 +36,7 @@ view Page() {
     match show.phase {
       :title => <Title/>
       :skating | :paused => <Readouts act={show.act} remark={show.remark}/>
+      :finale => <Finale act={show.act}/>
     }
     <Toolbar/>
     if show.phase == :paused { <Interval/> }
@@ -67,11 +69,13 @@ view Stage() {
     on.pointercancel={controls.release_pointer(event)}
   >
     <Tent is_cheering={show.highlights.any(highlight => highlight.event is :closed_figure(_))}/>
-    <Scene
-      act={show.act}
-      skater={show.drawn_skater}
-      highlights={show.highlights}
-      target={if show.is_steering { controls.target } else { none }}
-    />
+    if show.phase != :finale {
+      <Scene
+        act={show.act}
+        skater={show.drawn_skater}
+        highlights={show.highlights}
+        target={if show.is_steering { controls.target } else { none }}
+      />
+    }
   </div>
 }

@@ -19,7 +19,7 @@ const remark_ticks = 4 * ticks_per_second
 // Something that happened a moment ago, and is still being drawn.
 pub data Highlight { key id: Int, event: Event, until_tick: Int }
 
-pub type Phase = title | skating | paused
+pub type Phase = title | skating | paused | finale
 
 pub var phase = Phase.title
 pub var bill = Bill.evening
@@ -93,18 +93,26 @@ task pause_when_away {
 }
 
 task run_clock {
-  run while @phase != :paused
+  run while @phase is :title | :skating
 
   var last_frame = await Window.next_frame()
   loop {
     now = await Window.next_frame()
     @spare_ms += min(now - last_frame, longest_frame_ms)
     last_frame = now
-    while @spare_ms >= tick_ms {
+    while @spare_ms >= tick_ms and not @act.is_over() {
       @spare_ms -= tick_ms
       tick()
     }
+
+    if @act.is_over() { bring_down_curtain() }
   }
+}
+
+fn bring_down_curtain() {
+  @spare_ms = 0.0
+  @highlights.clear()
+  if @phase == :title { @act = warmed_up_act() } else { @phase = :finale }
 }
 
 fn tick() {
@@ -112,7 +120,6 @@ fn tick() {
   for event in take @act.advance(steering) { announce(event) }
   now = @act.ticks
   @highlights.retain(highlight => highlight.until_tick > now)
-  if @act.is_over() { return_to_title() }
 }
 
 fn announce(event: Event) {

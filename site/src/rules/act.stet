@@ -61,11 +61,12 @@ pub fn Act.countdown(self) -> Int? {
   if @plates.waiting == 0 { @drumroll_left.ceil_div(ticks_per_second) } else { none }
 }
 
-// The score so far. At the curtain, each plate that's still spinning adds to it.
-pub fn Act.applause(self) -> Int {
-  ovation = if @is_over() { @plates.spinning.size * figure.applause_at_curtain } else { 0 }
-  @figures.applause + ovation
+// The applause at the curtain, for the plates that are still spinning.
+pub fn Act.ovation(self) -> Int {
+  if @is_over() { @plates.spinning.size * figure.applause_at_curtain } else { 0 }
 }
+
+pub fn Act.applause(self) -> Int { @figures.applause + @ovation() }
 
 // Plays one tick, and returns what happened in it.
 pub fn Act.advance(edit self, steering: Steering) -> List<Event> {

@@ -17,3 +17,12 @@ pub fn remark(event: Event, show: Act) -> Text? {
     else => none
   }
 }
+
+// The review's headline goes by how many plates are still spinning at the curtain.
+pub table verdict(spinning: Int) -> Str {
+  20      => "A standing ovation!"
+  17..=19 => "Bravo, bravissima!"
+  13..=16 => "The crowd is charmed"
+  8..=12  => "A smashing time"
+  else    => "Fetch the broom"
+}

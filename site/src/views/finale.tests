@@ -1,0 +1,71 @@
+import test_tabs { BrowserTab, css, open_tab, wait }
+import ../helpers { attribute, numbers_in, on_stage, place_of, text_of }
+import ../rules/stage { Point }
+
+with test_tabs
+
+fn points_of(tab: BrowserTab, selector: Str) -> List<Point> {
+  numbers = numbers_in(attribute(tab, selector, "d"))
+  List.filled_by(numbers.size / 2, i => Point { x: numbers[2 * i], y: numbers[2 * i + 1] })
+}
+
+// The pattern's coloured lines in order, and last the way home.
+fn lines_of(tab: BrowserTab) -> List<List<Point>> {
+  List.filled_by(tab.count(css(".stretch")), n => points_of(tab, ".stretch:nth-of-type({n + 1})"))
+}
+
+// Waits for the finale, and returns where she was seen once a second.
+fn watch_to_the_end(tab: BrowserTab) -> List<Point> {
+  tab.set_frame_rate(10)
+  var seen = List<Point>()
+  while tab.count(css(".review")) == 0 {
+    seen.push(place_of(tab, ".skater"))
+    wait(1s)
+  }
+
+  seen
+}
+
+test "the finale draws the route that she was seen to skate, as one closed loop" {
+  set_time_limit(2m)
+  tab = open_tab("/")
+  tab.click("Watch the understudy")
+  seen = watch_to_the_end(tab)
+  lines = lines_of(tab)
+
+  // There's a stretch for each number of plates from 3 to 20, and then the way home.
+  expect lines.size == 19
+  for i, line in lines { expect line.last() == lines[(i + 1) % lines.size].first() }
+
+  // The route has 30 points for each second, and she's drawn up to two ticks ahead of it.
+  drawn = lines[..18].flat_map(line => line[1..].map(point => point))
+  for second in 1..seen.size {
+    nearby = drawn[second * 30 - 6..min(second * 30 + 3, drawn.size)]
+    expect nearby.any(point => (point - seen[second]).length() < 11.0)
+  }
+
+  var length = 0.0
+  for i in 1..drawn.size { length += (drawn[i] - drawn[i - 1]).length() }
+  expect numbers_in(text_of(tab, ".notices div:last-child dd"))[0].is_near(length / 100.0, 1.0)
+  expect text_of(tab, ".review h1") == "A standing ovation!"
+  expect tab.texts(css(".tally dd")) == ["20", "0", "0"] and tab.count(css(".kept")) == 20
+  tab.click("Your turn")
+  expect tab.texts(css(".tally dd")) == ["3", "17", "0"]
+}
+
+test "an act with no passes earns only the curtain bonus, and a late Space doesn't skip its review" {
+  set_time_limit(2m)
+  tab = on_stage()
+  tab.key_down("space")
+  _ = watch_to_the_end(tab)
+  tab.key_repeat("space")
+  tab.key_up("space")
+  tab.press("space")
+
+  kept = tab.count(css(".kept"))
+  expect 0 < kept < 8 and tab.count(css(".lost")) == 20 - kept
+  expect tab.texts(css(".tally dd")) == ["{kept}", "0", "{20 - kept}"]
+  expect text_of(tab, ".review h1") == "Fetch the broom"
+  expect text_of(tab, ".score strong") == "{kept}00"
+  expect tab.texts(css(".notices dd"))[..5] == ["0", "0", "0", "0", "{kept}00"]
+}

@@ -1,0 +1,42 @@
+/* The house lights go down, and the view rises until it's straight above the floor. */
+.tent { transition: opacity 0.7s; }
+.theater:has(.lights-down) .tent { opacity: 0; }
+.stage > .pattern { top: 0.5rem; height: calc(100% - 1rem); animation: look-down 1s ease-in-out; }
+
+.stretch { stroke-dasharray: 1 2; animation: draw 350ms linear backwards; }
+
+.spark { will-change: transform; }
+.spark path {
+  fill: none;
+  stroke: white;
+  stroke-width: 8;
+  stroke-linecap: round;
+  stroke-linejoin: round;
+  stroke-dasharray: 3 997;
+  opacity: 0;
+  animation: run-round 50s 7.5s linear infinite;
+}
+
+.poster.review h1 { font-size: clamp(1.6rem, 2.8vw, 2.3rem); line-height: 1.1; }
+.score { margin: 0; text-align: center; font: italic 1.1rem var(--font-heading); }
+.score strong { font: 700 3rem/1 var(--font-heading); color: var(--gold); }
+.review .dots { grid-template-columns: repeat(20, 1fr); gap: 2px; }
+.review .dots i { width: 100%; }
+.review .tally { justify-content: space-around; }
+
+.notices { display: grid; grid-template-columns: 1fr 1fr; gap: 0.2rem 1.4rem; margin: 0; padding: 0.7rem 0; border-block: 1px solid #d9a44144; font-size: 0.88rem; }
+.notices div { display: flex; justify-content: space-between; gap: 0.4rem; }
+.notices dt { font-weight: 400; color: #c3b2c8; }
+.notices dd { margin: 0; font-weight: 700; white-space: nowrap; }
+
+@keyframes look-down { from { scale: 1.3 0.86; opacity: 0; } }
+@keyframes draw { from { stroke-dashoffset: 1.01; } }
+@keyframes run-round { from { opacity: 1; } to { opacity: 1; stroke-dashoffset: -1000; } }
+
+@media (max-aspect-ratio: 1) {
+  .theater:has(.lights-down) { --stage-height: min(46%, 100vw); }
+}
+
+@media (prefers-reduced-motion: reduce) {
+  .stage > .pattern, .stretch, .spark path { animation: none; }
+}
