@@ -4,6 +4,7 @@
 .stage > .pattern { top: 0.5rem; height: calc(100% - 1rem); animation: look-down 1s ease-in-out; }
 
 .stretch { stroke-dasharray: 1 2; animation: draw 350ms linear backwards; }
+.rosette { animation: bloom 0.6s ease-out; }
 
 .spark { will-change: transform; }
 .spark path {
@@ -29,6 +30,14 @@
 .notices dt { font-weight: 400; color: #c3b2c8; }
 .notices dd { margin: 0; font-weight: 700; white-space: nowrap; }
 
+.review [role="tab"] { flex: 1; justify-content: center; }
+.review [role="tabpanel"] { margin: 0; padding: 0; }
+.legend { display: flex; align-items: center; gap: 0.7rem; height: 1.8rem; margin: 0; font-size: 0.85rem; font-weight: 400; font-variant-numeric: tabular-nums; color: #c3b2c8; white-space: nowrap; }
+.legend i { flex: 1; height: 4px; border-radius: 2px; background: linear-gradient(to right in hsl increasing hue, hsl(170 95% 66%), hsl(48 95% 66%)); }
+.legend input { flex: none; width: 70%; margin-left: auto; }
+.afterward { display: grid; grid-template-columns: 1fr 1fr; }
+
+@keyframes bloom { from { rotate: -12deg; opacity: 0.3; } }
 @keyframes look-down { from { scale: 1.3 0.86; opacity: 0; } }
 @keyframes draw { from { stroke-dashoffset: 1.01; } }
 @keyframes run-round { from { opacity: 1; } to { opacity: 1; stroke-dashoffset: -1000; } }
@@ -38,5 +47,5 @@
 }
 
 @media (prefers-reduced-motion: reduce) {
-  .stage > .pattern, .stretch, .spark path { animation: none; }
+  .stage > .pattern, .stretch, .rosette, .spark path { animation: none; }
 }

@@ -1,14 +1,38 @@
 // The end of the act: her route on the floor, and the review beside it.
+import browser
+import icons { Icon }
+import widgets/tabs
 import ../rules/act { Act }
 import ../rules/commentary
 import ../show
-import ./pattern { Floor, Spark, WholeRoute }
+import ./pattern { Floor, Rosette, Spark, WholeRoute }
 import ./readouts { Tally }
 
+table Design | label: Str {
+  route      | "Her route"
+  rosette    | "Rosette"
+}
+
+fn save_pattern() {
+  drawing = document.element("svg#pattern")
+  source = XMLSerializer().serialize_to_string(drawing)
+  Files.download(File([source], "skating-among-the-plates.svg", type: "image/svg+xml"))
+}
+
 pub view Finale(act: Act) {
+  var design = Design.route
+  var plates_up = act.plates.raised()
+  live stretch = act.route.stretches.first_where(stretch => stretch.plates == @plates_up)
+
   <div class="stage lights-down">
-    <Floor><WholeRoute skated={act.route} plates={act.plates}/></Floor>
-    <Spark skated={act.route}/>
+    <Floor>
+      if @design == :route {
+        <WholeRoute skated={act.route} plates={act.plates}/>
+      } else if @stretch is some(stretch) {
+        <Rosette stretch={stretch}/>
+      }
+    </Floor>
+    if @design == :route { <Spark skated={act.route}/> }
   </div>
   <section class="poster review" aria-labelledby="verdict">
     <hgroup>
@@ -21,10 +45,16 @@ pub view Finale(act: Act) {
     <p class="score"><strong>{act.applause().with_commas()}</strong> " applause"</p>
     <Tally plates={act.plates}/>
     <Notices act={act}/>
+    <Designs design={edit @design} plates_up={edit @plates_up}/>
     <button class="primary" on.click={show.begin(false)}>
       if show.is_watching { "Your turn" } else { "Skate again" }
     </button>
-    <button class="ghost" on.click={show.return_to_title()}>"Leave the stage"</button>
+    <div class="afterward">
+      <button class="ghost" on.click={save_pattern()}>
+        <Icon name={icons.download}/>"Save the pattern"
+      </button>
+      <button class="ghost" on.click={show.return_to_title()}>"Leave the stage"</button>
+    </div>
   </section>
 }
 
@@ -37,4 +67,25 @@ view Notices(act: Act) {
     <div><dt>"Curtain bonus"</dt><dd>{act.ovation().with_commas()}</dd></div>
     <div><dt>"Skated"</dt><dd>"{act.route.meters().to_fixed(0)} m"</dd></div>
   </dl>
+}
+
+view Designs(edit design: Design, edit plates_up: Int) {
+  <tabs.Tabs
+    id="designs"
+    aria-label="Floor pattern"
+    items={Design.all}
+    selected={@design}
+    on.select={@design = value}
+  >
+    view label(choice) { {choice.label} }
+  </tabs.Tabs>
+  <tabs.Panel id="designs">
+    match @design {
+      :route => <p class="legend">"3 plates" <i aria-label="to" role="img"></i> "20 plates"</p>
+      :rosette => <label class="legend">
+        "At {@plates_up} plates"
+        <input type="range" min="3" max="20" value={edit @plates_up}/>
+      </label>
+    }
+  </tabs.Panel>
 }

@@ -9,7 +9,7 @@ fn points_of(tab: BrowserTab, selector: Str) -> List<Point> {
   List.filled_by(numbers.size / 2, i => Point { x: numbers[2 * i], y: numbers[2 * i + 1] })
 }
 
-// The pattern's coloured lines in order, and last the way home.
+// The pattern's colored lines in order, and last the way home.
 fn lines_of(tab: BrowserTab) -> List<List<Point>> {
   List.filled_by(tab.count(css(".stretch")), n => points_of(tab, ".stretch:nth-of-type({n + 1})"))
 }
@@ -68,4 +68,25 @@ test "an act with no passes earns only the curtain bonus, and a late Space doesn
   expect text_of(tab, ".review h1") == "Fetch the broom"
   expect text_of(tab, ".score strong") == "{kept}00"
   expect tab.texts(css(".notices dd"))[..5] == ["0", "0", "0", "0", "{kept}00"]
+}
+
+test "a rosette repeats the chosen stretch, and what's on the floor is what's saved" {
+  set_time_limit(2m)
+  tab = on_stage()
+  _ = watch_to_the_end(tab)
+  at_seven_plates = lines_of(tab)[4]
+  tab.click("Rosette")
+  expect tab.count(css(".rosette .lines path")) == 12 and tab.count(css(".stretch")) == 0
+
+  tab.type(css("input"), "7")
+  expect tab.is_visible("At 7 plates")
+  petal = ".rosette .lines path:nth-child(4)"
+  expect points_of(tab, petal)[..at_seven_plates.size] == at_seven_plates
+  expect attribute(tab, petal, "transform") == "rotate(60) scale(-1 1)"
+
+  tab.click("Save the pattern")
+  [file] = tab.downloads() else panic("one file should have been saved")
+  expect file.name == "skating-among-the-plates.svg"
+  expect file.text().contains("http://www.w3.org/2000/svg")
+  expect file.text().contains(attribute(tab, petal, "d"))
 }

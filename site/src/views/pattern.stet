@@ -78,6 +78,27 @@ pub view WholeRoute(skated: Route, plates: Plates) {
   }
 }
 
+// One stretch, closed into a loop and repeated round the floor as a kaleidoscope would show it.
+pub view Rosette(stretch: Stretch) {
+  live petal = closed_path(stretch.points)
+
+  // The lines all go on top of the glass, or those that were drawn first would be dimmer.
+  <g class="rosette" key={stretch.plates}>
+    <g fill="hsl({hue(stretch) - 70} 95% 55%)" fill-rule="evenodd" fill-opacity="0.1">
+      <Kaleidoscope path={@petal}/>
+    </g>
+    <g class="lines" stroke="hsl({hue(stretch)} 95% 72%)" stroke-width="1.8">
+      <Kaleidoscope path={@petal}/>
+    </g>
+  </g>
+}
+
+view Kaleidoscope(path: Str) {
+  for sixth in 0..6 {
+    for mirror in [1, -1] { <path d={path} transform="rotate({sixth * 60}) scale({mirror} 1)"/> }
+  }
+}
+
 // A light that runs round the finished loop for ever. It has its own <svg>, so the pattern under it
 // isn't painted again as it moves.
 pub view Spark(skated: Route) {
