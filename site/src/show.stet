@@ -1,5 +1,6 @@
 // The show that's on the page, and the clock that drives it.
 import ./controls
+import ./records
 import ./rules/act { Act, Bill, Event }
 import ./rules/commentary
 import ./rules/skater { Skater, ticks_per_second }
@@ -27,6 +28,9 @@ pub var act = warmed_up_act()
 
 // Whether the understudy has the stage, as she does behind the title.
 pub var is_watching = true
+
+// Whether the act that has just ended beat the player's best.
+pub var is_record = false
 
 pub live is_steering = @phase == :skating and not @is_watching
 
@@ -112,6 +116,7 @@ task run_clock {
 fn bring_down_curtain() {
   @spare_ms = 0.0
   @highlights.clear()
+  @is_record = not @is_watching and records.submit(@act.bill, @act.applause())
   if @phase == :title { @act = warmed_up_act() } else { @phase = :finale }
 }
 

@@ -38,6 +38,8 @@
 .diagram .way { fill: none; stroke: var(--cream); stroke-width: 7; stroke-linecap: round; stroke-linejoin: round; }
 .diagram .way.wrong { stroke: var(--alarm); }
 
+.aside { margin: -0.3rem 0 0; font-size: 0.85rem; text-align: center; color: #c3b2c8; }
+.aside.record { font-weight: 700; color: var(--rose); }
 .instructions { margin: 0; font-size: 0.85rem; line-height: 1.7; text-align: center; color: #c3b2c8; }
 
 .interval { width: min(21rem, 90vw); border: 2px solid #d9a441; background: #190c24; color: var(--cream); text-align: center; }

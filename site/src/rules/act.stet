@@ -16,10 +16,10 @@ const ticks_per_route_point = 2
 const drumroll_ticks = 15 * ticks_per_second
 
 // `drag` is the spin that each plate loses in a tick.
-pub table Bill | title: Str     | top_speed: Speed | drag: u16 {
-  matinee      | "Matinée"      | 2500             | 17
-  evening      | "Evening show" | 3000             | 28
-  gala         | "Royal gala"   | 3400             | 46
+pub table Bill | title: Str     | difficulty: Str | top_speed: Speed | drag: u16 {
+  matinee      | "Matinée"      | "A gentle pace" | 2500             | 17
+  evening      | "Evening show" | "A brisk pace"  | 3000             | 28
+  gala         | "Royal gala"   | "Flat out"      | 3400             | 46
 }
 
 // `turn` runs from -1 for hard left to 1 for hard right.

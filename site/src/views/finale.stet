@@ -2,6 +2,7 @@
 import browser
 import icons { Icon }
 import widgets/tabs
+import ../records
 import ../rules/act { Act }
 import ../rules/commentary
 import ../show
@@ -43,6 +44,11 @@ pub view Finale(act: Act) {
       <h1 id="verdict" tabindex="-1" autofocus>{commentary.verdict(act.plates.spinning.size)}</h1>
     </hgroup>
     <p class="score"><strong>{act.applause().with_commas()}</strong> " applause"</p>
+    if show.is_record {
+      <p class="aside record">"A new best!"</p>
+    } else if records.best(act.bill) > 0 {
+      <p class="aside">"Your best is {records.best(act.bill).with_commas()}"</p>
+    }
     <Tally plates={act.plates}/>
     <Notices act={act}/>
     <Designs design={edit @design} plates_up={edit @plates_up}/>

@@ -95,7 +95,9 @@ pub view Rosette(stretch: Stretch) {
 
 view Kaleidoscope(path: Str) {
   for sixth in 0..6 {
-    for mirror in [1, -1] { <path d={path} transform="rotate({sixth * 60}) scale({mirror} 1)"/> }
+    for mirror in [1, -1] {
+      <path d={path} transform="rotate({sixth * 60}) scale({mirror} 1)"/>
+    }
   }
 }
 

@@ -1,4 +1,5 @@
 // The poster that opens the show, and explains it.
+import ../records
 import ../rules/act { Bill }
 import ../show
 import ./poles
@@ -15,6 +16,10 @@ pub view Title() {
         <button aria-pressed={bill == show.bill} on.click={show.choose(bill)}>{bill.title}</button>
       }
     </div>
+    <p class="aside">
+      {show.bill.difficulty}
+      if records.best(show.bill) > 0 { " · Your best is {records.best(show.bill).with_commas()}" }
+    </p>
     <button class="primary" autofocus on.click={show.begin(false)}>"Take the stage"</button>
     <button class="ghost" on.click={show.begin(true)}>"Watch the understudy"</button>
     <Instructions/>

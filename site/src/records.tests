@@ -1,0 +1,48 @@
+import test_tabs { BrowserTab, css, open_tab, wait }
+import ./helpers { text_of }
+
+with test_tabs
+
+fn play_out(tab: BrowserTab, button: Str) {
+  tab.click(button)
+  tab.set_frame_rate(10)
+  wait(140s)
+  expect tab.count(css(".review")) == 1
+}
+
+test "a first score is a best, and is kept for its own bill" {
+  set_time_limit(2m)
+  tab = open_tab("/")
+  tab.click("Matinée")
+  play_out(tab, "Take the stage")
+  score = text_of(tab, ".score strong")
+  expect text_of(tab, ".aside") == "A new best!"
+
+  tab.reload()
+  expect text_of(tab, ".aside") == "A brisk pace"
+  tab.click("Matinée")
+  expect text_of(tab, ".aside") == "A gentle pace · Your best is {score}"
+}
+
+test "the understudy's score isn't the player's" {
+  set_time_limit(2m)
+  tab = open_tab("/")
+  tab.store(:local, "records", `{"applause":{"evening":2500}}`)
+  play_out(tab, "Watch the understudy")
+  expect text_of(tab, ".aside") == "Your best is 2,500"
+}
+
+test "a better score from another tab isn't overwritten, even if this one hasn't heard of it" {
+  set_time_limit(2m)
+  tab = open_tab("/")
+  tab.store(:local, "records", `{"applause":{"evening":2500}}`, is_heard: false)
+  play_out(tab, "Take the stage")
+  expect text_of(tab, ".aside") == "Your best is 2,500"
+}
+
+test "records that can't be read are as good as none" {
+  tab = open_tab("/")
+  tab.store(:local, "records", "smashed")
+  tab.reload()
+  expect text_of(tab, ".aside") == "A brisk pace"
+}
