@@ -5,6 +5,7 @@ import widgets/shortcuts
 import widgets/tooltips
 import ./controls
 import ./show
+import ./sound
 import ./views/finale { Finale }
 import ./views/interval { Interval }
 import ./views/readouts { Readouts }
@@ -12,11 +13,12 @@ import ./views/scene { Scene }
 import ./views/tent { Tent }
 import ./views/title { Title }
 
-type Shortcut = pause
+type Shortcut = pause | mute
 
 const commands = [
   shortcuts.Command { id: Shortcut.pause, label: "Pause", keys: "p" },
   shortcuts.Command { id: Shortcut.pause, label: "Pause", keys: "escape" },
+  shortcuts.Command { id: Shortcut.mute, label: "Mute", keys: "m" },
 ]
 
 var listener = shortcuts.Listener()
@@ -27,6 +29,7 @@ fn press_key(event: KeyEvent) {
   shortcut = @listener.press(event, commands) else return
   match shortcut {
     :pause => show.pause()
+    :mute => sound.toggle_mute()
   }
 }
 
@@ -46,6 +49,16 @@ view Page() {
 
 view Toolbar() {
   <div class="toolbar">
+    <button
+      class="icon"
+      aria-label="Mute"
+      aria-pressed={sound.is_muted}
+      data-tip={if sound.is_muted { "Unmute" } else { "Mute" }}
+      data-tip-keys="M"
+      on.click={sound.toggle_mute()}
+    >
+      <Icon name={if sound.is_muted { icons.volume_x } else { icons.volume_2 }}/>
+    </button>
     if show.phase is :skating | :paused {
       <button
         class="icon"

@@ -1,10 +1,12 @@
-import test_tabs { css, open_tab, wait }
-import ./helpers { gauge_of, heading, on_stage, pass_through, place_of, take_a_run_up, text_of }
+import test_tabs { css, wait }
+import ./helpers {
+  gauge_of, heading, on_stage, open_muted, pass_through, place_of, take_a_run_up, text_of,
+}
 
 with test_tabs
 
 test "the understudy is already skating behind the title" {
-  tab = open_tab("/")
+  tab = open_muted()
   expect tab.texts(css("h1")) == ["Skating among the Plates"]
   expect tab.count(css(".pole")) > 6
   start = place_of(tab, ".skater")
@@ -27,7 +29,7 @@ test "the assistant brings a fourth plate from his stack" {
 
 test "plates run down faster on a harder bill" {
   (bill, left) = each(("Matinée", 65), ("Evening show", 62), ("Royal gala", 56))
-  tab = open_tab("/")
+  tab = open_muted()
   tab.click(bill)
   tab.click("Take the stage")
   wait(5s)
@@ -138,7 +140,7 @@ test "holding Space hooks the pole, and going round and round it earns nothing m
 }
 
 test "closing a figure brings applause and a cheer, and clears the stars" {
-  tab = open_tab("/")
+  tab = open_muted()
   tab.click("Watch the understudy")
   expect test_tabs.becomes_true(20s, () => tab.count(css(".cheering")) == 1)
   size = tab.count(css(".pole"))

@@ -1,5 +1,5 @@
-import test_tabs { css, open_tab, wait }
-import ./helpers { heading, on_stage, place_of }
+import test_tabs { css, wait }
+import ./helpers { heading, on_stage, open_muted, place_of }
 
 with test_tabs
 
@@ -43,7 +43,7 @@ test "she skates to the pointer, until a key takes over" {
 }
 
 test "the keys don't steer the understudy" {
-  tab = open_tab("/")
+  tab = open_muted()
   tab.click("Watch the understudy")
   tab.key_down("right")
   wait(500ms)

@@ -25,8 +25,15 @@ pub fn place_of(tab: BrowserTab, selector: Str) -> Point {
 // The way that she's heading, in degrees clockwise from the audience's right.
 pub fn heading(tab: BrowserTab) -> F64 { numbers_in(attribute(tab, ".heading", "transform"))[0] }
 
-pub fn on_stage() -> BrowserTab {
+// A sound would move the test to Chromium, which is much slower than the simulated browser.
+pub fn open_muted() -> BrowserTab {
   tab = open_tab("/")
+  tab.store(:local, "is_muted", "true")
+  tab
+}
+
+pub fn on_stage() -> BrowserTab {
+  tab = open_muted()
   tab.click("Take the stage")
   tab
 }

@@ -1,5 +1,5 @@
-import test_tabs { BrowserTab, css, open_tab, wait }
-import ./helpers { text_of }
+import test_tabs { BrowserTab, css, wait }
+import ./helpers { open_muted, text_of }
 
 with test_tabs
 
@@ -12,7 +12,7 @@ fn play_out(tab: BrowserTab, button: Str) {
 
 test "a first score is a best, and is kept for its own bill" {
   set_time_limit(2m)
-  tab = open_tab("/")
+  tab = open_muted()
   tab.click("Matinée")
   play_out(tab, "Take the stage")
   score = text_of(tab, ".score strong")
@@ -26,7 +26,7 @@ test "a first score is a best, and is kept for its own bill" {
 
 test "the understudy's score isn't the player's" {
   set_time_limit(2m)
-  tab = open_tab("/")
+  tab = open_muted()
   tab.store(:local, "records", `{"applause":{"evening":2500}}`)
   play_out(tab, "Watch the understudy")
   expect text_of(tab, ".aside") == "Your best is 2,500"
@@ -34,14 +34,14 @@ test "the understudy's score isn't the player's" {
 
 test "a better score from another tab isn't overwritten, even if this one hasn't heard of it" {
   set_time_limit(2m)
-  tab = open_tab("/")
+  tab = open_muted()
   tab.store(:local, "records", `{"applause":{"evening":2500}}`, is_heard: false)
   play_out(tab, "Take the stage")
   expect text_of(tab, ".aside") == "Your best is 2,500"
 }
 
 test "records that can't be read are as good as none" {
-  tab = open_tab("/")
+  tab = open_muted()
   tab.store(:local, "records", "smashed")
   tab.reload()
   expect text_of(tab, ".aside") == "A brisk pace"

@@ -5,6 +5,7 @@ import ./rules/act { Act, Bill, Event }
 import ./rules/commentary
 import ./rules/skater { Skater, ticks_per_second }
 import ./rules/understudy
+import ./sound
 
 const tick_ms = 1000.0 / F64(ticks_per_second)
 
@@ -117,7 +118,12 @@ fn bring_down_curtain() {
   @spare_ms = 0.0
   @highlights.clear()
   @is_record = not @is_watching and records.submit(@act.bill, @act.applause())
-  if @phase == :title { @act = warmed_up_act() } else { @phase = :finale }
+  if @phase == :title {
+    @act = warmed_up_act()
+  } else {
+    @phase = :finale
+    sound.play_curtain()
+  }
 }
 
 fn tick() {
@@ -136,6 +142,7 @@ fn announce(event: Event) {
   })
 
   if commentary.remark(event, @act) is some(words) { say(words) }
+  if @phase != :title { sound.play(event, @act) }
 }
 
 fn say(words: Str, ticks: Int = remark_ticks) {

@@ -1,5 +1,5 @@
-import test_tabs { BrowserTab, css, open_tab, wait }
-import ../helpers { attribute, numbers_in, on_stage, place_of, text_of }
+import test_tabs { BrowserTab, css, wait }
+import ../helpers { attribute, numbers_in, on_stage, open_muted, place_of, text_of }
 import ../rules/stage { Point }
 
 with test_tabs
@@ -28,7 +28,7 @@ fn watch_to_the_end(tab: BrowserTab) -> List<Point> {
 
 test "the finale draws the route that she was seen to skate, as one closed loop" {
   set_time_limit(2m)
-  tab = open_tab("/")
+  tab = open_muted()
   tab.click("Watch the understudy")
   seen = watch_to_the_end(tab)
   lines = lines_of(tab)

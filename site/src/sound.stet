@@ -1,0 +1,102 @@
+// The band in the pit. Every sound is made on the spot, from tones and filtered noise.
+import browser
+import random
+import storage
+import ./rules/act { Act, Event }
+
+live saved_mute = storage.slot("is_muted", false)
+pub live is_muted = @saved_mute.value
+
+pub fn toggle_mute() { @saved_mute.set(not @is_muted) }
+
+// A browser allows sound only after a click or a key press, so this is made for the first note.
+var audio: AudioContext? = none
+
+fn context() -> AudioContext? {
+  if @is_muted { return none }
+  if @audio is none and window.supports("AudioContext") { @audio = AudioContext() }
+  @audio
+}
+
+// The note that's some steps up a pentatonic scale from middle C, in which no two notes clash.
+fn note(step: Int) -> F64 {
+  semitones = step / 5 * 12 + [0, 2, 4, 7, 9][step % 5]
+  261.63 * (F64(semitones) / 12.0).exp2()
+}
+
+pub fn play(event: Event, show: Act) {
+  match event {
+    // The chimes climb the scale as the figure fills.
+    :passed(counted) if counted.is_correct => {
+      spinning = show.plates.spinning
+      chime(note(3 + show.figures.progress(spinning) * 10 / max(spinning.size, 5)))
+    }
+    :passed(_) => for pitch in [110.0, 116.5] { tone(pitch, :sawtooth, 0.05, 0.3) }
+    :hooked => hiss(900.0, 0.12, 0.25)
+    :raised(_) => tone(note(0), :triangle, 0.1, 0.25)
+    :broke(_) => crash()
+    :closed_figure(_) => fanfare(1.2)
+  }
+}
+
+pub fn play_curtain() { fanfare(4.0) }
+
+fn chime(pitch: F64, delay: F64 = 0.0) {
+  tone(pitch, :sine, 0.14, 0.7, delay: delay)
+  tone(pitch * 2.76, :sine, 0.03, 0.25, delay: delay)
+}
+
+// The plate takes a moment to reach the floor.
+fn crash() {
+  hiss(4200.0, 0.3, 0.45, delay: 0.35)
+  for i, pitch in [2637.0, 3951.0, 3136.0, 4699.0] {
+    tone(pitch, :sine, 0.04, 0.15, delay: 0.35 + F64(i) * 0.05)
+  }
+}
+
+fn fanfare(applause_seconds: F64) {
+  for i, step in [5, 7, 8, 10] { chime(note(step), delay: 0.1 + F64(i) * 0.09) }
+  hiss(1700.0, 0.12, applause_seconds)
+}
+
+// A volume control that comes up at once, and then dies away.
+fn envelope(output: AudioContext, volume: F64, start: F64, seconds: F64) -> GainNode {
+  node = GainNode(output)
+  node.gain.set_value_at_time(0.0, start)
+  node.gain.linear_ramp_to_value_at_time(volume, start + 0.008)
+  node.gain.exponential_ramp_to_value_at_time(0.001, start + seconds)
+  node.connect(output.destination)
+  node
+}
+
+fn tone(pitch: F64, wave: OscillatorType, volume: F64, seconds: F64, delay: F64 = 0.0) {
+  output = context() else return
+  start = output.current_time + delay
+  source = OscillatorNode(output, frequency: pitch, type: wave)
+  source.connect(envelope(output, volume, start, seconds))
+  source.start(start)
+  source.stop(start + seconds)
+}
+
+// A second of noise, which is played on a loop.
+const noise_rate = 22_050
+var noise: AudioBuffer? = none
+
+fn new_noise() -> AudioBuffer {
+  buffer = AudioBuffer(length: noise_rate, sample_rate: noise_rate)
+  var rng = random.new(1)
+  buffer.copy_to_channel(List.filled_by(noise_rate, _ => F32(rng.float() * 2.0 - 1.0)), 0)
+  buffer
+}
+
+fn hiss(pitch: F64, volume: F64, seconds: F64, delay: F64 = 0.0) {
+  output = context() else return
+  if @noise is none { @noise = new_noise() }
+  start = output.current_time + delay
+  source = AudioBufferSourceNode(output, buffer: @noise, loop_value: true)
+  filter = BiquadFilterNode(output, frequency: pitch, type: :bandpass)
+  source.connect(filter)
+  filter.connect(envelope(output, volume, start, seconds))
+  source.start(start)
+  source.stop(start + seconds)
+}
