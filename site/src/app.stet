@@ -8,6 +8,7 @@ import ./show
 import ./sound
 import ./views/finale { Finale }
 import ./views/interval { Interval }
+import ./views/pads { Pads }
 import ./views/readouts { Readouts }
 import ./views/scene { Scene }
 import ./views/tent { Tent }
@@ -41,6 +42,7 @@ view Page() {
       :skating | :paused => <Readouts act={show.act} remark={show.remark}/>
       :finale => <Finale act={show.act}/>
     }
+    if show.is_steering { <Pads/> }
     <Toolbar/>
     if show.phase == :paused { <Interval/> }
     <tooltips.Tooltips/>
@@ -78,8 +80,8 @@ view Stage() {
     class="stage"
     on.pointerdown={if show.is_steering { controls.press_stage(event) }}
     on.pointermove={if show.is_steering { controls.point(event) }}
-    on.pointerup={controls.release_pointer(event)}
-    on.pointercancel={controls.release_pointer(event)}
+    on.pointerup={controls.release_stage(event)}
+    on.pointercancel={controls.release_stage(event)}
   >
     <Tent is_cheering={show.highlights.any(highlight => highlight.event is :closed_figure(_))}/>
     if show.phase != :finale {

@@ -58,9 +58,17 @@ pub fn point(event: PointerEvent) {
   @target = camera.floor_under(pixel, Point { x: event.width, y: event.height })
 }
 
+// A finger has to be down just to lead her, so only a mouse or a pen hooks by pressing.
 pub fn press_stage(event: PointerEvent) {
   point(event)
-  if event.button == 0 { hold(:pointer(event.id), :hook) }
+  if event.button == 0 and not event.touch { hold(:pointer(event.id), :hook) }
 }
+
+pub fn release_stage(event: PointerEvent) {
+  release_pointer(event)
+  if event.touch { @target = none }
+}
+
+pub fn press_pad(event: PointerEvent, control: Control) { hold(:pointer(event.id), control) }
 
 pub fn release_pointer(event: PointerEvent) { _ = @held.swap_remove(:pointer(event.id)) }

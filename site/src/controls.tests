@@ -51,3 +51,53 @@ test "the keys don't steer the understudy" {
   // The plates are to her left.
   expect heading(tab) > 270.0
 }
+
+test "the mouse button hooks for as long as it's down" {
+  tab = on_stage()
+  ring = helpers.take_a_run_up(tab)
+  box = tab.bounding_box(css("{ring} .pool"))
+  tab.point_at(css(".stage"), box.x + box.width / 2.0, box.y + box.height / 2.0)
+  tab.pointer_down()
+  expect test_tabs.becomes_true(5s, () => tab.count(css(".crook")) == 1)
+  tab.pointer_up()
+  wait(50ms)
+  expect tab.count(css(".crook")) == 0
+}
+
+fn on_a_phone(width: Int, height: Int) -> test_tabs.BrowserTab {
+  tab = test_tabs.open_blank_tab()
+  tab.add_touch_screen()
+  tab.resize(width, height)
+  tab.visit("/")
+  tab.tap("Take the stage")
+  tab
+}
+
+test "a finger leads her without hooking, and she's let go when it lifts" {
+  tab = on_a_phone(390, 800)
+  tab.finger_down(css(".stage"), 200.0, 200.0)
+  expect tab.count(css(".target")) == 1 and tab.count(css(".held")) == 0
+  tab.finger_up()
+  expect tab.count(css(".target")) == 0
+}
+
+test "two thumbs can hold two pads, and an interrupted touch lets go of them" {
+  tab = on_a_phone(390, 800)
+  tab.finger_down("Carve right", 20.0, 20.0)
+  tab.finger_down("Hook", 20.0, 20.0, finger: 2)
+  wait(250ms)
+  expect tab.count(css(".held")) == 2 and heading(tab).is_near(52.0, 4.0)
+  tab.cancel_touch()
+  expect tab.count(css(".held")) == 0
+}
+
+test "on a phone, nothing on top of the stage overlaps, whichever way up it is" {
+  (width, height) = each((360, 640), (390, 800), (800, 370))
+  tab = on_a_phone(width, height)
+  boxes = tab.bounding_boxes(css(".readout, .pad, .toolbar, .ringmaster span"))
+  expect boxes.size == 9
+  for i, box in boxes {
+    expect box.x >= 0.0 and box.x + box.width <= F64(width) and box.y + box.height <= F64(height)
+    expect not boxes[..i].any(other => other.overlaps(box))
+  }
+}

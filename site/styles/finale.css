@@ -46,6 +46,13 @@
   .theater:has(.lights-down) { --stage-height: min(46%, 100vw); }
 }
 
+/* Where the review has to scroll, its details go last so that the buttons are in view. */
+@media (max-width: 600px), (max-height: 560px) {
+  .review :is(.dots, .tally, .notices) { order: 1; }
+  .score strong { font-size: 2.2rem; }
+  .afterward button { padding-inline: 0.3rem; font-size: 0.9rem; }
+}
+
 @media (prefers-reduced-motion: reduce) {
   .stage > .pattern, .stretch, .rosette, .spark path { animation: none; }
 }

@@ -13,6 +13,7 @@
   max-height: calc(100% - 1.5rem);
   overflow-y: auto;
   display: grid;
+  grid-auto-rows: max-content;
   gap: 0.7rem;
   padding: 1.6rem 1.7rem 1.4rem;
   border: 2px solid #d9a441;
@@ -45,6 +46,7 @@
 .interval { width: min(21rem, 90vw); border: 2px solid #d9a441; background: #190c24; color: var(--cream); text-align: center; }
 .interval[open] { display: grid; gap: 0.6rem; }
 .interval h2 { margin: 0; font: 700 2.2rem var(--font-heading); }
+.interval button:not([class]) { background: #3a2150; }
 .interval > * { margin: 0; }
 
 @media (max-aspect-ratio: 1) {

@@ -56,8 +56,12 @@ view Diagram(route: Literal, tone: Literal) {
 }
 
 pub view Instructions() {
-  <p class="instructions">
+  <p class="instructions for-keys">
     "Lead her with the pointer, or carve with " <kbd>"←"</kbd> " " <kbd>"→"</kbd>
-    ". Hold the mouse button or " <kbd>"Space"</kbd> " to hook."
+    <br/>
+    "Hold the mouse button or " <kbd>"Space"</kbd> " to hook"
+  </p>
+  <p class="instructions for-touch">
+    "Lead her with a finger, or use the buttons below the stage."
   </p>
 }
