@@ -63,7 +63,7 @@ test "plates that are left alone wobble and break, and the tally still comes to 
   expect tab.is_visible("Crash! That's 3 plates broken.")
 }
 
-test "nothing moves in the interval, and the act goes on from where it was" {
+test "nothing moves in the interval, and the act eases on from where it was" {
   key = each("p", "escape")
   tab = on_stage()
   wait(1s)
@@ -73,9 +73,11 @@ test "nothing moves in the interval, and the act goes on from where it was" {
   expect tab.is_visible("Interval") and place_of(tab, ".skater") == paused_at
 
   tab.press(key)
-  wait(200ms)
+  wait(1s)
   expect not tab.is_visible("Interval")
-  expect 20.0 < (place_of(tab, ".skater") - paused_at).length() < 60.0
+
+  // That second is 0.6 s of the act, in which she speeds up from 2.2 to 2.6 m/s.
+  expect (place_of(tab, ".skater") - paused_at).length().is_near(144.0, 8.0)
 }
 
 test "leaving the window pauses the act, and lets go of the keys" {
@@ -154,4 +156,31 @@ test "her trail runs back from her skates to where she began" {
   trail = helpers.numbers_in(helpers.attribute(tab, ".trail path:first-child", "d"))
   expect trail[0].is_near(place_of(tab, ".skater").x, 0.1)
   expect trail[trail.size - 2].is_near(-420.0, 6.0) and trail[trail.size - 1] == 260.0
+}
+
+test "with reduced motion the title is still, and an act plays as usual" {
+  tab = open_muted()
+  tab.set_reduced_motion(true)
+  tab.reload()
+  start = place_of(tab, ".skater")
+  wait(1s)
+  expect place_of(tab, ".skater") == start
+  tab.click("Take the stage")
+  wait(1s)
+  expect place_of(tab, ".skater").x > -300.0
+}
+
+test "an act plays at the same speed on any screen" {
+  tab = open_muted()
+  tab.set_frame_rate(each(30, 60, 144))
+  tab.click("Take the stage")
+  wait(2s)
+
+  // She starts at -420, and averages 2.19 m/s.
+  expect place_of(tab, ".skater").x.is_near(18.0, 12.0)
+}
+
+test "clicking about at random breaks nothing" {
+  tab = open_muted()
+  tab.run_random_steps(60)
 }

@@ -12,6 +12,10 @@ const tick_ms = 1000.0 / F64(ticks_per_second)
 // A frame that's later than this slows the act down, so that it never jumps ahead of the player.
 const longest_frame_ms = 100.0
 
+// After an interval, time starts slowly and picks up, so that the player can find her again.
+const resuming_pace = 0.2
+const pace_gained_per_ms = 0.0008
+
 // The act behind the title is joined part way through, when there's more to see.
 const warm_up_ticks = 40 * ticks_per_second
 
@@ -44,6 +48,10 @@ pub live remark = if @act.ticks < @remark_until_tick { @last_remark } else { "" 
 
 // The time that has passed since the last tick.
 var spare_ms = 0.0
+var pace = 1.0
+
+// Someone who has asked for less motion gets a still picture behind the title.
+var prefers_stillness = Window.matches_media("(prefers-reduced-motion: reduce)")
 
 // Frames fall between ticks, so she's drawn a little way into her next stride.
 pub live drawn_skater = Skater {
@@ -85,7 +93,9 @@ pub fn pause() {
 }
 
 pub fn resume() {
-  if @phase == :paused { @phase = :skating }
+  if @phase != :paused { return }
+  @pace = resuming_pace
+  @phase = :skating
 }
 
 // A player who has gone to another window can't steer, and a key that's let go there is never
@@ -98,20 +108,25 @@ task pause_when_away {
 }
 
 task run_clock {
-  run while @phase is :title | :skating
+  run while @phase == :skating or (@phase == :title and not @prefers_stillness)
 
   var last_frame = await Window.next_frame()
   loop {
     now = await Window.next_frame()
-    @spare_ms += min(now - last_frame, longest_frame_ms)
+    let_time_pass(min(now - last_frame, longest_frame_ms))
     last_frame = now
-    while @spare_ms >= tick_ms and not @act.is_over() {
-      @spare_ms -= tick_ms
-      tick()
-    }
-
-    if @act.is_over() { bring_down_curtain() }
   }
+}
+
+fn let_time_pass(ms: F64) {
+  @spare_ms += ms * @pace
+  @pace = min(@pace + ms * pace_gained_per_ms, 1.0)
+  while @spare_ms >= tick_ms and not @act.is_over() {
+    @spare_ms -= tick_ms
+    tick()
+  }
+
+  if @act.is_over() { bring_down_curtain() }
 }
 
 fn bring_down_curtain() {
