@@ -4,6 +4,7 @@ import icons { Icon }
 import widgets/shortcuts
 import widgets/tooltips
 import ./controls
+import ./reactions
 import ./show
 import ./sound
 import ./views/finale { Finale }
@@ -39,7 +40,7 @@ view Page() {
     <Stage/>
     match show.phase {
       :title => <Title/>
-      :skating | :paused => <Readouts act={show.act} remark={show.remark}/>
+      :skating | :paused => <Readouts act={show.act} remark={reactions.remark}/>
       :finale => <Finale act={show.act}/>
     }
     if show.is_steering { <Pads/> }
@@ -83,12 +84,12 @@ view Stage() {
     on.pointerup={controls.release_stage(event)}
     on.pointercancel={controls.release_stage(event)}
   >
-    <Tent is_cheering={show.highlights.any(highlight => highlight.event is :closed_figure(_))}/>
+    <Tent is_cheering={reactions.is_cheering}/>
     if show.phase != :finale {
       <Scene
         act={show.act}
         skater={show.drawn_skater}
-        highlights={show.highlights}
+        highlights={reactions.highlights}
         target={if show.is_steering { controls.target } else { none }}
       />
     }

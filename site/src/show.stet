@@ -1,8 +1,8 @@
 // The show that's on the page, and the clock that drives it.
 import ./controls
+import ./reactions
 import ./records
-import ./rules/act { Act, Bill, Event }
-import ./rules/commentary
+import ./rules/act { Act, Bill }
 import ./rules/skater { Skater, ticks_per_second }
 import ./rules/understudy
 import ./sound
@@ -19,12 +19,6 @@ const pace_gained_per_ms = 0.0008
 // The act behind the title is joined part way through, when there's more to see.
 const warm_up_ticks = 40 * ticks_per_second
 
-const highlight_ticks = 3 * ticks_per_second / 2
-const remark_ticks = 4 * ticks_per_second
-
-// Something that happened a moment ago, and is still being drawn.
-pub data Highlight { key id: Int, event: Event, until_tick: Int }
-
 pub type Phase = title | skating | paused | finale
 
 pub var phase = Phase.title
@@ -38,13 +32,6 @@ pub var is_watching = true
 pub var is_record = false
 
 pub live is_steering = @phase == :skating and not @is_watching
-
-pub var highlights = List<Highlight>()
-var highlights_made = 0
-
-var last_remark = ""
-var remark_until_tick = 0
-pub live remark = if @act.ticks < @remark_until_tick { @last_remark } else { "" }
 
 // The time that has passed since the last tick.
 var spare_ms = 0.0
@@ -73,15 +60,15 @@ pub fn choose(chosen: Bill) { @bill = chosen }
 pub fn begin(is_understudy: Bool) {
   controls.release_all()
   @act = Act(@bill, new_seed())
-  @highlights.clear()
+  reactions.start_over()
   @is_watching = is_understudy
-  say(commentary.welcome, ticks: 3 * remark_ticks)
+  @pace = 1.0
   @phase = :skating
 }
 
 pub fn return_to_title() {
   @act = warmed_up_act()
-  @highlights.clear()
+  reactions.start_over()
   @is_watching = true
   @phase = :title
 }
@@ -131,7 +118,7 @@ fn let_time_pass(ms: F64) {
 
 fn bring_down_curtain() {
   @spare_ms = 0.0
-  @highlights.clear()
+  reactions.start_over()
   @is_record = not @is_watching and records.submit(@act.bill, @act.applause())
   if @phase == :title {
     @act = warmed_up_act()
@@ -143,24 +130,8 @@ fn bring_down_curtain() {
 
 fn tick() {
   steering = if @is_watching { understudy.steering(@act) } else { controls.steering(@act.skater) }
-  for event in take @act.advance(steering) { announce(event) }
-  now = @act.ticks
-  @highlights.retain(highlight => highlight.until_tick > now)
-}
-
-fn announce(event: Event) {
-  @highlights_made += 1
-  @highlights.push(Highlight {
-    id: @highlights_made,
-    event,
-    until_tick: @act.ticks + highlight_ticks,
-  })
-
-  if commentary.remark(event, @act) is some(words) { say(words) }
-  if @phase != :title { sound.play(event, @act) }
-}
-
-fn say(words: Str, ticks: Int = remark_ticks) {
-  @last_remark = words
-  @remark_until_tick = @act.ticks + ticks
+  events = @act.advance(steering)
+  reactions.follow(events, @act)
+  if @phase == :title { return }
+  for event in events { sound.play(event, @act) }
 }

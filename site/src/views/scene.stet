@@ -1,9 +1,9 @@
 // Everything on the stage that moves.
+import ../reactions { Highlight }
 import ../rules/act { Act }
 import ../rules/plate { Plate }
 import ../rules/skater { Skater }
 import ../rules/stage { Point }
-import ../show { Highlight }
 import ./camera
 import ./flourishes { Flourish, Shards }
 import ./performers { AssistantFigure, SkaterFigure, Spotlight, Trail }
