@@ -111,6 +111,7 @@ test "going with the arrows fills a plate, stars it and costs her speed" {
   expect text_of(tab, ".verdict text") == "+{lacking}%" and gauge_of(tab, ring) == 100.0
   expect text_of(tab, ".readout strong") == "10 | ★ 1 of 3 | 2.3 m/s"
   expect tab.count(css(".star")) == 1
+  expect helpers.attribute(tab, ".figure .bar i", "style").contains("33%")
   expect tab.is_visible("That's it! Star every plate to close a figure.")
 }
 

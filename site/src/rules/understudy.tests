@@ -20,3 +20,15 @@ test "every bill can be won, by steering alone" {
 test "an act that nobody steers still ends, with most of its plates broken" {
   expect idled(:evening, 1).plates.broken.size > 10
 }
+
+test "no pole goes up on top of her, though she's often near its mark" {
+  var show = Act(:gala, each(0..4))
+  while not show.is_over() {
+    for event in show.advance(steering(show)) {
+      :raised(plate) = event else continue
+
+      // Her position is rounded to a centimeter before the rule sees it.
+      expect (plate.spot.point() - show.skater.position).length() > 129.0
+    }
+  }
+}

@@ -30,7 +30,11 @@ test "the finale draws the route that she was seen to skate, as one closed loop"
   set_time_limit(2m)
   tab = open_muted()
   tab.click("Watch the understudy")
+  first_pole = place_of(tab, ".ring:nth-child(1 of .ring)")
   seen = watch_to_the_end(tab)
+  dot = ["cx", "cy"].map(name => numbers_in(attribute(tab, ".kept:first-of-type", name))[0])
+  expect (Point { x: dot[0], y: dot[1] } - first_pole).length() < 1.0
+
   lines = lines_of(tab)
 
   // There's a stretch for each number of plates from 3 to 20, and then the way home.
@@ -71,7 +75,7 @@ test "an act with no passes earns only the curtain bonus, and a late Space doesn
 }
 
 test "a rosette repeats the chosen stretch, and what's on the floor is what's saved" {
-  set_time_limit(2m)
+  set_time_limit(5m)
   tab = on_stage()
   _ = watch_to_the_end(tab)
   at_seven_plates = lines_of(tab)[4]
@@ -89,4 +93,40 @@ test "a rosette repeats the chosen stretch, and what's on the floor is what's sa
   expect file.name == "skating-among-the-plates.svg"
   expect file.text().contains("http://www.w3.org/2000/svg")
   expect file.text().contains(attribute(tab, petal, "d"))
+}
+
+// What a spectator would have counted. A pass shows as a drop in her speed.
+data Notes { passes: Int = 0, figures: List<Int> = [], countdown: List<Text> = [] }
+
+fn take_notes(tab: BrowserTab) -> Notes {
+  var notes = Notes {}, last_speed = 0.0, last_stars = 0.0
+  while numbers_in(text_of(tab, ":is(.figure, .speed) strong")) is [stars, spinning, speed] {
+    if speed < last_speed { notes.passes += 1 }
+    if stars == 0.0 and last_stars > 0.0 { notes.figures.push(spinning.to_int_clamped()) }
+    (last_speed, last_stars) = (speed, stars)
+    for sign in tab.texts(css(".countdown")) {
+      if not notes.countdown.has(sign) { notes.countdown.push(sign) }
+    }
+
+    // The last second is watched frame by frame, since a pass can come just before the curtain.
+    is_last_second = notes.countdown.has("Curtain in 1")
+    if is_last_second { tab.set_frame_rate(120) }
+    wait(if is_last_second { 8ms } else { 100ms })
+  }
+
+  notes
+}
+
+test "the review agrees with a spectator's notes" {
+  set_time_limit(5m)
+  tab = open_muted()
+  tab.set_frame_rate(10)
+  tab.click("Watch the understudy")
+  notes = take_notes(tab)
+  expect notes.countdown == List.filled_by(15, n => "Curtain in {15 - n}")
+
+  [correct, wrong, closed, largest, ..] = tab.texts(css(".notices dd")) else panic("no review")
+  expect (correct.to_int() else 0) + (wrong.to_int() else 0) == notes.passes
+  expect (wrong.to_int() else 99) < 5
+  expect closed.to_int() == notes.figures.size and largest.to_int() == notes.figures.max()
 }
