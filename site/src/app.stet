@@ -30,7 +30,7 @@ fn press_key(event: KeyEvent) {
   if event.repeat { return }
   shortcut = @listener.press(event, commands) else return
   match shortcut {
-    :pause => show.pause()
+    :pause => if show.phase == :paused { show.resume() } else { show.pause() }
     :mute => sound.toggle_mute()
   }
 }
@@ -45,7 +45,8 @@ view Page() {
     }
     if show.is_steering { <Pads/> }
     <Toolbar/>
-    if show.phase == :paused { <Interval/> }
+    // A key that's pressed in a dialog never reaches the handler above.
+    if show.phase == :paused { <Interval on.keydown={press_key(event)}/> }
     <tooltips.Tooltips/>
   </main>
 }

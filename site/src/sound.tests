@@ -23,3 +23,11 @@ test "a real browser plays chimes and a fanfare without complaint" {
   expect test_tabs.becomes_true(20s, () => tab.count(css(".cheering")) == 1)
   expect tab.browser_messages().is_empty()
 }
+
+test "the mute key works in the interval too" {
+  tab = open_tab("/")
+  tab.click("Take the stage")
+  tab.press("p")
+  tab.press("m")
+  expect tab.is_visible("Interval") and tab.stored(:local, "is_muted") == "true"
+}

@@ -3,14 +3,8 @@ import widgets/dialog
 import ../show
 import ./title { Instructions }
 
-pub view Interval() {
-  // A key that's pressed in a dialog never reaches the page's shortcuts.
-  <dialog.Dialog
-    class="interval"
-    aria-labelledby="interval"
-    on.close={show.resume()}
-    on.keydown={if event.key == "p" and not event.repeat { show.resume() }}
-  >
+pub view Interval(...dialog) {
+  <dialog.Dialog class="interval" aria-labelledby="interval" on.close={show.resume()} ...>
     <h2 id="interval">"Interval"</h2>
     <p>"Every plate is holding its breath."</p>
     <button class="primary" autofocus on.click={show.resume()}>"Skate on"</button>
