@@ -35,7 +35,7 @@ Skate through the ring round a pole, the way that its arrows point. The ring's e
 
 ### Only tested
 - She never stops, stays on the stage, and slips past a pole that she's aimed at. A hook turns her more tightly than carving does, and all its laps are one pass.
-- The assistant's spiral has room for all twenty, and the understudy can keep all twenty up on each bill.
+- The assistant's spiral has room for all twenty, and on a sample stage the understudy keeps them all up on each bill.
 - The finale's line is the route that she was seen to skate. A thin white curve, which she didn't skate, joins its end to its start.
 - What the page shows: the tally, gauges, arrows, applause, countdown and review. Also the keys, pointer, touch, pausing, saved scores and phone layouts.
 

@@ -16,19 +16,19 @@ pub table Side | clockwise: F64 {
 
 // How much spin a plate gains or loses for each unit of speed that a pass costs her.
 pub const gain_rate = 80
-pub const loss_rate = 40
+const loss_rate = 40
 
 // A pass costs her a third of the speed that she can spare, whichever side it's on.
 pub fn toll(speed: Speed) -> Int {
-  claim 3 * result <= speed - slowest < 3 * (result + 1)
+  claim 3 * result <= speed - 1000 < 3 * (result + 1)
   claim 0 <= result and speed - result >= slowest
 
   (speed - slowest) / 3
 }
 
 pub fn spin_after(spin: Spin, is_correct: Bool, speed: Speed) -> Spin {
-  claim if is_correct { result == min(spin + toll(speed) * gain_rate, full_spin) }
-  claim if not is_correct { result == max(spin - toll(speed) * loss_rate, 0) }
+  claim if is_correct { result == min(spin + toll(speed) * 80, 100_000) }
+  claim if not is_correct { result == max(spin - toll(speed) * 40, 0) }
 
   // A correct pass never harms a plate, and a wrong one never helps it.
   claim if is_correct { result >= spin } else { result <= spin }

@@ -75,8 +75,12 @@ pub fn Plates.meet(edit self, index: Int, sighting: Sighting, edit speed: Speed)
 
   spec was = (old @spinning)[index]
   claim (result is not none) == (sighting is :alongside(_) and not was.is_counted)
+  claim @spinning[index].is_counted == (sighting != :far and (was.is_counted or result is not none))
   claim if result is some(counted) {
-    counted.plate == @spinning[index] and counted.plate.is_counted
+    counted.plate == @spinning[index]
+      and counted.is_correct == (sighting == :alongside(was.side))
+      and counted.plate.spin == pass.spin_after(was.spin, counted.is_correct, old speed)
+      and speed == old speed - pass.toll(old speed)
   } else {
     @spinning[index].spin == was.spin and speed == old speed
   }
