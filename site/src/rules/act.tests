@@ -1,4 +1,5 @@
 import ./pass { Side }
+import ./understudy
 
 // An act with one plate in the middle, and the skater 1.5 m to its left, heading past it at 3 m/s.
 fn run_up(side: Side, miss: F64) -> Act {
@@ -116,4 +117,45 @@ test "in any act, she keeps moving, and a visit to a pole counts once" (
       expect act.is_over() or (act.skater.position - before).length() > 1.0
     }
   }
+}
+
+const three_minutes = 3 * 60 * 60
+
+fn led_to(act: Act, pointer: Point) -> Steering {
+  Steering { turn: act.skater.turn_toward(pointer) }
+}
+
+// The pointer keeps a little ahead of her, on a circle of 110 cm.
+fn led_round(act: Act, middle: Point) -> Steering {
+  angle = stage.angle_of(act.skater.position - middle) + 0.5
+  led_to(act, middle + stage.direction(angle) * 110.0)
+}
+
+// Where the assistant will take his first pole.
+fn first_place(act: Act) -> Spot {
+  act.assistant.free_mark(act.plates)?.spot else panic("there's no room")
+}
+
+fn play_until(edit act: Act, tick: Int, steer: fn(Act) -> Steering) {
+  for _ in act.ticks..tick { _ = act.advance(steer(act)) }
+}
+
+test "with the pointer resting in the middle, the act is over by 3:00" (bill: Bill, seed: Int) {
+  var act = Act(bill, seed)
+  play_until(edit act, three_minutes, now => led_to(now, Point.zero()))
+  expect act.is_over()
+}
+
+test "with the left key held from 0:20, the act is over by 3:00" {
+  var act = Act(:evening, each(0..20))
+  play_until(edit act, 20 * 60, understudy.steering)
+  play_until(edit act, three_minutes, _ => Steering { turn: -1.0 })
+  expect act.is_over()
+}
+
+test "when she's led round the assistant's first place, the act is over by 3:00" {
+  var act = Act(:evening, each(0..20))
+  place = first_place(act).point()
+  play_until(edit act, three_minutes, now => led_round(now, place))
+  expect act.is_over()
 }
