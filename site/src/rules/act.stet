@@ -39,6 +39,8 @@ pub type Act {
   pub readonly wrong_passes: Int = 0,
   drumroll_left: Int = drumroll_ticks,
 }
+  // However she's steered, an act is over within three minutes of skating.
+  claim @ticks < 3 * 60 * 60 or @is_over()
 
 pub fn Act.new(bill: Bill, seed: Int) -> Act {
   assistant = Assistant(seed)
@@ -70,6 +72,9 @@ pub fn Act.applause(self) -> Int { @figures.applause + @ovation() }
 
 // Plays one tick, and returns what happened in it.
 pub fn Act.advance(edit self, steering: Steering) -> List<Event> {
+  claim terminates
+  claim if old @is_over() { identical(self, old self) } else { @ticks == old @ticks + 1 }
+
   var events = List<Event>()
   if @is_over() { return events }
   @ticks += 1
