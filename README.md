@@ -1,6 +1,6 @@
 # Skating Among the Plates
 
-A plate spinner on roller skates has twenty plates to keep turning, and no brakes. Each pass trades some of her speed for a plate's spin. An act lasts about two minutes, and the finale draws her route on the floor as a loop, which you can turn into a rosette and save.
+A plate spinner on roller skates has twenty plates to keep turning, and no brakes. Each pass trades some of her speed for a plate's spin. An act lasts about two minutes, and never more than three. The finale draws her route on the floor as a loop, which you can turn into a rosette and save.
 
 It's a web page of HTML and SVG, written in Stet. Stet's pages are experimental, and this one has only been tried in Chromium.
 
@@ -20,7 +20,7 @@ Skate through the ring round a pole, the way that its arrows point. The ring's e
 | Mute | The speaker button | M | The speaker button |
 
 - **Figures.** A correct pass stars a plate, for 10 applause, and a wrong one takes the star and its applause back. When every spinning plate has a star, the figure closes for 20 more a plate, and a new one begins. New poles go up in an outward spiral, so the figures have to grow.
-- **The curtain** falls 15 seconds after the last plate goes up. Each plate that's still spinning earns 100.
+- **The curtain** falls 15 seconds after the last plate goes up, or after 3 minutes of skating, whichever comes first. Pauses don't count, and a sign counts down the last 15 seconds. It falls at once if no plate is spinning or waiting. Each plate that's still spinning earns 100, and one that never went up stays waiting and earns nothing.
 - **Three bills** differ in her top speed, and in how fast the plates run down. The browser keeps your best for each. You can also watch the understudy, whose score isn't kept.
 - Leaving the window pauses your act, and time picks up gently when you go on.
 
@@ -31,6 +31,7 @@ Skate through the ring round a pole, the way that its arrows point. The ring's e
 - **The side and speed of a pass decide what it does.** It costs a third of her speed above 1 m/s. On the correct side, the plate gains 80% of full spin for each m/s that she paid, and on the wrong side it loses 40%, within the limits of full and none. So a correct pass never harms a plate, a wrong one never helps it, and a faster one never does less.
 - **Each pass counts once.** A pass counts when she's first reported alongside a pole. No other counts there until she's been reported far from it, and the pass touches no other plate. Working out where she is, and which side she's on, is only tested.
 - **Poles go up only where there's skating room.** Standing poles are always at least 148 cm apart and 92 cm from the rim, which leaves a 36 cm lane outside every ring. A pole is also refused within 130 cm of where the skater is said to be, and a waiting plate is refused for no other reason. That the act gives her true position is only tested.
+- **However she's steered, an act is over within 3 minutes of skating.** It ends sooner only if 15 seconds have gone by since the last plate went up, or all twenty are broken. The countdown gives the last 15 seconds before the curtain is due, and never jumps back up. This is proved in ticks. That the page plays sixty a second, none in a pause, and then shows the finale, is only tested.
 - **A figure closes exactly when every spinning plate is in it,** provided that there's at least one.
 
 ### Only tested

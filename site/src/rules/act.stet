@@ -15,6 +15,9 @@ const ticks_per_route_point = 2
 // Once the last plate is up, she has to keep them going for this long.
 const drumroll_ticks = 15 * ticks_per_second
 
+// She can keep the assistant from putting plates up, so the curtain doesn't wait past this.
+const longest_act_ticks = 3 * 60 * ticks_per_second
+
 // `drag` is the spin that each plate loses in a tick.
 pub table Bill | title: Str     | difficulty: Str | top_speed: Speed | drag: u16 {
   matinee      | "Matinée"      | "A gentle pace" | 2500             | 17
@@ -37,10 +40,14 @@ pub type Act {
   pub readonly ticks: Int = 0,
   pub readonly correct_passes: Int = 0,
   pub readonly wrong_passes: Int = 0,
-  drumroll_left: Int = drumroll_ticks,
+  curtain_tick: Int = longest_act_ticks,
 }
   // However she's steered, an act is over within three minutes of skating.
   claim @ticks < 3 * 60 * 60 or @is_over()
+
+  // The curtain is due at 3:00 until the last plate is up, and no tick is played after it.
+  claim 0 <= @ticks <= @curtain_tick <= 3 * 60 * 60
+  claim @plates.waiting == 0 or @curtain_tick == 3 * 60 * 60
 
 pub fn Act.new(bill: Bill, seed: Int) -> Act {
   assistant = Assistant(seed)
@@ -55,12 +62,18 @@ pub fn Act.new(bill: Bill, seed: Int) -> Act {
 }
 
 pub fn Act.is_over(self) -> Bool {
-  @plates.waiting == 0 and (@drumroll_left == 0 or @plates.spinning.is_empty())
+  claim result == (@ticks == @curtain_tick or @plates.broken.size == 20)
+
+  @ticks >= @curtain_tick or (@plates.waiting == 0 and @plates.spinning.is_empty())
 }
 
-// The seconds until the curtain, rounded up. It's none until the last plate is up.
+// The seconds until the curtain, rounded up. It's none until the last fifteen.
 pub fn Act.countdown(self) -> Int? {
-  if @plates.waiting == 0 { @drumroll_left.ceil_div(ticks_per_second) } else { none }
+  claim (result is none) == (@curtain_tick - @ticks > 15 * 60)
+  claim if result is some(seconds) { (seconds - 1) * 60 < @curtain_tick - @ticks <= seconds * 60 }
+
+  ticks_left = @curtain_tick - @ticks
+  if ticks_left <= drumroll_ticks { ticks_left.ceil_div(ticks_per_second) } else { none }
 }
 
 // The applause at the curtain, for the plates that are still spinning.
@@ -74,11 +87,18 @@ pub fn Act.applause(self) -> Int { @figures.applause + @ovation() }
 pub fn Act.advance(edit self, steering: Steering) -> List<Event> {
   claim terminates
   claim if old @is_over() { identical(self, old self) } else { @ticks == old @ticks + 1 }
+  claim if old @plates.waiting > 0 and @plates.waiting == 0 {
+    @curtain_tick == min(@ticks + 15 * 60, 3 * 60 * 60)
+  } else {
+    @curtain_tick == old @curtain_tick
+  }
+
+  // Once the countdown is showing, it never goes away or jumps back up.
+  claim if old @countdown() is some(was) { @countdown() is some(now) and was - 1 <= now <= was }
 
   var events = List<Event>()
   if @is_over() { return events }
   @ticks += 1
-  if @plates.waiting == 0 { @drumroll_left -= 1 }
 
   @move_skater(steering)
   @count_passes(edit events)
@@ -87,6 +107,7 @@ pub fn Act.advance(edit self, steering: Steering) -> List<Event> {
   if @figures.close(@plates.spinning) { events.push(:closed_figure(@plates.spinning.size)) }
   if @assistant.advance(edit @plates, Spot.nearest(@skater.position)) {
     if @plates.spinning.last() is some(newest) { events.push(:raised(newest)) }
+    if @plates.waiting == 0 { @curtain_tick = min(@curtain_tick, @ticks + drumroll_ticks) }
   }
 
   if @ticks % ticks_per_route_point == 0 { @route.record(@skater.position, @plates.raised()) }

@@ -159,3 +159,63 @@ test "when she's led round the assistant's first place, the act is over by 3:00"
   play_until(edit act, three_minutes, now => led_round(now, place))
   expect act.is_over()
 }
+
+// An act at `tick` with one new plate up in the middle, `waiting` to come, and the rest broken.
+fn late_act(tick: Int, waiting: Int) -> Act {
+  skater = Skater { position: Point { x: -420.0, y: 0.0 }, heading: 0.0, speed: 3000 }
+  var plates = Plates()
+  while plates.waiting > waiting {
+    for _ in 0..2 { plates.slow_down(60_000) }
+    _ = plates.drop_stopped()
+    expect plates.raise(Spot { x: 0, y: 0 }, :left, Spot.nearest(skater.position))
+  }
+
+  route = Route(skater.position, plates.raised())
+  Act { bill: :evening, plates, skater, assistant: Assistant(1), route, ticks: tick }
+}
+
+// She circles out of everyone's way, and the assistant never gets to the end of his rest.
+fn stall_until(edit act: Act, tick: Int) {
+  while act.ticks < tick and not act.is_over() {
+    act.assistant = Assistant(1)
+    _ = act.advance(Steering { turn: 1.0 })
+  }
+}
+
+test "with four plates waiting, the countdown starts at 2:45, and they earn nothing" {
+  var act = late_act(165 * 60 - 1, 4)
+  expect act.countdown() is none
+  stall_until(edit act, 165 * 60)
+  expect act.countdown() == 15
+  stall_until(edit act, three_minutes - 1)
+  expect act.countdown() == 1 and not act.is_over() and act.ovation() == 0
+  stall_until(edit act, three_minutes)
+  expect act.is_over() and act.ovation() == 100 and act.applause() == 100
+  expect (act.plates.spinning.size, act.plates.waiting, act.plates.broken.size) == (1, 4, 15)
+}
+
+test "a last plate that goes up at 2:50 doesn't put the curtain back" {
+  var act = late_act(160 * 60, 1)
+  stall_until(edit act, 170 * 60 - 1)
+
+  // He's one tick from putting it up.
+  var ready = Assistant(1), trial = copy act.plates
+  while not ready.advance(edit trial, Spot.nearest(act.skater.position)) { act.assistant = ready }
+  _ = act.advance(Steering { turn: 1.0 })
+  expect act.plates.waiting == 0
+
+  for seconds in reverse 1..=10 {
+    expect act.countdown() == seconds and not act.is_over()
+    _ = play(edit act, 60, steering: Steering { turn: 1.0 })
+  }
+
+  expect act.is_over() and act.ticks == three_minutes
+}
+
+test "the act ends early once no plate is spinning or waiting, and not while one waits" {
+  waiting = each(0, 1)
+  var act = late_act(60 * 60, waiting)
+  for _ in 0..2 { act.plates.slow_down(60_000) }
+  _ = play(edit act, 1)
+  expect act.plates.spinning.is_empty() and act.is_over() == (waiting == 0)
+}

@@ -17,6 +17,14 @@ test "every bill can be won, by steering alone" {
   expect show.plates.spinning.size == 20 and show.figures.largest == 20
 }
 
+test "her curtain falls fifteen seconds after the last plate, a little past two minutes" {
+  var show = Act(each(Bill.matinee, Bill.evening, Bill.gala), 1)
+  while show.plates.waiting > 0 and not show.is_over() { _ = show.advance(steering(show)) }
+  last_plate = show.ticks
+  while not show.is_over() { _ = show.advance(steering(show)) }
+  expect show.ticks == last_plate + 15 * 60 and 120 * 60 < show.ticks < 135 * 60
+}
+
 test "an act that nobody steers still ends, with most of its plates broken" {
   expect idled(:evening, 1).plates.broken.size > 10
 }

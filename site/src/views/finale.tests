@@ -1,5 +1,5 @@
 import test_tabs { BrowserTab, css, wait }
-import ../helpers { attribute, numbers_in, on_stage, open_muted, place_of, text_of }
+import ../helpers { SameStage, attribute, numbers_in, on_stage, open_muted, place_of, text_of }
 import ../rules/stage { Point }
 
 with test_tabs
@@ -129,4 +129,28 @@ test "the review agrees with a spectator's notes" {
   expect (correct.to_int() else 0) + (wrong.to_int() else 0) == notes.passes
   expect (wrong.to_int() else 99) < 5
   expect closed.to_int() == notes.figures.size and largest.to_int() == notes.figures.max()
+}
+
+fn review_after_pause(pause: Duration?) -> Text {
+  tab = open_muted()
+  tab.set_frame_rate(10)
+  tab.click("Watch the understudy")
+  wait(30s)
+  if pause is some(time) {
+    tab.click("Pause")
+    wait(time)
+    tab.click("Skate on")
+    wait(2s)
+    expect tab.count(css(".readout")) > 0 and tab.count(css(".countdown")) == 0
+  }
+
+  _ = watch_to_the_end(tab)
+  review = text_of(tab, ".review")
+  tab.close()
+  review
+}
+
+test "five minutes' pause brings the curtain no nearer" with Random = SameStage { seed: 1 } {
+  set_time_limit(5m)
+  expect review_after_pause(5m) == review_after_pause(none)
 }
