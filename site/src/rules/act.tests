@@ -136,6 +136,13 @@ fn first_place(act: Act) -> Spot {
   act.assistant.free_mark(act.plates)?.spot else panic("there's no room")
 }
 
+// The place that he's standing beside with a pole, if he is.
+fn place_of_wait(act: Act) -> Spot? {
+  :carrying(mark) = act.assistant.errand else return none
+  is_beside = (mark.spot.point() - act.assistant.position).length() < 30.0
+  if is_beside and not act.assistant.is_walking { mark.spot } else { none }
+}
+
 fn play_until(edit act: Act, tick: Int, steer: fn(Act) -> Steering) {
   for _ in act.ticks..tick { _ = act.advance(steer(act)) }
 }
@@ -146,6 +153,20 @@ test "with the pointer resting in the middle, the act is over by 3:00" (bill: Bi
   expect act.is_over()
 }
 
+test "with the pointer resting in the middle, a plate goes up at least every 20 seconds" (
+  bill: Bill,
+  seed: Int,
+) {
+  var act = Act(bill, seed), last_raised = 0
+  while act.plates.waiting > 0 and not act.is_over() {
+    if act.advance(led_to(act, Point.zero())).any(event => event is :raised(_)) {
+      last_raised = act.ticks
+    }
+
+    expect act.ticks - last_raised < 20 * 60
+  }
+}
+
 test "with the left key held from 0:20, the act is over by 3:00" {
   var act = Act(:evening, each(0..20))
   play_until(edit act, 20 * 60, understudy.steering)
@@ -153,11 +174,23 @@ test "with the left key held from 0:20, the act is over by 3:00" {
   expect act.is_over()
 }
 
-test "when she's led round the assistant's first place, the act is over by 3:00" {
+test "led round the assistant's first place, she has a fourth plate by 0:20, and ends by 3:00" {
   var act = Act(:evening, each(0..20))
   place = first_place(act).point()
+  play_until(edit act, 20 * 60, now => led_round(now, place))
+  expect act.plates.raised() >= 4
   play_until(edit act, three_minutes, now => led_round(now, place))
   expect act.is_over()
+}
+
+test "if she skates off after keeping him waiting for two seconds, the pole goes up there" {
+  var act = Act(:evening, each(0..20))
+  place = first_place(act)
+  while place_of_wait(act) is none { _ = act.advance(led_round(act, place.point())) }
+  play_until(edit act, act.ticks + 2 * 60, now => led_round(now, place.point()))
+  expect act.plates.raised() == 3
+  _ = play(edit act, 60)
+  expect act.plates.raised() == 4 and act.plates.spinning.last()?.spot == place
 }
 
 // An act at `tick` with one new plate up in the middle, `waiting` to come, and the rest broken.
