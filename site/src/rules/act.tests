@@ -252,3 +252,49 @@ test "the act ends early once no plate is spinning or waiting, and not while one
   _ = play(edit act, 1)
   expect act.plates.spinning.is_empty() and act.is_over() == (waiting == 0)
 }
+
+// Ways to get in his way, each of which she keeps up for six seconds.
+type Antic = rest_pointer(x: i8, y: i8) | hold_key(is_left: Bool) | hook | hound_him
+
+fn steering_for(antic: Antic, act: Act) -> Steering {
+  match antic {
+    :rest_pointer(x, y) => led_to(act, Point { x: F64(x), y: F64(y) } * 3.0)
+    :hold_key(is_left) => Steering { turn: if is_left { -1.0 } else { 1.0 } }
+    :hook => Steering { wants_hook: true }
+    :hound_him => match act.assistant.errand {
+      :carrying(mark) => led_round(act, mark.spot.point())
+      :resting(_) => led_to(act, Point.zero())
+    }
+  }
+}
+
+// His twenty marks don't crowd each other, so unless nineteen plates are up, a second one has room.
+test "in any act, he waits up to three seconds at a place, and no pole goes up on top of her" (
+  bill: Bill,
+  seed: Int,
+  antics: List<Antic>,
+) {
+  var act = Act(bill, seed), waited = 0
+  routine = antics + [Antic.hound_him]
+  while not act.is_over() {
+    waited_at = place_of_wait(act)
+    for event in act.advance(steering_for(routine[act.ticks / 360 % routine.size], act)) {
+      :raised(plate) = event else continue
+
+      // Her position is rounded to a centimeter before the rule sees it.
+      expect (plate.spot.point() - act.skater.position).length() > 129.0
+      expect waited_at is none or plate.spot == waited_at
+    }
+
+    if place_of_wait(act) is not none {
+      waited += 1
+      expect waited <= 3 * 60 or act.plates.spinning.size == 19
+    } else {
+      // If he's still holding the pole, he has given up on that place.
+      if waited > 0 and act.assistant.errand is :carrying(_) { expect waited >= 3 * 60 }
+      waited = 0
+    }
+  }
+
+  expect act.ticks <= three_minutes
+}
