@@ -20,6 +20,7 @@ Skate through the ring round a pole, the way that its arrows point. The ring's e
 | Mute | The speaker button | M | The speaker button |
 
 - **Figures.** A correct pass stars a plate, for 10 applause, and a wrong one takes the star and its applause back. When every spinning plate has a star, the figure closes for 20 more a plate, and a new one begins. New poles go up in an outward spiral, so the figures have to grow.
+- **The assistant** waits while she's within 130 cm of the place for a pole. After 3 seconds of that, he takes it to the innermost other place on his spiral that has room. If there's no other, he waits until she leaves or one comes free.
 - **The curtain** falls 15 seconds after the last plate goes up, or after 3 minutes of skating, whichever comes first. Pauses don't count, and a sign counts down the last 15 seconds. It falls at once if no plate is spinning or waiting. Each plate that's still spinning earns 100, and one that never went up stays waiting and earns nothing.
 - **Three bills** differ in her top speed, and in how fast the plates run down. The browser keeps your best for each. You can also watch the understudy, whose score isn't kept.
 - Leaving the window pauses your act, and time picks up gently when you go on.
@@ -37,6 +38,7 @@ Skate through the ring round a pole, the way that its arrows point. The ring's e
 ### Only tested
 - She never stops, stays on the stage, and slips past a pole that she's aimed at. A hook turns her more tightly than carving does, and all its laps are one pass.
 - The assistant's spiral has room for all twenty, and on a sample stage the understudy keeps them all up on each bill.
+- The assistant gives a place 3 seconds before he tries another. With the pointer resting in the middle, a plate goes up at least every 20 seconds.
 - The finale's line is the route that she was seen to skate. A thin white curve, which she didn't skate, joins its end to its start.
 - What the page shows: the tally, gauges, arrows, applause, countdown and review. Also the keys, pointer, touch, pausing, saved scores and phone layouts.
 

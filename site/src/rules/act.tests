@@ -138,7 +138,7 @@ fn first_place(act: Act) -> Spot {
 
 // The place that he's standing beside with a pole, if he is.
 fn place_of_wait(act: Act) -> Spot? {
-  :carrying(mark) = act.assistant.errand else return none
+  :carrying(mark, _) = act.assistant.errand else return none
   is_beside = (mark.spot.point() - act.assistant.position).length() < 30.0
   if is_beside and not act.assistant.is_walking { mark.spot } else { none }
 }
@@ -262,7 +262,7 @@ fn steering_for(antic: Antic, act: Act) -> Steering {
     :hold_key(is_left) => Steering { turn: if is_left { -1.0 } else { 1.0 } }
     :hook => Steering { wants_hook: true }
     :hound_him => match act.assistant.errand {
-      :carrying(mark) => led_round(act, mark.spot.point())
+      :carrying(mark, _) => led_round(act, mark.spot.point())
       :resting(_) => led_to(act, Point.zero())
     }
   }
@@ -291,7 +291,7 @@ test "in any act, he waits up to three seconds at a place, and no pole goes up o
       expect waited <= 3 * 60 or act.plates.spinning.size == 19
     } else {
       // If he's still holding the pole, he has given up on that place.
-      if waited > 0 and act.assistant.errand is :carrying(_) { expect waited >= 3 * 60 }
+      if waited > 0 and act.assistant.errand is :carrying(_, _) { expect waited >= 3 * 60 }
       waited = 0
     }
   }

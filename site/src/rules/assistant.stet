@@ -8,6 +8,7 @@ import ./stage { Point, Spot }
 
 const stride = 250.0 / F64(ticks_per_second)
 const rest_ticks = 3 * ticks_per_second
+const patience_ticks = 3 * ticks_per_second
 
 // He rests just off the stage, and stands beside a pole to raise it.
 const resting_radius = F64(stage.radius) + 14.0
@@ -19,7 +20,7 @@ const mark_spacing = 101.0
 // A place for a pole, and the side that its plate will want.
 pub data Mark { spot: Spot, side: Side }
 
-pub type Errand = resting(ticks_left: Int) | carrying(Mark)
+pub type Errand = resting(ticks_left: Int) | carrying(mark: Mark, ticks_waited: Int)
 
 pub type Assistant {
   marks: List<Mark>,
@@ -46,9 +47,9 @@ pub fn Assistant.new(seed: Int) -> Assistant {
 }
 
 // The innermost mark that has room, which may be one where a plate has fallen.
-pub fn Assistant.free_mark(self, set: Plates) -> Mark? {
+pub fn Assistant.free_mark(self, set: Plates, other_than: Spot? = none) -> Mark? {
   if set.waiting == 0 { return none }
-  @marks.first_where(mark => set.has_room_at(mark.spot))
+  @marks.first_where(mark => mark.spot != other_than and set.has_room_at(mark.spot))
 }
 
 // Gets on with his errand for a tick. Returns true if he has just put a plate up.
@@ -59,18 +60,27 @@ pub fn Assistant.advance(edit self, edit set: Plates, skater_spot: Spot) -> Bool
       if ticks_left > 0 {
         @errand = :resting(ticks_left - 1)
       } else if @free_mark(set) is some(mark) {
-        @errand = :carrying(mark)
+        @errand = :carrying(mark, 0)
       }
 
       false
     }
-    :carrying(mark) => {
+    :carrying(mark, ticks_waited) => {
       @walk_to(mark.spot.point() + elbow_room)
+      if @is_walking { return false }
+      if set.raise(mark.spot, mark.side, skater_spot) {
+        @errand = :resting(rest_ticks)
+        return true
+      }
 
-      // If she's in the way, he holds the pole until she has gone by.
-      if @is_walking or not set.raise(mark.spot, mark.side, skater_spot) { return false }
-      @errand = :resting(rest_ticks)
-      true
+      // She's in the way. He holds the pole for her to go by, but she may be circling him.
+      if ticks_waited >= patience_ticks and @free_mark(set, other_than: mark.spot) is some(other) {
+        @errand = :carrying(other, 0)
+      } else {
+        @errand = :carrying(mark, ticks_waited + 1)
+      }
+
+      false
     }
   }
 }

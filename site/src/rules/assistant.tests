@@ -17,13 +17,55 @@ test "there's room for all twenty at once, each farther out than the last" (seed
   expect set.spinning.size == 20 and assistant.free_mark(set) is none
 }
 
-test "he waits for as long as she's on his mark, and no longer" {
-  var assistant = Assistant(1), set = Plates()
+// He has just reached his first mark, and she's on it.
+fn kept_waiting(edit set: Plates) -> (Assistant, Spot) {
+  var assistant = Assistant(1)
   mark = assistant.free_mark(set) else panic("there's no room")
-  work(edit assistant, edit set, mark.spot, 30)
-  expect set.waiting == 20
+  while assistant.position != mark.spot.point() + elbow_room {
+    expect not assistant.advance(edit set, mark.spot)
+  }
+
+  (assistant, mark.spot)
+}
+
+test "he waits while she's on his mark, and no longer, for up to three seconds" {
+  var set = Plates()
+  var (assistant, spot) = kept_waiting(edit set)
+  for _ in 1..each(1, 120, 180) { expect not assistant.advance(edit set, spot) }
   expect assistant.advance(edit set, out_of_the_way)
-  expect set.spinning.map(plate => plate.spot) == [mark.spot]
+  expect set.spinning.map(plate => plate.spot) == [spot]
+}
+
+test "after three seconds he takes the pole to the next mark, even if she then leaves" {
+  var set = Plates()
+  var (assistant, spot) = kept_waiting(edit set)
+  work(edit assistant, edit set, spot, 3)
+  work(edit assistant, edit set, out_of_the_way, 1)
+  expect set.spinning.map(plate => Mark { spot: plate.spot, side: plate.side })
+    == [assistant.marks[1]]
+}
+
+test "with no other place he goes on waiting, until she leaves or a plate falls" {
+  var set = Plates()
+  marks = Assistant(1).marks
+  for mark in marks[..19] {
+    expect set.raise(mark.spot, mark.side, out_of_the_way)
+    set.slow_down(1)
+  }
+
+  var (assistant, spot) = kept_waiting(edit set)
+  work(edit assistant, edit set, spot, 30)
+  expect set.waiting == 1 and not assistant.is_walking
+
+  if each(false, true) {
+    expect assistant.advance(edit set, out_of_the_way)
+    expect set.spinning.last()?.spot == spot
+  } else {
+    for drag in [60_000, 9981] { set.slow_down(u16(drag)) }
+    expect set.drop_stopped()?.spot == marks[0].spot
+    work(edit assistant, edit set, spot, 3)
+    expect set.waiting == 0 and set.spinning.last()?.spot == marks[0].spot
+  }
 }
 
 test "he fills the gap that a fallen plate leaves" {

@@ -100,7 +100,7 @@ pub view AssistantFigure(assistant: Assistant, skater: Skater, stack: Int, ticks
       <path class="buttons" d="M2-44V-27"/>
       <circle class="skin" cy="-57" r="7"/>
       <path class="jacket" d="M-6-61L-5-69H5L6-61Z"/>
-      if assistant.errand is :carrying(_) { <path class="cane" d="M18-8V-92"/> }
+      if assistant.errand is :carrying(_, _) { <path class="cane" d="M18-8V-92"/> }
       <path class="sleeve" d="M3-45L18-38M-4-45L-17-34"/>
       for height in 0..stack {
         <ellipse class="stacked" cx="-21" cy={-37.0 - F64(height) * 2.5} rx="12" ry="3"/>
