@@ -75,9 +75,10 @@ pub fn pass_through(tab: BrowserTab, ring: Str, with_arrows: Bool) -> F64 {
   panic("she never reached the ring")
 }
 
-// Stands in for chance, so that every act has the stage that this seed gives.
-pub data SameStage { seed: Int }
+// Stands in for chance, so that every tab gets the same stage.
+pub data SameStage {}
+
 pub SameStage is Random {
-  fn below(self, n: Int) -> Int { if @seed < n { @seed } else { 0 } }
+  fn below(self, n: Int) -> Int { 0 }
   fn bytes(self, n: Int) -> List<u8> { List.filled(n, u8(0)) }
 }

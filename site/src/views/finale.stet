@@ -51,7 +51,7 @@ pub view Finale(act: Act) {
     }
     <Tally plates={act.plates}/>
     <Notices act={act}/>
-    <Designs design={edit @design} plates_up={edit @plates_up}/>
+    <Designs raised={act.plates.raised()} design={edit @design} plates_up={edit @plates_up}/>
     <button class="primary" on.click={show.begin(false)}>
       if show.is_watching { "Your turn" } else { "Skate again" }
     </button>
@@ -75,7 +75,7 @@ view Notices(act: Act) {
   </dl>
 }
 
-view Designs(edit design: Design, edit plates_up: Int) {
+view Designs(raised: Int, edit design: Design, edit plates_up: Int) {
   <tabs.Tabs
     id="designs"
     aria-label="Floor pattern"
@@ -87,10 +87,14 @@ view Designs(edit design: Design, edit plates_up: Int) {
   </tabs.Tabs>
   <tabs.Panel id="designs">
     match @design {
-      :route => <p class="legend">"3 plates" <i aria-label="to" role="img"></i> "20 plates"</p>
+      :route => <p class="legend">
+        "3 plates"
+        <i aria-label="to" role="img" style.--last-hue={pattern.hue(raised)}></i>
+        "{raised} plates"
+      </p>
       :rosette => <label class="legend">
         "At {@plates_up} plates"
-        <input type="range" min="3" max="20" value={edit @plates_up}/>
+        <input type="range" min="3" max={raised} value={edit @plates_up}/>
       </label>
     }
   </tabs.Panel>

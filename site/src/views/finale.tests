@@ -1,5 +1,7 @@
 import test_tabs { BrowserTab, css, wait }
-import ../helpers { SameStage, attribute, numbers_in, on_stage, open_muted, place_of, text_of }
+import ../helpers {
+  SameStage, attribute, heading, numbers_in, on_stage, open_muted, place_of, text_of,
+}
 import ../rules/stage { Point }
 
 with test_tabs
@@ -52,6 +54,7 @@ test "the finale draws the route that she was seen to skate, as one closed loop"
   for i in 1..drawn.size { length += (drawn[i] - drawn[i - 1]).length() }
   expect numbers_in(text_of(tab, ".notices div:last-child dd"))[0].is_near(length / 100.0, 1.0)
   expect text_of(tab, ".review h1") == "A standing ovation!"
+  expect numbers_in(text_of(tab, ".legend")) == [3.0, 20.0]
   expect tab.texts(css(".tally dd")) == ["20", "0", "0"] and tab.count(css(".kept")) == 20
   tab.click("Your turn")
   expect tab.texts(css(".tally dd")) == ["3", "17", "0"]
@@ -150,7 +153,77 @@ fn review_after_pause(pause: Duration?) -> Text {
   review
 }
 
-test "five minutes' pause brings the curtain no nearer" with Random = SameStage { seed: 1 } {
+test "five minutes' pause brings the curtain no nearer" with Random = SameStage {} {
   set_time_limit(5m)
   expect review_after_pause(5m) == review_after_pause(none)
+}
+
+// The assistant's spiral, worked out from the first two poles of a new act.
+fn marks_of(tab: BrowserTab) -> List<Point> {
+  first = place_of(tab, ".ring:nth-child(1 of .ring)")
+  second = place_of(tab, ".ring:nth-child(2 of .ring)")
+  twist = 137.508.to_radians().copysign(first.cross(second))
+  List.filled_by(20, n => {
+    stage.direction(stage.angle_of(second) + twist * F64(n - 1)) * 101.0 * (F64(n) + 0.5).sqrt()
+  })
+}
+
+// Steers by the keys round whichever mark the assistant is making for, so that he keeps having to
+// try another. She's seen ten times a second.
+fn hound_assistant(tab: BrowserTab, marks: [Point], seconds: Int) {
+  tab.set_frame_rate(10)
+  var goal = Point.zero(), was = Point.zero()
+  for _ in 0..seconds * 10 {
+    hand = place_of(tab, ".assistant") + Point { x: 24.0, y: 2.0 }
+    if tab.count(css(".assistant .cane")) == 1 {
+      ahead = marks.min_by(mark => (mark - hand).length() - (mark - was).length()) else hand
+      goal = if (hand - was).length() > 20.0 { ahead } else { hand }
+    }
+
+    was = hand
+    here = place_of(tab, ".skater")
+    way = goal + stage.direction(stage.angle_of(here - goal) + 1.0) * 75.0 - here
+    bearing = (stage.angle_of(way).to_degrees() - heading(tab) + 180.0).floor_mod(360.0) - 180.0
+    key = if bearing > 0.0 { "right" } else { "left" }
+    if bearing.abs() > 9.0 { tab.key_down(key) }
+    wait(100ms)
+    if bearing.abs() > 9.0 { tab.key_up(key) }
+  }
+}
+
+test "a review at 3:00 goes only as far as the plates that went up" with Random = SameStage {} {
+  set_time_limit(5m)
+  tab = open_muted()
+  tab.click("Matinée")
+  tab.click("Take the stage")
+
+  // On this stage, that's long enough to leave four plates in his stack.
+  hound_assistant(tab, marks_of(tab), 126)
+  wait(38500ms)
+  expect tab.count(css(".countdown")) == 0
+  wait(1s)
+  expect text_of(tab, ".countdown") == "Curtain in 15"
+  wait(14s)
+  expect text_of(tab, ".countdown") == "Curtain in 1"
+  wait(600ms)
+
+  kept = tab.count(css(".kept"))
+  expect tab.texts(css(".tally dd")) == ["{kept}", "4", "{16 - kept}"]
+  expect tab.texts(css(".notices dd"))[4] == (kept * 100).with_commas()
+  expect numbers_in(text_of(tab, ".legend")) == [3.0, 16.0]
+
+  // The legend's colors end where her route's do.
+  expect attribute(tab, ".stretch:nth-of-type(14)", "stroke") == "hsl(352 95% 66%)"
+  expect numbers_in(attribute(tab, ".legend i", "style")) == [352.0]
+
+  lines = lines_of(tab)
+  expect lines.size == 15
+  tab.click("Rosette")
+  expect tab.is_visible("At 16 plates")
+  expect ["min", "max"].map(end => attribute(tab, "input", end)) == ["3", "16"]
+  for plates in 3..=16 {
+    tab.type(css("input"), "{plates}")
+    line = lines[plates - 3]
+    expect points_of(tab, ".rosette .lines path:first-child")[..line.size] == line
+  }
 }

@@ -6,7 +6,7 @@ import ../rules/stage
 import ./camera
 
 // Her route runs from aqua at the opening, through violet and rose, to gold for all twenty plates.
-fn hue(stretch: Stretch) -> Int { 170 + (stretch.plates - 3) * 14 }
+pub fn hue(plates_up: Int) -> Int { 170 + (plates_up - 3) * 14 }
 
 // The line and its way home, as one closed path.
 fn closed_path(line: [stage.Point]) -> Text {
@@ -43,7 +43,7 @@ pub view WholeRoute(skated: Route, plates: Plates) {
       class="stretch"
       d={camera.line_through(stretch.points)}
       pathLength="1"
-      stroke="hsl({hue(stretch)} 95% 66%)"
+      stroke="hsl({hue(stretch.plates)} 95% 66%)"
       stroke-width="3.5"
       opacity="0.85"
       style.animation-delay="{800 + order * 350}ms"
@@ -84,10 +84,10 @@ pub view Rosette(stretch: Stretch) {
 
   // The lines all go on top of the glass, or those that were drawn first would be dimmer.
   <g class="rosette" key={stretch.plates}>
-    <g fill="hsl({hue(stretch) - 70} 95% 55%)" fill-rule="evenodd" fill-opacity="0.1">
+    <g fill="hsl({hue(stretch.plates) - 70} 95% 55%)" fill-rule="evenodd" fill-opacity="0.1">
       <Kaleidoscope path={@petal}/>
     </g>
-    <g class="lines" stroke="hsl({hue(stretch)} 95% 72%)" stroke-width="1.8">
+    <g class="lines" stroke="hsl({hue(stretch.plates)} 95% 72%)" stroke-width="1.8">
       <Kaleidoscope path={@petal}/>
     </g>
   </g>
