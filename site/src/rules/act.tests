@@ -227,14 +227,25 @@ test "with four plates waiting, the countdown starts at 2:45, and they earn noth
   expect (act.plates.spinning.size, act.plates.waiting, act.plates.broken.size) == (1, 4, 15)
 }
 
-test "a last plate that goes up at 2:50 doesn't put the curtain back" {
-  var act = late_act(160 * 60, 1)
-  stall_until(edit act, 170 * 60 - 1)
-
-  // He's one tick from putting it up.
+// Plays on to `tick`, and has the assistant put a plate up in just that one.
+fn raise_at(edit act: Act, tick: Int) {
+  stall_until(edit act, tick - 1)
   var ready = Assistant(1), trial = copy act.plates
   while not ready.advance(edit trial, Spot.nearest(act.skater.position)) { act.assistant = ready }
   _ = act.advance(Steering { turn: 1.0 })
+}
+
+test "a plate that goes up as the curtain falls earns its bonus, and has a rosette" {
+  var act = late_act(179 * 60, 4)
+  raise_at(edit act, three_minutes - each(0..3))
+  stall_until(edit act, three_minutes)
+  expect act.plates.raised() == 17 and act.ovation() == 200
+  expect act.route.stretch_at(17)?.points.size == 2 and act.route.stretch_at(18) is none
+}
+
+test "a last plate that goes up at 2:50 doesn't put the curtain back" {
+  var act = late_act(160 * 60, 1)
+  raise_at(edit act, 170 * 60)
   expect act.plates.waiting == 0
 
   for seconds in reverse 1..=10 {

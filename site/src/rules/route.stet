@@ -33,6 +33,13 @@ pub fn Route.latest(self, count: Int) -> List<Point> {
   found
 }
 
+// The stretch to make a rosette of. If its plate went up as the curtain fell, it has only one
+// point, which would draw nothing, so her last stride stands in for it.
+pub fn Route.stretch_at(self, plates: Int) -> Stretch? {
+  stretch = try @stretches.first_where(stretch => stretch.plates == plates)
+  if stretch.points.size > 1 { stretch } else { Stretch { plates, points: @latest(2).reversed() } }
+}
+
 // The whole route, from its start.
 pub fn Route.points(self) -> List<Point> {
   [@stretches[0].points[0]]

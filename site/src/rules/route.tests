@@ -21,6 +21,13 @@ test "the joins aren't counted twice" {
   expect route.latest(3) == [at(130.0, 140.0), at(30.0, 140.0), at(30.0, 40.0)]
 }
 
+test "a plate that goes up at the very end has her last stride for its stretch" {
+  var route = short_route()
+  route.record(at(130.0, 150.0), 5)
+  expect route.stretch_at(3) == route.stretches[0] and route.stretch_at(6) is none
+  expect route.stretch_at(5) == Stretch { plates: 5, points: [at(130.0, 140.0), at(130.0, 150.0)] }
+}
+
 test "a single point has no way home" { expect way_home([at(1.0, 1.0)]).is_empty() }
 
 test "the way home closes the loop, and stays on the stage" (a: i8, b: i8, c: i8, d: i8) {

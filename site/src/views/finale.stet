@@ -23,7 +23,7 @@ fn save_pattern() {
 pub view Finale(act: Act) {
   var design = Design.route
   var plates_up = act.plates.raised()
-  live stretch = act.route.stretches.first_where(stretch => stretch.plates == @plates_up)
+  live stretch = act.route.stretch_at(@plates_up)
 
   <div class="stage lights-down">
     <Floor>
