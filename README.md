@@ -32,7 +32,7 @@ Skate through the ring round a pole, the way that its arrows point. The ring's e
 - **Plates spinning, broken and waiting always total twenty.** The number waiting never rises, and the number broken never falls. Only a plate with no spin left breaks.
 - **The side and speed of a pass decide what it does.** It costs a third of her speed above 1 m/s. On the correct side, the plate gains 80% of full spin for each m/s that she paid, and on the wrong side it loses 40%, within the limits of full and none. So a correct pass never harms a plate, a wrong one never helps it, and a faster one never does less.
 - **Each pass counts once.** A pass counts when she's first reported alongside a pole. No other counts there until she's been reported far from it, and the pass touches no other plate. Working out where she is, and which side she's on, is only tested.
-- **Poles go up only where there's skating room.** Standing poles are always at least 148 cm apart and 92 cm from the rim, which leaves a 36 cm lane outside every ring. A pole is also refused within 130 cm of where the skater is said to be, and a waiting plate is refused for no other reason. That the act gives her true position is only tested.
+- **Poles go up only where there's skating room.** Standing poles are always at least 148 cm apart and 92 cm from the rim, which leaves a 36 cm lane outside every ring. A pole is also refused within 130 cm of where the skater is said to be, and a waiting plate is refused for no other reason. That the act gives her true position, to the nearest centimeter, is only tested.
 - **However she's steered, an act is over within 3 minutes of skating.** It ends sooner only if 15 seconds have gone by since the last plate went up, or all twenty are broken. The countdown gives the last 15 seconds before the curtain is due, and never jumps back up. This is proved in ticks. That the page plays sixty a second, none in a pause, and then shows the finale, is only tested.
 - **A figure closes exactly when every spinning plate is in it,** provided that there's at least one.
 
@@ -41,7 +41,7 @@ Skate through the ring round a pole, the way that its arrows point. The ring's e
 - The assistant's spiral has room for all twenty, and on a sample stage the understudy keeps them all up on each bill.
 - The assistant gives a place 3 seconds before he tries another. With the pointer resting in the middle, a plate goes up at least every 20 seconds.
 - The finale's line is the route that she was seen to skate. A thin white curve, which she didn't skate, joins its end to its start.
-- What the page shows: the tally, gauges, arrows, applause, countdown and review. Also the keys, pointer, touch, pausing, saved scores and phone layouts.
+- What the page shows: the tally, gauges, arrows, applause, countdown, review and legend. Also the keys, pointer, touch, pausing, saved scores and phone layouts.
 
 Nobody has listened to the sound. A test only checks that Chromium plays the chimes and the fanfare without an error. The difficulty was tuned with programmed skaters, and not with people.
 

@@ -50,6 +50,8 @@ pub type Act {
   claim @plates.waiting == 0 or @curtain_tick == 3 * 60 * 60
 
 pub fn Act.new(bill: Bill, seed: Int) -> Act {
+  claim result.ticks == 0 and result.curtain_tick == 3 * 60 * 60
+
   assistant = Assistant(seed)
   skater = Skater { position: Point { x: -420.0, y: 260.0 }, heading: 0.0, speed: 1400 }
   var plates = Plates()

@@ -134,6 +134,17 @@ test "the review agrees with a spectator's notes" {
   expect closed.to_int() == notes.figures.size and largest.to_int() == notes.figures.max()
 }
 
+test "with the pointer left in the middle, the review is showing by 3:00" {
+  set_time_limit(5m)
+  tab = on_stage()
+  tab.set_frame_rate(10)
+  tab.hover(css(".stage"))
+  wait(1s)
+  expect place_of(tab, ".target").length() < 30.0
+  wait(179s)
+  expect tab.count(css(".review")) == 1 and tab.texts(css(".tally dd"))[1] == "0"
+}
+
 fn review_after_pause(pause: Duration?) -> Text {
   tab = open_muted()
   tab.set_frame_rate(10)
