@@ -1,6 +1,7 @@
 // The understudy skates the act by herself, with the same steering that a player has. She plays
 // behind the title, and shows in the tests that each bill can be won.
 import ./act { Act, Steering }
+import ./pass { Side }
 import ./plate { Plate }
 import ./skater { Skater }
 import ./stage { Point }
@@ -8,11 +9,38 @@ import ./stage { Point }
 // She aims to pass this far from a pole.
 const berth = 34.0
 const lookahead = 150.0
+const foresight_ticks = 20
+
+// She'll go well out of her way for a plate that has less spin than this.
+const alarming_spin = 40_000
 
 pub fn steering(show: Act) -> Steering {
   target = most_pressing(show) else return Steering { turn: 0.4 }
   next = first_in_the_way(show, target) else target
-  Steering { turn: show.skater.turn_toward(aim(show.skater, next)) }
+  wanted = show.skater.turn_toward(aim(show.skater, next))
+  Steering { turn: [wanted, 1.0, -1.0].first_where(turn => is_safe(show, turn)) else wanted }
+}
+
+// Whether she could hold this turn for a moment, and pass no plate on its wrong side.
+fn is_safe(show: Act, turn: F64) -> Bool {
+  for plate in show.plates.spinning {
+    distance = (plate.spot.point() - show.skater.position).length()
+    if plate.is_counted or distance > lookahead { continue }
+    if side_passed(show, turn, plate) is some(side) and side != plate.side { return false }
+  }
+
+  true
+}
+
+fn side_passed(show: Act, turn: F64, plate: Plate) -> Side? {
+  var imagined = copy show.skater
+  for _ in 0..foresight_ticks {
+    imagined.dodge(plate.spot)
+    imagined.advance(turn, show.bill.top_speed)
+    if imagined.sight(plate.spot) is :alongside(side) { return side }
+  }
+
+  none
 }
 
 fn most_pressing(show: Act) -> read Plate? {
@@ -28,7 +56,8 @@ fn reluctance(show: Act, plate: Plate) -> Int {
   // She can't reach a point inside her own turning circle without going round again.
   detour = if plate.is_counted or distance < 150.0 * min(bearing, 1.6).sin() { 700.0 } else { 0.0 }
   repeat = if show.figures.includes(plate) { 220.0 } else { 0.0 }
-  (distance + bearing * 90.0 + detour + repeat + F64(plate.spin) / 110.0).to_int_clamped()
+  alarm = F64(max(alarming_spin - plate.spin, 0)) / 50.0
+  (distance + bearing * 90.0 + detour + repeat + F64(plate.spin) / 110.0 - alarm).to_int_clamped()
 }
 
 // A pole that she's about to pass anyway had better be passed on the correct side.

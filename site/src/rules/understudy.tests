@@ -17,6 +17,26 @@ test "every bill can be won, by steering alone" {
   expect show.plates.spinning.size == 20 and show.figures.largest == 20
 }
 
+test "she keeps all twenty up on whichever stage is drawn" (bill: Bill, seed: Int) {
+  set_time_limit(2m)
+  expect performed(bill, seed).plates.spinning.size == 20
+}
+
+// She used to pass a weak plate on its wrong side, or leave one too long for others that were near.
+test "she keeps all twenty up on the stages where she once dropped one" {
+  (bill, seed) = each(
+    (Bill.evening, 966),
+    (Bill.gala, 887),
+    (Bill.gala, 1996),
+    (Bill.gala, 2217),
+    (Bill.gala, 2445),
+    (Bill.gala, 3454),
+    (Bill.gala, 4142),
+    (Bill.gala, 4361),
+  )
+  expect performed(bill, seed).plates.spinning.size == 20
+}
+
 test "her curtain falls fifteen seconds after the last plate, a little past two minutes" {
   var show = Act(each(Bill.matinee, Bill.evening, Bill.gala), 1)
   while show.plates.waiting > 0 and not show.is_over() { _ = show.advance(steering(show)) }
