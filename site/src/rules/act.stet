@@ -80,10 +80,19 @@ pub fn Act.countdown(self) -> Int? {
 
 // The applause at the curtain, for the plates that are still spinning.
 pub fn Act.ovation(self) -> Int {
+  claim result == if @is_over() { 100 * @plates.spinning.size } else { 0 }
+
+  // A plate that's broken, or that never went up, earns nothing.
+  claim 0 <= result <= 100 * (20 - @plates.broken.size - @plates.waiting)
+
   if @is_over() { @plates.spinning.size * figure.applause_at_curtain } else { 0 }
 }
 
-pub fn Act.applause(self) -> Int { @figures.applause + @ovation() }
+pub fn Act.applause(self) -> Int {
+  claim result == @figures.applause + @ovation() and result >= 0
+
+  @figures.applause + @ovation()
+}
 
 // Plays one tick, and returns what happened in it.
 pub fn Act.advance(edit self, steering: Steering) -> List<Event> {

@@ -12,8 +12,23 @@ pub type Figures {
   pub readonly largest: Int = 0,
   pub readonly applause: Int = 0,
 }
+  // Every star has been paid for, so taking stars back never leaves her below nothing.
+  claim @applause >= 10 * @joined.size
+  claim @closed >= 0 and @largest >= 0 and (@closed == 0) == (@largest == 0)
 
-pub fn Figures.new() -> Figures { Figures {} }
+  // What a closed figure earned is never taken back.
+  claim every method {
+    @applause - 10 * @joined.size >= old @applause - 10 * old @joined.size
+      and @closed >= old @closed
+      and @largest >= old @largest
+  }
+
+pub fn Figures.new() -> Figures {
+  claim (result.closed, result.largest, result.applause) == (0, 0, 0)
+  claim every plate: Plate { not result.includes(plate) }
+
+  Figures {}
+}
 
 pub fn Figures.includes(self, plate: Plate) -> Bool { @joined.has(plate.number) }
 
@@ -27,6 +42,22 @@ pub fn Figures.progress(self, spinning: [Plate]) -> Int {
 pub fn Figures.record(edit self, counted: Pass) {
   claim @includes(counted.plate) == counted.is_correct
   claim @applause - old @applause == (@joined.size - old @joined.size) * applause_for_joining
+
+  spec had_star = (old self).includes(counted.plate)
+  claim if counted.is_correct {
+    @applause == old @applause + (if had_star { 0 } else { 10 })
+  }
+
+  claim if not counted.is_correct {
+    @applause == old @applause - (if had_star { 10 } else { 0 })
+  }
+
+  // No other plate gains or loses a star.
+  claim every other: Plate {
+    other.number == counted.plate.number or @includes(other) == (old self).includes(other)
+  }
+
+  claim @closed == old @closed and @largest == old @largest
 
   if counted.is_correct == @includes(counted.plate) { return }
   if counted.is_correct {
@@ -43,7 +74,10 @@ pub fn Figures.close(edit self, spinning: [Plate]) -> Bool {
   spec is_whole = every plate in spinning { (old @joined).has(plate.number) }
   claim result == (spinning.size > 0 and is_whole)
   claim if result {
-    @applause == old @applause + spinning.size * applause_for_closing and @joined.is_empty()
+    @applause == old @applause + spinning.size * 20
+      and @joined.is_empty()
+      and @closed == old @closed + 1
+      and @largest == max(old @largest, spinning.size)
   } else {
     identical(self, old self)
   }

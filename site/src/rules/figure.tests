@@ -35,3 +35,14 @@ test "a wrong pass undoes a correct one, and costs nothing more" {
   for _ in 0..3 { brush(edit figures, 1, is_correct: false) }
   expect figures.applause == 0 and not figures.includes(numbered(1))
 }
+
+test "a wrong pass leaves the other stars, and a smaller figure leaves the largest" {
+  var figures = Figures()
+  for number in [1, 2, 3] { brush(edit figures, number) }
+  expect figures.close([1, 2, 3].map(numbered))
+
+  for number in [1, 2] { brush(edit figures, number) }
+  brush(edit figures, 1, is_correct: false)
+  expect figures.close([numbered(2)])
+  expect (figures.closed, figures.largest, figures.applause) == (2, 3, 120)
+}

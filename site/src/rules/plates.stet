@@ -22,6 +22,12 @@ pub type Plates {
     }
   }
 
+  // A star goes by its plate's number, so no two spinning plates share one, or share the next's.
+  claim every plate in @spinning { 1 <= plate.number <= 20 - @waiting }
+  claim every later in 0..@spinning.size {
+    every earlier in 0..later { @spinning[earlier].number < @spinning[later].number }
+  }
+
   // No plate goes back to the wings, and no broken one is mended.
   claim every method {
     @waiting <= old @waiting and @broken.size >= old @broken.size
