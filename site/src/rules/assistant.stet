@@ -2,6 +2,7 @@
 import math { pi, tau }
 import random
 import ./pass { Side }
+import ./plate { Plate }
 import ./plates { Plates }
 import ./skater { ticks_per_second }
 import ./stage { Point, Spot }
@@ -28,6 +29,39 @@ pub type Assistant {
   pub readonly errand: Errand = :resting(rest_ticks),
   pub readonly is_walking: Bool = false,
 }
+  // His twenty marks run outward from the middle, and he never chalks them again.
+  claim @marks.size == 20
+  claim every later in 0..@marks.size {
+    every earlier in 0..later { remoteness(@marks[earlier]) <= remoteness(@marks[later]) }
+  }
+  claim every method { @marks == old @marks }
+
+  // He only ever takes a pole to one of them.
+  claim if @errand is :carrying(mark, _) { @marks.has(mark) }
+
+// The square of a mark's distance from the middle.
+spec fn remoteness(mark: Mark) -> Int { mark.spot.x * mark.spot.x + mark.spot.y * mark.spot.y }
+
+// Whether a waiting plate could go up at a mark, leaving aside the one that he has given up on.
+spec fn is_open(mark: Mark, set: Plates, given_up: Spot?) -> Bool {
+  set.waiting > 0 and mark.spot != given_up and set.has_room_at(mark.spot)
+}
+
+spec fn Assistant.has_open_mark(self, set: Plates, given_up: Spot?) -> Bool {
+  any mark in @marks { is_open(mark, set, given_up) }
+}
+
+spec fn Assistant.sets_off_for_innermost(self, set: Plates, given_up: Spot?) -> Bool {
+  @errand is :carrying(mark, 0) and @is_innermost_open(mark, set, given_up)
+}
+
+spec fn Assistant.is_innermost_open(self, mark: Mark, set: Plates, given_up: Spot?) -> Bool {
+  @marks.has(mark)
+    and is_open(mark, set, given_up)
+    and (every other in @marks {
+      if is_open(other, set, given_up) { remoteness(mark) <= remoteness(other) }
+    })
+}
 
 // He chalks twenty marks like the seeds of a sunflower, which spiral outward and never crowd. So
 // each new pole is a little farther out, and her figure has to grow.
@@ -43,17 +77,47 @@ pub fn Assistant.new(seed: Int) -> Assistant {
     })
   }
 
+  // They're in this order already, but a proof can't follow sines and cosines.
+  marks.sort_by(mark => mark.spot.x * mark.spot.x + mark.spot.y * mark.spot.y)
   Assistant { marks }
 }
 
 // The innermost mark that has room, which may be one where a plate has fallen.
 pub fn Assistant.free_mark(self, set: Plates, other_than: Spot? = none) -> Mark? {
+  claim (result is not none) == @has_open_mark(set, other_than)
+  claim if result is some(mark) { @is_innermost_open(mark, set, other_than) }
+
   if set.waiting == 0 { return none }
   @marks.first_where(mark => mark.spot != other_than and set.has_room_at(mark.spot))
 }
 
 // Gets on with his errand for a tick. Returns true if he has just put a plate up.
 pub fn Assistant.advance(edit self, edit set: Plates, skater_spot: Spot) -> Bool {
+  // The pole goes up as soon as he's at its place, there's room, and she's 130 cm away.
+  claim result
+    == (old @errand is :carrying(mark, _)
+      and not @is_walking
+      and is_open(mark, old set, none)
+      and stage.is_clear_of_skater(mark.spot, skater_spot))
+  claim if not result { identical(set, old set) }
+  claim if result and old @errand is :carrying(mark, _) {
+    newest = Plate { number: set.raised(), spot: mark.spot, side: mark.side, spin: 70_000 }
+    set.spinning == old set.spinning + [newest] and set.broken == old set.broken
+  }
+
+  // He rests for three seconds after each plate, and gives each place three seconds.
+  claim match old @errand {
+    :resting(ticks_left) if ticks_left > 0 => @errand == :resting(ticks_left - 1)
+    :resting(_) if @has_open_mark(set, none) => @sets_off_for_innermost(set, none)
+    :resting(_) => @errand == old @errand
+    :carrying(_, _) if @is_walking => @errand == old @errand
+    :carrying(_, _) if result => @errand == :resting(3 * 60)
+    :carrying(mark, waited) if waited >= 3 * 60 and @has_open_mark(set, mark.spot) => {
+      @sets_off_for_innermost(set, mark.spot)
+    }
+    :carrying(mark, waited) => @errand == :carrying(mark, waited + 1)
+  }
+
   match copy @errand {
     :resting(ticks_left) => {
       @walk_to(@position.normalize_or_zero() * resting_radius)

@@ -75,3 +75,38 @@ test "he fills the gap that a fallen plate leaves" {
   fallen = set.drop_stopped() else panic("no plate fell")
   expect assistant.free_mark(set)?.spot == fallen.spot
 }
+
+// A stage with a pole on each mark, apart from those whose numbers are in `gaps`.
+fn stage_with_gaps(marks: [Mark], gaps: [Int]) -> Plates {
+  var set = Plates()
+  for n, mark in marks {
+    if not gaps.has(n) { expect set.raise(mark.spot, mark.side, out_of_the_way) }
+  }
+
+  set
+}
+
+type MarkNumber = Int where 0 <= it < 20
+
+test "on any stage, kept from the innermost gap, he puts the pole up in the next one" (
+  seed: Int,
+  first: MarkNumber,
+  others: List<MarkNumber>,
+) {
+  var assistant = Assistant(seed)
+  gaps = [Int(first), (first + 7) % 20] + others.map(n => Int(n))
+  var set = stage_with_gaps(assistant.marks, gaps)
+  bare = assistant.marks
+    .filter(mark => not set.spinning.any(plate => plate.spot == mark.spot))
+    .sorted_by(mark => mark.spot.point().length().to_int_clamped())
+
+  // She stays on the innermost. He rests 3 seconds, waits 3, and each walk takes under 4.5.
+  var ticks = 0
+  while not assistant.advance(edit set, bare[0].spot) {
+    ticks += 1
+    expect ticks < 15 * 60
+  }
+
+  expect set.spinning.last().map(plate => Mark { spot: plate.spot, side: plate.side }) == bare[1]
+  expect (assistant.position - bare[1].spot.point()).length() < 25.0
+}

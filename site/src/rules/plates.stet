@@ -43,6 +43,9 @@ pub fn Plates.new() -> Plates {
 pub fn Plates.raised(self) -> Int { total - @waiting }
 
 pub fn Plates.has_room_at(self, spot: Spot) -> Bool {
+  spec is_free = every plate in @spinning { stage.have_lane_between(plate.spot, spot) }
+  claim result == (is_free and stage.has_lane_by_rim(spot))
+
   stage.has_lane_by_rim(spot) and @spinning.all(plate => stage.have_lane_between(plate.spot, spot))
 }
 

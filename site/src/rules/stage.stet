@@ -54,5 +54,9 @@ pub fn has_lane_by_rim(spot: Spot) -> Bool {
 }
 
 pub fn is_clear_of_skater(spot: Spot, skater: Spot) -> Bool {
+  spec dx = spot.x - skater.x
+  spec dy = spot.y - skater.y
+  claim result == (dx * dx + dy * dy >= 130 * 130)
+
   squared_distance(spot, skater) >= warning_distance * warning_distance
 }
