@@ -49,6 +49,9 @@ pub type Act {
   claim 0 <= @ticks <= @curtain_tick <= 3 * 60 * 60
   claim @plates.waiting == 0 or @curtain_tick == 3 * 60 * 60
 
+  // Whatever she steers at, dodges or hooks, she's on the stage, and within the bill's top speed.
+  claim skater.is_on_stage(@skater.position) and @skater.speed <= @bill.top_speed
+
 pub fn Act.new(bill: Bill, seed: Int) -> Act {
   claim result.ticks == 0 and result.curtain_tick == 3 * 60 * 60
 

@@ -4,6 +4,8 @@ import ./pass { Side, Speed }
 import ./plate { Sighting }
 import ./stage { Point, Spot }
 
+part proofs/skater
+
 pub const ticks_per_second = 60
 
 // What each tick adds to her speed as she strokes, or takes from it as she swings.
@@ -49,17 +51,59 @@ fn Skater.side_of(self, point: Point) -> Side {
   if @forward().cross(point - @position) >= 0.0 { :right } else { :left }
 }
 
+// The square of her distance from a spot.
+pub spec fn Skater.squared_distance_to(self, spot: Spot) -> F64 {
+  dx = F64(spot.x) - @position.x
+  dy = F64(spot.y) - @position.y
+  dx * dx + dy * dy
+}
+
+// The stage's radius is 540 cm, so this leaves room for her shoulder.
+pub spec fn is_on_stage(point: Point) -> Bool { point.length() <= 527.0 }
+
 // She's alongside a pole once she's inside its ring and no longer getting closer.
 pub fn Skater.sight(self, pole: Spot) -> Sighting {
+  spec distance = @squared_distance_to(pole).sqrt()
+  claim (result == :far) == (distance > 70.0)
+  claim if distance > 56.0 { result is not :alongside(_) }
+
   offset = pole.point() - @position
   if offset.length() > F64(stage.reach) + leaving_margin { return :far }
   if offset.length() > F64(stage.reach) or offset.dot(@forward()) > 0.0 { return :near }
   :alongside(@side_of(pole.point()))
 }
 
+// The lane between two rings means that she's never in both.
+pub proof fn is_alongside_one_pole_at_most(she: Skater, a: Spot, b: Spot) {
+  require is_on_stage(she.position), stage.have_lane_between(a, b)
+  require she.sight(a) is :alongside(_)
+
+  claim she.sight(b) is not :alongside(_)
+
+  if she.sight(b) is :alongside(_) { rings_that_share_a_point_are_close(she, a, b) }
+}
+
 // Moves her on by a tick. `turn` runs from -1 for hard left to 1 for hard right.
 pub fn Skater.advance(edit self, turn: F64, top_speed: Speed) {
-  if @hook is some(hook) { @swing(copy hook) } else { @carve(turn.clamp(-1.0, 1.0), top_speed) }
+  claim is_on_stage(@position)
+
+  // She only gets speed back by stroking, and never goes faster than the bill allows.
+  claim @speed <= old @speed + 13
+    and (old @speed > top_speed or old @speed - 5 <= @speed <= top_speed)
+  claim @hook == old @hook
+
+  steered = if turn.is_nan() { 0.0 } else { turn.clamp(-1.0, 1.0) }
+  if @hook is some(hook) { @swing(copy hook) } else { @carve(steered, top_speed) }
+  @position = stopped_by_rim(@position)
+}
+
+fn stopped_by_rim(point: Point) -> Point {
+  // She moves a few centimeters in a tick, so only a bug could break this.
+  require point.x.abs() <= 1e6, point.y.abs() <= 1e6
+
+  claim is_on_stage(result)
+
+  if point.length() <= farthest { point } else { point.normalize_or_zero() * farthest }
 }
 
 fn Skater.carve(edit self, turn: F64, top_speed: Speed) {
@@ -72,7 +116,6 @@ fn Skater.carve(edit self, turn: F64, top_speed: Speed) {
   // She can only stroke properly on the straight.
   @speed = min(@speed + (if carve.abs() > 0.7 { stroke / 2 } else { stroke }), top_speed)
   @position += @forward() * @stride()
-  if @position.length() > farthest { @position = @position.normalize_or_zero() * farthest }
 }
 
 fn Skater.swing(edit self, hook: Hook) {

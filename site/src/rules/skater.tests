@@ -69,3 +69,15 @@ test "however she's steered, she keeps moving and stays on the stage" (turns: Li
     }
   }
 }
+
+test "a pointer on a stage with no size leads her straight on" {
+  var skater = eastbound(0.0, 0.0)
+  skater.advance(skater.turn_toward(Point.zero() / 0.0), 3000)
+  expect skater.position == Point { x: 5.0, y: 0.0 }
+}
+
+test "the rim stops her, even if she's too close to turn away from it" {
+  var skater = eastbound(525.0, 0.0)
+  skater.advance(0.0, 3000)
+  expect skater.position.length().is_near(526.0, 1e-6) and skater.position.x > 525.0
+}
