@@ -8,6 +8,7 @@ import ./plates { Plates }
 import ./route { Route }
 import ./skater { Hook, Skater, ticks_per_second }
 import ./stage { Point, Spot }
+import ./tick { brushed, is_passing, run_down, tells_of }
 
 const opening_plates = 3
 const ticks_per_route_point = 2
@@ -97,6 +98,23 @@ pub fn Act.applause(self) -> Int {
   @figures.applause + @ovation()
 }
 
+spec fn passes_in(events: [Event]) -> [Pass] {
+  events.filter_map(event => if event is :passed(counted) { counted } else { none })
+}
+
+// Whether she has paid for her pass at `passed`, and it has been reported and tallied, just once.
+// If there's no such plate, none of that has happened.
+spec fn Act.has_counted(self, passed: Plate?, was: Act, she: Skater, reported: [Pass]) -> Bool {
+  tallied = (@correct_passes - was.correct_passes, @wrong_passes - was.wrong_passes)
+  match passed {
+    none => @skater.speed == she.speed and reported.is_empty() and tallied == (0, 0)
+    some(plate) => @skater.speed == she.speed - pass.toll(she.speed)
+      and reported is [counted]
+      and tells_of(counted, she, plate)
+      and tallied == (if counted.is_correct { (1, 0) } else { (0, 1) })
+  }
+}
+
 // Plays one tick, and returns what happened in it.
 pub fn Act.advance(edit self, steering: Steering) -> List<Event> {
   claim terminates
@@ -110,11 +128,30 @@ pub fn Act.advance(edit self, steering: Steering) -> List<Event> {
   // Once the countdown is showing, it never goes away or jumps back up.
   claim if old @countdown() is some(was) { @countdown() is some(now) and was - 1 <= now <= was }
 
+  // Each plate gets what a pass gives it, if one counts, and then runs down. If it stops, it falls.
+  spec is_on = not old @is_over()
+  spec she = (old self).moved_skater(steering)
+  spec before = old @plates.spinning
+  spec left = before.map(plate => run_down(brushed(plate, she), old @bill.drag))
+  spec standing = left.filter(plate => plate.spin > 0)
+  claim @bill == old @bill
+  claim if is_on {
+    @plates.spinning[..standing.size] == standing
+      and @plates.broken == old @plates.broken + left.filter(plate => plate.spin == 0)
+  }
+
+  // A pass counts whenever she's alongside a pole for the first time in a visit, and only then.
+  spec passed = before.first_where(plate => is_passing(she, plate))
+  claim if is_on { @has_counted(passed, old self, she, passes_in(result)) }
+  claim if is_on {
+    identical(@skater, Skater { ..she, speed: @skater.speed, hook: @skater.hook })
+  }
+
   var events = List<Event>()
   if @is_over() { return events }
   @ticks += 1
 
-  @move_skater(steering)
+  @skater = @moved_skater(steering)
   @count_passes(edit events)
   if steering.wants_hook { @reach_for_pole(edit events) }
   @run_plates_down(edit events)
@@ -128,14 +165,48 @@ pub fn Act.advance(edit self, steering: Steering) -> List<Event> {
   events
 }
 
-fn Act.move_skater(edit self, steering: Steering) {
-  if not steering.wants_hook { @skater.hook = none }
-  for plate in @plates.spinning { @skater.dodge(plate.spot) }
-  @skater.advance(steering.turn, @bill.top_speed)
+// The skater after her next stride, before any pass has slowed her.
+fn Act.moved_skater(self, steering: Steering) -> Skater {
+  claim skater.is_on_stage(result.position) and result.speed <= @bill.top_speed
+  claim @skater.speed - 5 <= result.speed <= @skater.speed + 13
+
+  var moved = @skater
+  if not steering.wants_hook { moved.hook = none }
+  for plate in @plates.spinning { moved.dodge(plate.spot) }
+  moved.advance(steering.turn, @bill.top_speed)
+  moved
 }
 
 fn Act.count_passes(edit self, edit events: List<Event>) {
+  proved require events.is_empty()
+
+  spec she = old @skater
+  spec before = old @plates.spinning
+  spec passed = before.first_where(plate => is_passing(she, plate))
+  claim @plates.spinning == before.map(plate => brushed(plate, she))
+  claim @has_counted(passed, old self, she, passes_in(events))
+
   for index in 0..@plates.spinning.size {
+    invariant @plates.spinning.size == before.size
+    invariant identical(@skater, Skater { ..she, speed: @skater.speed })
+    invariant every i in 0..index { @plates.spinning[i] == brushed(before[i], she) }
+    invariant every i in index..before.size { @plates.spinning[i] == before[i] }
+    invariant @has_counted(
+      before[..index].first_where(plate => is_passing(she, plate)),
+      old self,
+      she,
+      passes_in(events),
+    )
+
+    // No earlier pass can have slowed her in this tick, since she's in one ring at most.
+    prove every earlier in before[..index] {
+      not (is_passing(she, earlier) and is_passing(she, before[index]))
+    } by {
+      if is_passing(she, earlier) {
+        skater.is_alongside_one_pole_at_most(she, earlier.spot, before[index].spot)
+      }
+    }
+
     sighting = @skater.sight(@plates.spinning[index].spot)
     counted = @plates.meet(index, sighting, edit @skater.speed) else continue
     if counted.is_correct { @correct_passes += 1 } else { @wrong_passes += 1 }
@@ -146,6 +217,8 @@ fn Act.count_passes(edit self, edit events: List<Event>) {
 
 // She catches a pole as she comes alongside it, so the hook can be held out ahead of time.
 fn Act.reach_for_pole(edit self, edit events: List<Event>) {
+  claim passes_in(events) == passes_in(old events)
+
   if @skater.hook is not none { return }
   for plate in @plates.spinning {
     :alongside(side) = @skater.sight(plate.spot) else continue
@@ -156,8 +229,20 @@ fn Act.reach_for_pole(edit self, edit events: List<Event>) {
 }
 
 fn Act.run_plates_down(edit self, edit events: List<Event>) {
+  spec left = (old @plates.spinning).map(plate => run_down(plate, old @bill.drag))
+  claim @plates.spinning == left.filter(plate => plate.spin > 0)
+  claim @plates.broken == old @plates.broken + left.filter(plate => plate.spin == 0)
+  claim passes_in(events) == passes_in(old events)
+
   @plates.slow_down(@bill.drag)
+  prove @plates.spinning == left
   while @plates.drop_stopped() is some(fallen) {
+    invariant @plates.spinning.filter(plate => plate.spin > 0)
+      == left.filter(plate => plate.spin > 0)
+    invariant @plates.broken + @plates.spinning.filter(plate => plate.spin == 0)
+      == old @plates.broken + left.filter(plate => plate.spin == 0)
+    invariant passes_in(events) == passes_in(old events)
+
     if @skater.hook?.pole == fallen.spot { @skater.hook = none }
     events.push(:broke(fallen))
   }

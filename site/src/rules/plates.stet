@@ -83,6 +83,7 @@ pub fn Plates.meet(edit self, index: Int, sighting: Sighting, edit speed: Speed)
   }
 
   spec was = (old @spinning)[index]
+  claim Plate { ..@spinning[index], spin: was.spin, is_counted: was.is_counted } == was
   claim (result is not none) == (sighting is :alongside(_) and not was.is_counted)
   claim @spinning[index].is_counted == (sighting != :far and (was.is_counted or result is not none))
   claim if result is some(counted) {
@@ -119,6 +120,9 @@ pub fn Plates.drop_stopped(edit self) -> Plate? {
 
   // A plate that's still turning never falls.
   claim every plate in old @spinning { plate.spin == 0 or @spinning.has(plate) }
+  claim @spinning.filter(plate => plate.spin > 0) == (old @spinning).filter(plate => plate.spin > 0)
+  claim @broken + @spinning.filter(plate => plate.spin == 0)
+    == old @broken + (old @spinning).filter(plate => plate.spin == 0)
 
   index = try @spinning.find_where(plate => plate.spin == 0)
   fallen = @spinning.remove(index)

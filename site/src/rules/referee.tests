@@ -1,5 +1,5 @@
 // Whole acts, skated in all sorts of ways, and judged from outside by where she's seen to go.
-import ./act { Act, Bill, Steering }
+import ./act { Act, Bill, Event, Steering }
 import ./plate { Plate }
 import ./stage { Point }
 import ./understudy
@@ -72,4 +72,95 @@ test "among poles, hooked or not, she keeps moving, never jumps, and hits no pol
     // The rim would stop her dead at 526 cm, but she has always turned before that.
     expect here.length() < 525.0
   }
+}
+
+// The referee works from README.md's numbers, and calls none of the rules. He knows her speed and
+// her direction only from how far she has moved in a tick.
+data Watched { number: Int, pole: Point, is_clockwise: Bool, spin: Int, is_visited: Bool = false }
+data Call { number: Int, is_correct: Bool, spin_change: Int, speed_left: Int }
+data Referee { drag: Int, standing: List<Watched>, broken: List<Int> = [], calls: List<Call> = [] }
+
+fn watched(plate: Plate) -> Watched {
+  is_clockwise = plate.side == :right
+  Watched { number: plate.number, pole: plate.spot.point(), is_clockwise, spin: 70_000 }
+}
+
+fn referee_for(show: Act) -> Referee {
+  drag = match show.bill {
+    :matinee => 17
+    :evening => 28
+    :gala => 46
+  }
+
+  Referee { drag, standing: show.plates.spinning.map(watched) }
+}
+
+// A pass is the first tick of a visit in which she's inside the ring, and has stopped closing in.
+fn Watched.judge(edit self, was: Point, here: Point) -> Call? {
+  (outward, stride) = (here - @pole, here - was)
+  if outward.length() > 70.0 { @is_visited = false }
+  if @is_visited or outward.length() > 56.0 or outward.dot(stride) < 0.0 { return none }
+  @is_visited = true
+
+  // With y toward the audience, an angle grows clockwise.
+  swept = outward.y.atan2(outward.x) - (was - @pole).y.atan2((was - @pole).x)
+  is_correct = (swept.sin() > 0.0) == @is_clockwise
+  speed = (stride.length() * 600.0).round().to_int_clamped()
+  paid = (speed - 1000) / 3
+  spin = if is_correct { min(@spin + 80 * paid, 100_000) } else { max(@spin - 40 * paid, 0) }
+  call = Call { number: @number, is_correct, spin_change: spin - @spin, speed_left: speed - paid }
+  @spin = spin
+  call
+}
+
+// Follows one tick, and returns the passes that should have counted in it.
+fn Referee.follow(edit self, was: Point, here: Point) -> List<Call> {
+  var calls = List<Call>()
+  for edit plate in @standing {
+    if plate.judge(was, here) is some(call) { calls.push(call) }
+    plate.spin -= @drag
+    if plate.spin <= 0 { @broken.push(plate.number) }
+  }
+
+  @standing.retain(plate => plate.spin > 0)
+  @calls.extend(calls)
+  calls
+}
+
+fn calls_in(events: [Event], show: Act) -> List<Call> {
+  events.filter_map(event => {
+    :passed(counted) = event else return none
+    Call {
+      number: counted.plate.number,
+      is_correct: counted.is_correct,
+      spin_change: counted.spin_change,
+      speed_left: show.skater.speed,
+    }
+  })
+}
+
+test "a referee agrees on every pass, its side, and what it does to her and to the plate" (
+  bill: Bill,
+  seed: Int,
+  routine: List<Move>,
+) {
+  set_time_limit(2m)
+  var show = Act(bill, seed), referee = referee_for(show)
+  moves = ticks_of(routine)
+  while not show.is_over() {
+    was = show.skater.position
+    events = show.advance(steering_for(moves[show.ticks % moves.size], show))
+    expect calls_in(events, show) == referee.follow(was, show.skater.position)
+
+    for event in events {
+      if event is :raised(plate) { referee.standing.push(watched(plate)) }
+    }
+
+    expect show.plates.spinning.map(plate => (plate.number, Int(plate.spin)))
+      == referee.standing.map(plate => (plate.number, plate.spin))
+  }
+
+  expect show.plates.broken.map(plate => plate.number) == referee.broken
+  expect show.correct_passes == referee.calls.count(call => call.is_correct)
+  expect show.wrong_passes == referee.calls.count(call => not call.is_correct)
 }
