@@ -53,8 +53,15 @@ pub type Act {
   // Whatever she steers at, dodges or hooks, she's on the stage, and within the bill's top speed.
   claim skater.is_on_stage(@skater.position) and @skater.speed <= @bill.top_speed
 
+  // A plate that's still waiting has no star, so each one has to be passed to join a figure.
+  claim every plate: Plate {
+    if @figures.includes(plate) { plate.number <= 20 - @plates.waiting }
+  }
+
 pub fn Act.new(bill: Bill, seed: Int) -> Act {
   claim result.ticks == 0 and result.curtain_tick == 3 * 60 * 60
+  claim result.bill == bill and result.plates.broken.is_empty()
+  claim (result.correct_passes, result.wrong_passes, result.figures.applause) == (0, 0, 0)
 
   assistant = Assistant(seed)
   skater = Skater { position: Point { x: -420.0, y: 260.0 }, heading: 0.0, speed: 1400 }
@@ -147,6 +154,29 @@ pub fn Act.advance(edit self, steering: Steering) -> List<Event> {
     identical(@skater, Skater { ..she, speed: @skater.speed, hook: @skater.hook })
   }
 
+  // The figure closes once every plate that's still up has a star, and nothing else is applauded.
+  claim if is_on {
+    counted = passes_in(result).first()
+    if standing.size > 0 and (every plate in standing { (old @figures).stars(plate, counted) }) {
+      @figures.has_closed(standing.size, counted, old @figures)
+    } else {
+      @figures.has_recorded(counted, old @figures)
+    }
+  }
+
+  // The only new plate is the assistant's, and he goes by where she really is.
+  claim if is_on {
+    errand = old @assistant.errand
+    due = @assistant.due_plate(
+      errand,
+      standing,
+      old @plates.waiting,
+      Spot.nearest(@skater.position),
+    )
+    @plates.spinning[standing.size..] == (if due is some(plate) { [plate] } else { [] })
+      and @assistant.has_gone_on_from(errand, @plates, due is not none)
+  }
+
   var events = List<Event>()
   if @is_over() { return events }
   @ticks += 1
@@ -185,6 +215,7 @@ fn Act.count_passes(edit self, edit events: List<Event>) {
   spec passed = before.first_where(plate => is_passing(she, plate))
   claim @plates.spinning == before.map(plate => brushed(plate, she))
   claim @has_counted(passed, old self, she, passes_in(events))
+  claim @figures.has_recorded(passes_in(events).first(), old @figures)
 
   for index in 0..@plates.spinning.size {
     invariant @plates.spinning.size == before.size
@@ -197,6 +228,7 @@ fn Act.count_passes(edit self, edit events: List<Event>) {
       she,
       passes_in(events),
     )
+    invariant @figures.has_recorded(passes_in(events).first(), old @figures)
 
     // No earlier pass can have slowed her in this tick, since she's in one ring at most.
     prove every earlier in before[..index] {

@@ -91,32 +91,54 @@ pub fn Assistant.free_mark(self, set: Plates, other_than: Spot? = none) -> Mark?
   @marks.first_where(mark => mark.spot != other_than and set.has_room_at(mark.spot))
 }
 
-// Gets on with his errand for a tick. Returns true if he has just put a plate up.
-pub fn Assistant.advance(edit self, edit set: Plates, skater_spot: Spot) -> Bool {
-  // The pole goes up as soon as he's at its place, there's room, and she's 130 cm away.
-  claim result
-    == (old @errand is :carrying(mark, _)
-      and not @is_walking
-      and is_open(mark, old set, none)
-      and stage.is_clear_of_skater(mark.spot, skater_spot))
-  claim if not result { identical(set, old set) }
-  claim if result and old @errand is :carrying(mark, _) {
-    newest = Plate { number: set.raised(), spot: mark.spot, side: mark.side, spin: 70_000 }
-    set.spinning == old set.spinning + [newest] and set.broken == old set.broken
+// The pole goes up as soon as he's at its place, there's room, and she's 130 cm away. This is the
+// plate that's then on it, if he has spent a tick on `errand`.
+pub spec fn Assistant.due_plate(
+  self,
+  errand: Errand,
+  standing: [Plate],
+  waiting: Int,
+  she: Spot,
+) -> Plate? {
+  :carrying(mark, _) = errand else return none
+  has_room = stage.has_lane_by_rim(mark.spot)
+    and (every plate in standing { stage.have_lane_between(plate.spot, mark.spot) })
+  if @is_walking or waiting == 0 or not has_room or not stage.is_clear_of_skater(mark.spot, she) {
+    return none
   }
 
-  // He rests for three seconds after each plate, and gives each place three seconds.
-  claim match old @errand {
+  Plate { number: 21 - waiting, spot: mark.spot, side: mark.side, spin: 70_000 }
+}
+
+// He rests for three seconds after each plate, and gives each place three seconds.
+pub spec fn Assistant.has_gone_on_from(
+  self,
+  errand: Errand,
+  set: Plates,
+  has_raised: Bool,
+) -> Bool {
+  match errand {
     :resting(ticks_left) if ticks_left > 0 => @errand == :resting(ticks_left - 1)
     :resting(_) if @has_open_mark(set, none) => @sets_off_for_innermost(set, none)
-    :resting(_) => @errand == old @errand
-    :carrying(_, _) if @is_walking => @errand == old @errand
-    :carrying(_, _) if result => @errand == :resting(3 * 60)
+    :resting(_) => @errand == errand
+    :carrying(_, _) if @is_walking => @errand == errand
+    :carrying(_, _) if has_raised => @errand == :resting(3 * 60)
     :carrying(mark, waited) if waited >= 3 * 60 and @has_open_mark(set, mark.spot) => {
       @sets_off_for_innermost(set, mark.spot)
     }
     :carrying(mark, waited) => @errand == :carrying(mark, waited + 1)
   }
+}
+
+// Gets on with his errand for a tick. Returns true if he has just put a plate up.
+pub fn Assistant.advance(edit self, edit set: Plates, skater_spot: Spot) -> Bool {
+  claim match @due_plate(old @errand, old set.spinning, old set.waiting, skater_spot) {
+    some(plate) =>
+      result and set.spinning == old set.spinning + [plate] and set.broken == old set.broken
+    none => not result and identical(set, old set)
+  }
+
+  claim @has_gone_on_from(old @errand, set, result)
 
   match copy @errand {
     :resting(ticks_left) => {

@@ -37,27 +37,52 @@ pub fn Figures.progress(self, spinning: [Plate]) -> Int {
   spinning.count(plate => @includes(plate))
 }
 
+// Whether a plate would have a star after this pass, if there is one.
+pub spec fn Figures.stars(self, plate: Plate, counted: Pass?) -> Bool {
+  if counted is some(made) and made.plate.number == plate.number {
+    made.is_correct
+  } else {
+    @includes(plate)
+  }
+}
+
+// The applause that a pass would win, or lose.
+pub spec fn Figures.worth_of(self, counted: Pass?) -> Int {
+  match counted {
+    some(made) if made.is_correct and not @includes(made.plate) => 10
+    some(made) if not made.is_correct and @includes(made.plate) => -10
+    else => 0
+  }
+}
+
+// Whether this is the score that comes of a pass, or of none, in a figure that stays open.
+pub spec fn Figures.has_recorded(self, counted: Pass?, was: Figures) -> Bool {
+  (every plate: Plate { @includes(plate) == was.stars(plate, counted) })
+    and @applause == was.applause + was.worth_of(counted)
+    and @closed == was.closed
+    and @largest == was.largest
+}
+
+// The same, where the figure then closes with `size` plates.
+pub spec fn Figures.has_closed(self, size: Int, counted: Pass?, was: Figures) -> Bool {
+  (every plate: Plate { not @includes(plate) })
+    and @applause == was.applause + was.worth_of(counted) + 20 * size
+    and @closed == was.closed + 1
+    and @largest == max(was.largest, size)
+}
+
 // A correct pass brings its plate into the figure. A wrong one puts it out and takes its applause
 // back, so there's nothing to be had from going to and fro at one pole.
 pub fn Figures.record(edit self, counted: Pass) {
   claim @includes(counted.plate) == counted.is_correct
   claim @applause - old @applause == (@joined.size - old @joined.size) * applause_for_joining
 
-  spec had_star = (old self).includes(counted.plate)
-  claim if counted.is_correct {
-    @applause == old @applause + (if had_star { 0 } else { 10 })
-  }
-
-  claim if not counted.is_correct {
-    @applause == old @applause - (if had_star { 10 } else { 0 })
-  }
-
   // No other plate gains or loses a star.
   claim every other: Plate {
     other.number == counted.plate.number or @includes(other) == (old self).includes(other)
   }
 
-  claim @closed == old @closed and @largest == old @largest
+  claim @has_recorded(counted, old self)
 
   if counted.is_correct == @includes(counted.plate) { return }
   if counted.is_correct {

@@ -164,3 +164,67 @@ test "a referee agrees on every pass, its side, and what it does to her and to t
   expect show.correct_passes == referee.calls.count(call => call.is_correct)
   expect show.wrong_passes == referee.calls.count(call => not call.is_correct)
 }
+
+// The referee's score card. `stars` has the plates' numbers, and `figures` the sizes of those
+// closed.
+data Card { stars: List<Int> = [], figures: List<Int> = [], applause: Int = 0 }
+
+fn Card.note(edit self, call: Call) {
+  if @stars.has(call.number) { @applause -= 10 }
+  @stars.retain(number => number != call.number)
+  if not call.is_correct { return }
+  @stars.push(call.number)
+  @applause += 10
+}
+
+// Returns the size of the figure, if it closes.
+fn Card.close(edit self, standing: [Watched]) -> Int? {
+  if standing.is_empty() or standing.any(plate => not @stars.has(plate.number)) { return none }
+  @stars.clear()
+  @figures.push(standing.size)
+  @applause += 20 * standing.size
+  standing.size
+}
+
+test "a referee agrees on the stars, the figures and the applause, and on what's announced" (
+  bill: Bill,
+  seed: Int,
+  routine: List<Move>,
+) {
+  set_time_limit(2m)
+  var show = Act(bill, seed), referee = referee_for(show), card = Card {}, crashes = List<Int>()
+
+  // Few figures would close without the understudy, who gets twenty seconds in each routine.
+  moves = List.filled(20 * 60, Move {
+    aim: :like_the_understudy,
+    wants_hook: false,
+    extra_ticks: 0,
+  }) + ticks_of(routine)
+
+  while not show.is_over() {
+    expect show.applause() == card.applause
+    was = show.skater.position
+    events = show.advance(steering_for(moves[show.ticks % moves.size], show))
+    for call in referee.follow(was, show.skater.position) { card.note(call) }
+
+    var cheered: Int? = none
+    closed = card.close(referee.standing)
+    for event in events {
+      match event {
+        :raised(plate) => referee.standing.push(watched(plate))
+        :broke(plate) => crashes.push(plate.number)
+        :closed_figure(size) => cheered = size
+        :passed(_) | :hooked => {}
+      }
+    }
+
+    expect cheered == closed and crashes == referee.broken
+    expect show.figures.progress(show.plates.spinning)
+      == referee.standing.count(plate => card.stars.has(plate.number))
+  }
+
+  expect card.figures.size > 0
+  expect (show.figures.closed, show.figures.largest)
+    == (card.figures.size, card.figures.max() else 0)
+  expect show.applause() == card.applause + 100 * referee.standing.size
+}

@@ -22,6 +22,9 @@ pub data Spot { x: Coordinate, y: Coordinate }
 pub fn Spot.point(self) -> Point { Point { x: F64(@x), y: F64(@y) } }
 
 pub fn Spot.nearest(point: Point) -> Spot {
+  claim if point.x.abs() <= 540.0 { (F64(result.x) - point.x).abs() <= 0.501 }
+  claim if point.y.abs() <= 540.0 { (F64(result.y) - point.y).abs() <= 0.501 }
+
   Spot {
     x: point.x.round().to_int_clamped(-radius, radius),
     y: point.y.round().to_int_clamped(-radius, radius),
