@@ -154,6 +154,12 @@ pub fn Act.advance(edit self, steering: Steering) -> List<Event> {
     identical(@skater, Skater { ..she, speed: @skater.speed, hook: @skater.hook })
   }
 
+  // She hooks a pole only from alongside it, and holds it only for as long as she wants to.
+  claim if is_on and @skater.hook is some(hook) {
+    steering.wants_hook
+      and (old @skater.hook == hook or she.sight(hook.pole) == :alongside(hook.side))
+  }
+
   // The figure closes once every plate that's still up has a star, and nothing else is applauded.
   claim if is_on {
     counted = passes_in(result).first()
@@ -185,12 +191,22 @@ pub fn Act.advance(edit self, steering: Steering) -> List<Event> {
   @count_passes(edit events)
   if steering.wants_hook { @reach_for_pole(edit events) }
   @run_plates_down(edit events)
+
+  // The rest of the proof starts from these, which keeps its search short.
+  spec reported = passes_in(events)
+  prove @plates.spinning == standing and @plates.waiting == old @plates.waiting
+  prove @figures.has_recorded(reported.first(), old @figures)
+  prove every plate in standing {
+    @figures.includes(plate) == (old @figures).stars(plate, reported.first())
+  }
+
   if @figures.close(@plates.spinning) { events.push(:closed_figure(@plates.spinning.size)) }
   if @assistant.advance(edit @plates, Spot.nearest(@skater.position)) {
     if @plates.spinning.last() is some(newest) { events.push(:raised(newest)) }
     if @plates.waiting == 0 { @curtain_tick = min(@curtain_tick, @ticks + drumroll_ticks) }
   }
 
+  prove passes_in(events) == reported
   if @ticks % ticks_per_route_point == 0 { @route.record(@skater.position, @plates.raised()) }
   events
 }
@@ -199,6 +215,7 @@ pub fn Act.advance(edit self, steering: Steering) -> List<Event> {
 fn Act.moved_skater(self, steering: Steering) -> Skater {
   claim skater.is_on_stage(result.position) and result.speed <= @bill.top_speed
   claim @skater.speed - 5 <= result.speed <= @skater.speed + 13
+  claim result.hook == if steering.wants_hook { @skater.hook } else { none }
 
   var moved = @skater
   if not steering.wants_hook { moved.hook = none }
@@ -214,6 +231,8 @@ fn Act.count_passes(edit self, edit events: List<Event>) {
   spec before = old @plates.spinning
   spec passed = before.first_where(plate => is_passing(she, plate))
   claim @plates.spinning == before.map(plate => brushed(plate, she))
+  claim @plates.broken == old @plates.broken and @plates.waiting == old @plates.waiting
+  claim identical(@skater, Skater { ..she, speed: @skater.speed })
   claim @has_counted(passed, old self, she, passes_in(events))
   claim @figures.has_recorded(passes_in(events).first(), old @figures)
 
@@ -250,6 +269,10 @@ fn Act.count_passes(edit self, edit events: List<Event>) {
 // She catches a pole as she comes alongside it, so the hook can be held out ahead of time.
 fn Act.reach_for_pole(edit self, edit events: List<Event>) {
   claim passes_in(events) == passes_in(old events)
+  claim identical(@skater, Skater { ..old @skater, hook: @skater.hook })
+  claim if @skater.hook is some(hook) {
+    old @skater.hook == hook or (old @skater).sight(hook.pole) == :alongside(hook.side)
+  }
 
   if @skater.hook is not none { return }
   for plate in @plates.spinning {
@@ -264,7 +287,8 @@ fn Act.run_plates_down(edit self, edit events: List<Event>) {
   spec left = (old @plates.spinning).map(plate => run_down(plate, old @bill.drag))
   claim @plates.spinning == left.filter(plate => plate.spin > 0)
   claim @plates.broken == old @plates.broken + left.filter(plate => plate.spin == 0)
-  claim passes_in(events) == passes_in(old events)
+  claim passes_in(events) == passes_in(old events) and @plates.waiting == old @plates.waiting
+  claim identical(@skater, old @skater) or identical(@skater, Skater { ..old @skater, hook: none })
 
   @plates.slow_down(@bill.drag)
   prove @plates.spinning == left
@@ -274,6 +298,8 @@ fn Act.run_plates_down(edit self, edit events: List<Event>) {
     invariant @plates.broken + @plates.spinning.filter(plate => plate.spin == 0)
       == old @plates.broken + left.filter(plate => plate.spin == 0)
     invariant passes_in(events) == passes_in(old events)
+    invariant identical(@skater, old @skater)
+      or identical(@skater, Skater { ..old @skater, hook: none })
 
     if @skater.hook?.pole == fallen.spot { @skater.hook = none }
     events.push(:broke(fallen))

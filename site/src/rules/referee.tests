@@ -69,6 +69,11 @@ test "among poles, hooked or not, she keeps moving, never jumps, and hits no pol
     expect 1.6 < (here - was).length() < 6.1
     expect show.plates.spinning.all(plate => distance_to(plate, here) > 10.0)
 
+    if show.skater.hook is some(hook) {
+      expect show.plates.spinning.any(plate => plate.spot == hook.pole)
+      expect (hook.pole.point() - here).length() <= 56.0
+    }
+
     // The rim would stop her dead at 526 cm, but she has always turned before that.
     expect here.length() < 525.0
   }
@@ -227,4 +232,32 @@ test "a referee agrees on the stars, the figures and the applause, and on what's
   expect (show.figures.closed, show.figures.largest)
     == (card.figures.size, card.figures.max() else 0)
   expect show.applause() == card.applause + 100 * referee.standing.size
+}
+
+test "her route has where she was at every other tick, in the stretch for the plates then up" (
+  bill: Bill,
+  seed: Int,
+  routine: List<Move>,
+) {
+  set_time_limit(2m)
+  var show = Act(bill, seed), seen = List<(Point, Int)>(), raised = 3
+  start = show.skater.position
+  moves = ticks_of(routine)
+  while not show.is_over() {
+    _ = show.advance(steering_for(moves[show.ticks % moves.size], show))
+    if show.ticks % 2 == 1 { continue }
+    seen.push((show.skater.position, raised))
+    raised = show.plates.spinning.size + show.plates.broken.size
+  }
+
+  expect show.route.points() == [start] + seen.map(sight => sight.0)
+  for stretch in show.route.stretches {
+    expect stretch.points[1..]
+      == seen.filter(sight => sight.1 == stretch.plates).map(sight => sight.0)
+  }
+
+  // The finale offers a rosette for each number of plates that went up.
+  for plates in 3..=show.plates.raised() {
+    expect (show.route.stretch_at(plates)?.points.size else 0) >= 2
+  }
 }
