@@ -24,6 +24,25 @@ test "a first score is a best, and is kept for its own bill" {
   expect text_of(tab, ".aside") == "A gentle pace · Your best is {score}"
 }
 
+test "a better score replaces its bill's best and no other, and the review counts a wrong pass"
+    with Random = helpers.SameStage {} {
+  set_time_limit(2m)
+  tab = open_muted()
+  tab.store(:local, "records", `{"applause":{"evening":99,"gala":50}}`)
+  tab.click("Take the stage")
+  _ = helpers.pass_through(tab, helpers.take_a_run_up(tab), false)
+  tab.set_frame_rate(10)
+  wait(140s)
+  expect tab.texts(css(".notices dd"))[..2] == ["0", "1"]
+  score = text_of(tab, ".score strong")
+  expect text_of(tab, ".aside") == "A new best!"
+
+  tab.reload()
+  expect text_of(tab, ".aside") == "A brisk pace · Your best is {score}"
+  tab.click("Royal gala")
+  expect text_of(tab, ".aside") == "Flat out · Your best is 50"
+}
+
 test "the understudy's score isn't the player's" {
   set_time_limit(2m)
   tab = open_muted()
