@@ -237,8 +237,6 @@ fn Act.count_passes(edit self, edit events: List<Event>) {
   claim @figures.has_recorded(passes_in(events).first(), old @figures)
 
   for index in 0..@plates.spinning.size {
-    invariant @plates.spinning.size == before.size
-    invariant identical(@skater, Skater { ..she, speed: @skater.speed })
     invariant every i in 0..index { @plates.spinning[i] == brushed(before[i], she) }
     invariant every i in index..before.size { @plates.spinning[i] == before[i] }
     invariant @has_counted(
@@ -247,7 +245,6 @@ fn Act.count_passes(edit self, edit events: List<Event>) {
       she,
       passes_in(events),
     )
-    invariant @figures.has_recorded(passes_in(events).first(), old @figures)
 
     // No earlier pass can have slowed her in this tick, since she's in one ring at most.
     prove every earlier in before[..index] {

@@ -23,11 +23,7 @@ proof fn third_side_is_short(a: Point, b: Point, side: Point) {
 
   claim side.x * side.x + side.y * side.y <= 14_000.0
 
-  prove a.x.abs() <= 57.0 and a.y.abs() <= 57.0 and b.x.abs() <= 57.0 and b.y.abs() <= 57.0
-  prove side.x.abs() <= 115.0 and side.y.abs() <= 115.0
   prove (a.x - b.x) * (a.x - b.x) + (a.y - b.y) * (a.y - b.y) <= 13_000.0
-  prove side.x * side.x <= (a.x - b.x) * (a.x - b.x) + 1.0
-  prove side.y * side.y <= (a.y - b.y) * (a.y - b.y) + 1.0
 }
 
 proof fn squares_are_exact(x: Int, y: Int) {
@@ -36,15 +32,7 @@ proof fn squares_are_exact(x: Int, y: Int) {
 
   claim x * x + y * y <= 14_000
 
-  square_is_exact(x)
-  square_is_exact(y)
   sum_is_exact(F64(x) * F64(x), F64(y) * F64(y), x * x, y * y)
-}
-
-proof fn square_is_exact(n: Int) {
-  require -1080 <= n <= 1080
-
-  claim F64(n) * F64(n) == F64(n * n) and 0 <= n * n <= 2_000_000
 }
 
 proof fn sum_is_exact(p: F64, q: F64, a: Int, b: Int) {
