@@ -69,13 +69,31 @@ test "among poles, hooked or not, she keeps moving, never jumps, and hits no pol
     expect 1.6 < (here - was).length() < 6.1
     expect show.plates.spinning.all(plate => distance_to(plate, here) > 10.0)
 
-    if show.skater.hook is some(hook) {
-      expect show.plates.spinning.any(plate => plate.spot == hook.pole)
-      expect (hook.pole.point() - here).length() <= 56.0
-    }
-
     // The rim would stop her dead at 526 cm, but she has always turned before that.
     expect here.length() < 525.0
+  }
+}
+
+test "a hook that's held out catches the pole that she passes, and holds until that one falls" (
+  bill: Bill,
+  seed: Int,
+  routine: List<Move>,
+) {
+  set_time_limit(2m)
+  var show = Act(bill, seed)
+  moves = ticks_of(routine)
+  while not show.is_over() {
+    move = moves[show.ticks % moves.size]
+    var pole = show.skater.hook?.pole
+    for event in show.advance(steering_for(move, show)) {
+      if event is :passed(counted) { pole = counted.plate.spot }
+      if event is :broke(plate) and plate.spot == pole { pole = none }
+    }
+
+    if move.wants_hook and pole is not none { expect show.skater.hook?.pole == pole }
+    hook = show.skater.hook else continue
+    expect move.wants_hook and (hook.pole.point() - show.skater.position).length() <= 56.0
+    expect show.plates.spinning.any(plate => plate.spot == hook.pole)
   }
 }
 
