@@ -182,6 +182,7 @@ test "an act plays at the same speed on any screen" {
 }
 
 test "clicking about at random breaks nothing" {
+  set_time_limit(2m)
   tab = open_muted()
   tab.run_random_steps(60)
 }
