@@ -13,11 +13,17 @@ const foresight_ticks = 20
 
 // She'll go well out of her way for a plate that has less spin than this.
 const alarming_spin = 40_000
+const desperate_spin = 15_000
 
 pub fn steering(show: Act) -> Steering {
   target = most_pressing(show) else return Steering { turn: 0.4 }
   next = first_in_the_way(show, target) else target
-  wanted = show.skater.turn_toward(aim(show.skater, next))
+  point = aim(show.skater, next)
+
+  // She won't leave a plate that's about to fall, and could circle it until it did. So she runs on
+  // until she has room to turn, even at top speed.
+  needs_room = next.spin < desperate_spin and is_inside_turn(show.skater, point, 190.0)
+  wanted = if needs_room { 0.0 } else { show.skater.turn_toward(point) }
   Steering { turn: [wanted, 1.0, -1.0].first_where(turn => is_safe(show, turn)) else wanted }
 }
 
@@ -53,11 +59,16 @@ fn reluctance(show: Act, plate: Plate) -> Int {
   distance = (point - show.skater.position).length()
   bearing = show.skater.bearing_of(point).abs()
 
-  // She can't reach a point inside her own turning circle without going round again.
-  detour = if plate.is_counted or distance < 150.0 * min(bearing, 1.6).sin() { 700.0 } else { 0.0 }
+  detour = if plate.is_counted or is_inside_turn(show.skater, point, 150.0) { 700.0 } else { 0.0 }
   repeat = if show.figures.includes(plate) { 220.0 } else { 0.0 }
   alarm = F64(max(alarming_spin - plate.spin, 0)) / 50.0
   (distance + bearing * 90.0 + detour + repeat + F64(plate.spin) / 110.0 - alarm).to_int_clamped()
+}
+
+// She can't reach a point inside her own turning circle without going round again.
+fn is_inside_turn(performer: Skater, point: Point, diameter: F64) -> Bool {
+  bearing = performer.bearing_of(point).abs()
+  (point - performer.position).length() < diameter * min(bearing, 1.6).sin()
 }
 
 // A pole that she's about to pass anyway had better be passed on the correct side.

@@ -22,7 +22,7 @@ test "she keeps all twenty up on whichever stage is drawn" (bill: Bill, seed: In
   expect performed(bill, seed).plates.spinning.size == 20
 }
 
-// She used to pass a weak plate on its wrong side, or leave one too long for others that were near.
+// She has passed a weak plate on its wrong side, left one too long, and circled one until it fell.
 test "she keeps all twenty up on the stages where she once dropped one" {
   (bill, seed) = each(
     (Bill.evening, 966),
@@ -33,6 +33,12 @@ test "she keeps all twenty up on the stages where she once dropped one" {
     (Bill.gala, 3454),
     (Bill.gala, 4142),
     (Bill.gala, 4361),
+    (Bill.gala, 5988),
+    (Bill.gala, 37_639),
+    (Bill.gala, 38_382),
+    (Bill.gala, 67_072),
+    (Bill.gala, 78_201),
+    (Bill.gala, 99_765),
   )
   expect performed(bill, seed).plates.spinning.size == 20
 }
