@@ -29,17 +29,29 @@ Skate through the ring round a pole, the way that its arrows point. The ring's e
 ## The rules that it keeps
 
 ### Proved
-- **Plates spinning, broken and waiting always total twenty.** The number waiting never rises, and the number broken never falls. Only a plate with no spin left breaks.
-- **The side and speed of a pass decide what it does.** It costs a third of her speed above 1 m/s. On the correct side, the plate gains 80% of full spin for each m/s that she paid, and on the wrong side it loses 40%, within the limits of full and none. So a correct pass never harms a plate, a wrong one never helps it, and a faster one never does less.
-- **Each pass counts once.** A pass counts when she's first reported alongside a pole. No other counts there until she's been reported far from it, and the pass touches no other plate. Working out where she is, and which side she's on, is only tested.
-- **Poles go up only where there's skating room.** Standing poles are always at least 148 cm apart and 92 cm from the rim, which leaves a 36 cm lane outside every ring. A pole is also refused within 130 cm of where the skater is said to be, and a waiting plate is refused for no other reason. That the act gives her true position, to the nearest centimeter, is only tested.
-- **However she's steered, an act is over within 3 minutes of skating.** It ends sooner only if 15 seconds have gone by since the last plate went up, or all twenty are broken. The countdown gives the last 15 seconds before the curtain is due, and never jumps back up. This is proved in ticks. That the page plays sixty a second, none in a pause, and then shows the finale, is only tested.
-- **A figure closes exactly when every spinning plate is in it,** provided that there's at least one.
+These hold for every stage, bill and steering. They're claimed of the tick that the page plays, `Act.advance`, or of the values that it keeps.
+
+- **Plates spinning, broken and waiting always total twenty.** The number waiting never rises, and the number broken never falls. Each tick takes the bill's drag from every plate, and a plate breaks just when it has no spin left.
+- **The side and speed of a pass decide what it does.** It costs a third of her speed above 1 m/s. On the correct side, the plate gains 80% of full spin for each m/s that she paid, and on the wrong side it loses 40%, within the limits of full and none. So a correct pass never harms a plate, a wrong one never helps it, and a faster one never does less. Nothing else gives a plate spin.
+- **Each pass counts once.** A pass counts in the first tick that she's alongside a pole, and is tallied as correct or wrong. No other counts there until she's been more than 70 cm away, and the pass touches no other plate. She's only ever alongside a pole within 56 cm of it, so never two at once. Just when she's alongside it inside that ring, and on which side, is only tested.
+- **Poles go up only where there's skating room.** Standing poles are always at least 148 cm apart and 92 cm from the rim, which leaves a 36 cm lane outside every ring. The assistant puts none up within 130 cm of her position, taken to the nearest centimeter. Once he's at the place, a waiting plate is held back for no other reason.
+- **The assistant takes the innermost place that has room,** among his twenty. After 3 seconds of waiting there, he takes the innermost other one, or goes on waiting until there is one. That he walks there and arrives, and that the twenty make a spiral, is only tested.
+- **She stays on the stage,** at least 13 cm inside the rim, whether she's carving, dodging or hooked. Her speed stays between 1 m/s and the bill's best. She hooks a pole only from alongside it, and only while the hook is held.
+- **However she's steered, an act is over within 3 minutes of skating.** It ends sooner only if 15 seconds have gone by since the last plate went up, or all twenty are broken. The countdown gives the last 15 seconds before the curtain is due, and never jumps back up.
+- **A figure closes exactly when every spinning plate has a star,** provided that there's at least one. A pass gives or takes its own plate's star and no other, and a new plate has none. Each one that closes is counted, and the size of the largest is kept.
+- **The applause is just what "How to play" says:** 10 a star, 20 a plate for a figure, and 100 at the curtain for each plate that's spinning. It's never negative, and what a closed figure earned is never taken back.
+
+Times are proved in ticks. That the page plays sixty a second, none in a pause, and then shows the finale, is only tested.
+
+### Checked as it runs
+- The proof that she stays on the stage rests on the rim stopping her, and on a check in each tick that her position is a number within 10 km. Only a bug could fail that, and it would halt the act.
 
 ### Only tested
-- She never stops, stays on the stage, and slips past a pole that she's aimed at. A hook turns her more tightly than carving does, and all its laps are one pass.
-- The assistant's spiral has room for all twenty, and on a sample stage the understudy keeps them all up on each bill.
-- The assistant gives a place 3 seconds before he tries another. With the pointer resting in the middle, a plate goes up at least every 20 seconds.
+- In whole acts on drawn stages, with drawn steering, she never stops or jumps, turns before the rim has to stop her, and slips past the poles. A hook catches the pole that she passes, and holds until it's let go or that pole falls.
+- In those acts a referee, who sees only where she goes, agrees on every pass and its side, on each plate's spin, on the score, and on the crashes and figures that are announced.
+- A hook turns her more tightly than carving does, and all its laps are one pass.
+- The assistant's spiral has room for all twenty. With the pointer resting in the middle, a plate goes up at least every 20 seconds.
+- The understudy keeps all twenty up, on drawn stages and on each bill. By hand, she also did so on the first 100,000 stages of the gala, and the first 20,000 of each other bill. She was tuned on those, and the page draws from a million, so she may yet drop a plate on one.
 - The finale's line is the route that she was seen to skate. A thin white curve, which she didn't skate, joins its end to its start.
 - What the page shows: the tally, gauges, arrows, applause, countdown, review and legend. Also the keys, pointer, touch, pausing, saved scores and phone layouts.
 
@@ -47,7 +59,7 @@ Nobody has listened to the sound. A test only checks that Chromium plays the chi
 
 ## The code
 
-- site/src/rules/ is the game, with no vars or views. Start with pass.stet, plate.stet and plates.stet, which have most of the claims. act.stet puts them together, in sixty fixed ticks a second.
+- site/src/rules/ is the game, with no vars or views. Start with pass.stet, plate.stet and plates.stet. act.stet puts them together, in sixty fixed ticks a second, and its claims use tick.stet to say what a tick should do. referee.tests judges whole acts from outside.
 - site/src/ has the page's state: show.stet runs the clock, and the others keep the controls, reactions, records and sound.
 - site/src/views/ draws it all, with the styles in site/styles/.
 
