@@ -1,5 +1,5 @@
 import test_tabs { css, wait }
-import ./helpers { heading, on_stage, open_muted, place_of }
+import ./helpers { heading, on_a_phone, on_stage, open_muted, place_of }
 
 with test_tabs
 
@@ -62,15 +62,6 @@ test "the mouse button hooks for as long as it's down" {
   tab.pointer_up()
   wait(50ms)
   expect tab.count(css(".crook")) == 0
-}
-
-fn on_a_phone(width: Int, height: Int) -> test_tabs.BrowserTab {
-  tab = test_tabs.open_blank_tab()
-  tab.add_touch_screen()
-  tab.resize(width, height)
-  tab.visit("/")
-  tab.tap("Take the stage")
-  tab
 }
 
 test "a finger leads her without hooking, and she's let go when it lifts" {

@@ -38,6 +38,15 @@ pub fn on_stage() -> BrowserTab {
   tab
 }
 
+pub fn on_a_phone(width: Int, height: Int) -> BrowserTab {
+  tab = test_tabs.open_blank_tab()
+  tab.add_touch_screen()
+  tab.resize(width, height)
+  tab.visit("/")
+  tab.tap("Take the stage")
+  tab
+}
+
 pub fn text_of(tab: BrowserTab, selector: Str) -> Text { tab.texts(css(selector)).join(" | ") }
 
 // A ring's spin, as a percentage.

@@ -77,6 +77,29 @@ test "an act with no passes earns only the curtain bonus, and a late Space doesn
   expect tab.texts(css(".notices dd"))[..5] == ["0", "0", "0", "0", "{kept}00"]
 }
 
+// Stops within a tenth of a second of the curtain.
+fn play_to_the_curtain(tab: BrowserTab) {
+  tab.set_frame_rate(10)
+  while tab.count(css(".countdown")) == 0 { wait(1s) }
+  while tab.count(css(".review")) == 0 { wait(100ms) }
+}
+
+// Taps whatever is now in the middle of a box.
+fn tap_at(tab: BrowserTab, box: test_tabs.BoundingBox) {
+  tab.finger_down(css(".theater"), box.x + box.width / 2.0, box.y + box.height / 2.0)
+  tab.finger_up()
+}
+
+test "a late tap for the hook doesn't throw her route away" {
+  set_time_limit(5m)
+  tab = helpers.on_a_phone(360, 640)
+  pad = tab.bounding_box("Hook")
+  play_to_the_curtain(tab)
+  wait(200ms)
+  tap_at(tab, pad)
+  expect tab.count(css(".review")) == 1 and tab.count(css("#pattern")) == 1
+}
+
 test "a rosette repeats the chosen stretch, and what's on the floor is what's saved" {
   set_time_limit(5m)
   tab = on_stage()
