@@ -100,6 +100,29 @@ test "a late tap for the hook doesn't throw her route away" {
   expect tab.count(css(".review")) == 1 and tab.count(css("#pattern")) == 1
 }
 
+// The player's hands could be anywhere as the curtain falls, since the whole stage steers.
+test "for a second after the curtain, no tap or click on the review changes anything" {
+  set_time_limit(5m)
+  tab = on_stage()
+  play_to_the_curtain(tab)
+  review = tab.screen()
+  for (width, height) in [(360, 640), (800, 370), (1280, 800)] {
+    tab.resize(width, height)
+    wait(330ms)
+    for box in tab.bounding_boxes(css(".review :is(button, input)")) {
+      tap_at(tab, box)
+      tab.point_at(css(".theater"), box.x + box.width / 2.0, box.y + box.height / 2.0)
+      tab.pointer_down()
+      tab.pointer_up()
+      expect tab.screen() == review and tab.downloads().is_empty()
+    }
+  }
+
+  wait(1s)
+  tap_at(tab, tab.bounding_box("Skate again"))
+  expect tab.texts(css(".tally dd")) == ["3", "17", "0"]
+}
+
 test "a rosette repeats the chosen stretch, and what's on the floor is what's saved" {
   set_time_limit(5m)
   tab = on_stage()
