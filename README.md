@@ -22,7 +22,7 @@ Skate through the ring round a pole, the way that its arrows point. The ring's e
 - **Figures.** A correct pass stars a plate, for 10 applause, and a wrong one takes the star and its applause back. When every spinning plate has a star, the figure closes for 20 more a plate, and a new one begins. New poles go up in an outward spiral, so the figures have to grow.
 - **The assistant** waits while she's within 130 cm of the place for a pole. After 3 seconds of that, he takes it to the innermost other place on his spiral that has room. If there's no other, he waits until she leaves or one comes free.
 - **The curtain** falls 15 seconds after the last plate goes up, or after 3 minutes of skating, whichever comes first. Pauses don't count, and a sign counts down the last 15 seconds. It falls at once if no plate is spinning or waiting. Each plate that's still spinning earns 100, and one that never went up stays waiting and earns nothing.
-- **The finale** colors her route by how many plates had gone up, and makes a rosette of any one stretch. Its legend and the rosette's choices run from 3 to the number that went up.
+- **The finale** colors her route by how many plates had gone up, and makes a rosette of any one stretch. Its legend and the rosette's choices run from 3 to the number that went up. It ignores taps and clicks for its first second and a half, so that a late one can't dismiss it.
 - **Three bills** differ in her top speed, and in how fast the plates run down. The browser keeps your best for each. You can also watch the understudy, whose score isn't kept.
 - Leaving the window pauses your act, and time picks up gently when you go on.
 

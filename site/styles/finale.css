@@ -18,6 +18,9 @@
   animation: run-round 50s 7.5s linear infinite;
 }
 
+.review.settling { pointer-events: none; }
+.review.settling button { opacity: 0.4; }
+
 .poster.review h1 { font-size: clamp(1.6rem, 2.8vw, 2.3rem); line-height: 1.1; }
 .score { margin: 0; text-align: center; font: italic 1.1rem var(--font-heading); }
 .score strong { font: 700 3rem/1 var(--font-heading); color: var(--gold); }

@@ -9,6 +9,9 @@ import ../show
 import ./pattern { Floor, Rosette, Spark, WholeRoute }
 import ./readouts { Tally }
 
+// The review appears under hands that are still steering, so it takes no presses for this long.
+const settling_time = 1500ms
+
 table Design | label: Str {
   route      | "Her route"
   rosette    | "Rosette"
@@ -24,6 +27,12 @@ pub view Finale(act: Act) {
   var design = Design.route
   var plates_up = act.plates.raised()
   live stretch = act.route.stretch_at(@plates_up)
+  var is_settling = true
+
+  task settle {
+    await sleep(settling_time)
+    @is_settling = false
+  }
 
   <div class="stage lights-down">
     <Floor>
@@ -35,7 +44,7 @@ pub view Finale(act: Act) {
     </Floor>
     if @design == :route { <Spark skated={act.route}/> }
   </div>
-  <section class="poster review" aria-labelledby="verdict">
+  <section class="poster review" class.settling={@is_settling} aria-labelledby="verdict">
     <hgroup>
       <p class="billing">
         {act.bill.title} if show.is_watching { " · The understudy" }

@@ -56,6 +56,7 @@ test "the finale draws the route that she was seen to skate, as one closed loop"
   expect text_of(tab, ".review h1") == "A standing ovation!"
   expect numbers_in(text_of(tab, ".legend")) == [3.0, 20.0]
   expect tab.texts(css(".tally dd")) == ["20", "0", "0"] and tab.count(css(".kept")) == 20
+  wait(settling_time)
   tab.click("Your turn")
   expect tab.texts(css(".tally dd")) == ["3", "17", "0"]
 }
@@ -93,6 +94,7 @@ fn tap_at(tab: BrowserTab, box: test_tabs.BoundingBox) {
 test "a late tap for the hook doesn't throw her route away" {
   set_time_limit(5m)
   tab = helpers.on_a_phone(360, 640)
+  tab.tap("Mute")
   pad = tab.bounding_box("Hook")
   play_to_the_curtain(tab)
   wait(200ms)
@@ -128,6 +130,7 @@ test "a rosette repeats the chosen stretch, and what's on the floor is what's sa
   tab = on_stage()
   _ = watch_to_the_end(tab)
   at_seven_plates = lines_of(tab)[4]
+  wait(settling_time)
   tab.click("Rosette")
   expect tab.count(css(".rosette .lines path")) == 12 and tab.count(css(".stretch")) == 0
 
@@ -275,6 +278,7 @@ test "a review at 3:00 goes only as far as the plates that went up" with Random 
 
   lines = lines_of(tab)
   expect lines.size == 15
+  wait(settling_time)
   tab.click("Rosette")
   expect tab.is_visible("At 16 plates")
   expect ["min", "max"].map(end => attribute(tab, "input", end)) == ["3", "16"]
