@@ -80,6 +80,24 @@ test "nothing moves in the interval, and the act eases on from where it was" {
   expect (place_of(tab, ".skater") - paused_at).length().is_near(144.0, 8.0)
 }
 
+test "holding Escape pauses the act, and it stays paused" {
+  tab = on_stage()
+  tab.key_down("escape")
+  wait(500ms)
+  tab.key_repeat("escape")
+  tab.key_up("escape")
+  expect tab.is_visible("Interval")
+}
+
+test "letting go of the hook's key doesn't end the interval" {
+  tab = on_stage()
+  tab.key_down("space")
+  tab.click("Pause")
+  tab.key_repeat("space")
+  tab.key_up("space")
+  expect tab.is_visible("Interval")
+}
+
 test "leaving the window pauses the act, and lets go of the keys" {
   tab = on_stage()
   tab.key_down("right")
