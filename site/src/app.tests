@@ -98,6 +98,50 @@ test "letting go of the hook's key doesn't end the interval" {
   expect tab.is_visible("Interval")
 }
 
+const game_keys = ["escape", "p", "m", "space", "enter", "left", "d"]
+
+// Which screen is up, and whether the band is playing.
+fn whereabouts(tab: test_tabs.BrowserTab) -> (Text, Text) {
+  (text_of(tab, "h1, h2"), helpers.attribute(tab, ".toolbar [aria-pressed]", "aria-pressed"))
+}
+
+fn after_holding(key: Str, repeats: Int, button: Str) -> (Text, Text) {
+  tab = on_stage()
+  if button is not "Pause" | "Mute" { tab.click("Pause") }
+  tab.focus(button)
+  tab.key_down(key)
+  for _ in 0..repeats { tab.key_repeat(key) }
+  tab.key_up(key)
+  seen = whereabouts(tab)
+  tab.close()
+  seen
+}
+
+test "a key that's held does no more to the show than one that's tapped, whatever has the focus" {
+  set_time_limit(2m)
+  button = each("Pause", "Mute", "Skate on", "Start a new act", "Leave the stage")
+  for key in game_keys {
+    tapped = after_holding(key, 0, button)
+    for repeats in [1, 2] { expect after_holding(key, repeats, button) == tapped }
+  }
+}
+
+test "no key that was down when the interval began can end it" {
+  (key, is_away) = (each("space", "enter", "left", "d", "m"), each(false, true))
+  tab = on_stage()
+  tab.key_down(key)
+  if is_away {
+    tab.hide()
+    tab.show()
+  } else {
+    tab.click("Pause")
+  }
+
+  tab.key_repeat(key)
+  tab.key_up(key)
+  expect tab.is_visible("Interval")
+}
+
 test "leaving the window pauses the act, and lets go of the keys" {
   tab = on_stage()
   tab.key_down("right")
