@@ -27,7 +27,12 @@ var listener = shortcuts.Listener()
 
 fn press_key(event: KeyEvent) {
   if show.is_steering { controls.press_key(event) }
-  if event.repeat { return }
+  if event.repeat {
+    // The browser would close the dialog, or press a button that got the focus during the hold.
+    if event.key is "Escape" | "Enter" | " " { event.prevent_default() }
+    return
+  }
+
   shortcut = @listener.press(event, commands) else return
   match shortcut {
     :pause => if show.phase == :paused { show.resume() } else { show.pause() }
