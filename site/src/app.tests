@@ -98,6 +98,14 @@ test "letting go of the hook's key doesn't end the interval" {
   expect tab.is_visible("Interval")
 }
 
+test "Escape pauses the act while the pointer rests on the pause button" {
+  tab = on_stage()
+  tab.hover("Pause")
+  wait(1s)
+  tab.press("escape")
+  expect tab.is_visible("Interval")
+}
+
 const game_keys = ["escape", "p", "m", "space", "enter", "left", "d"]
 
 // Which screen is up, and whether the band is playing.
