@@ -106,6 +106,18 @@ test "Escape pauses the act while the pointer rests on the pause button" {
   expect tab.is_visible("Interval")
 }
 
+test "each pause key works at its first press, whichever button has the pointer or the focus" {
+  (key, button, is_hovered) = (each("p", "escape"), each("Pause", "Mute"), each(true, false))
+  tab = on_stage()
+  tab.press("tab")
+  if is_hovered { tab.hover(button) } else { tab.focus(button) }
+  for is_paused in [true, false, true] {
+    wait(1s)
+    tab.press(key)
+    expect tab.is_visible("Interval") == is_paused
+  }
+}
+
 const game_keys = ["escape", "p", "m", "space", "enter", "left", "d"]
 
 // Which screen is up, and whether the band is playing.
