@@ -63,4 +63,4 @@ Nobody has listened to the sound. A test only checks that Chromium plays the chi
 - site/src/ has the page's state: show.stet runs the clock, and the others keep the controls, reactions, records and sound.
 - site/src/views/ draws it all, with the styles in site/styles/.
 
-It uses Stet's look, icons, dialog, tabs, tooltips and shortcuts. The steering keys aren't shortcuts, since those report a press and these are held. The ringmaster's remarks aren't toasts, which stack up and run on the wall clock, where a remark has to replace the last one and wait through a pause.
+It uses Stet's look, icons, dialog, tabs, tooltips and shortcuts. An act has no tooltips, since one would take the Escape that pauses it. The steering keys aren't shortcuts, since those report a press and these are held. The ringmaster's remarks aren't toasts, which stack up and run on the wall clock, where a remark has to replace the last one and wait through a pause.

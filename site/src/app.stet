@@ -52,7 +52,8 @@ view Page() {
     <Toolbar/>
     // A key that's pressed in a dialog never reaches the handler above.
     if show.phase == :paused { <Interval on.keydown={press_key(event)}/> }
-    <tooltips.Tooltips/>
+    // A tooltip keeps Escape for itself, and an act needs that key for pausing.
+    if show.phase is :title | :finale { <tooltips.Tooltips/> }
   </main>
 }
 
@@ -69,13 +70,7 @@ view Toolbar() {
       <Icon name={if sound.is_muted { icons.volume_x } else { icons.volume_2 }}/>
     </button>
     if show.phase is :skating | :paused {
-      <button
-        class="icon"
-        aria-label="Pause"
-        data-tip="Pause"
-        data-tip-keys="P"
-        on.click={show.pause()}
-      >
+      <button class="icon" aria-label="Pause" on.click={show.pause()}>
         <Icon name={icons.pause}/>
       </button>
     }

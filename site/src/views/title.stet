@@ -60,6 +60,8 @@ pub view Instructions() {
     "Lead her with the pointer, or carve with " <kbd>"←"</kbd> " " <kbd>"→"</kbd>
     <br/>
     "Hold the mouse button or " <kbd>"Space"</kbd> " to hook"
+    <br/>
+    <kbd>"P"</kbd> " pauses, and " <kbd>"M"</kbd> " mutes"
   </p>
   <p class="instructions for-touch">
     "Lead her with a finger, or use the buttons below the stage."
