@@ -1,5 +1,5 @@
-import test_tabs { BrowserTab, css, wait }
-import ../helpers { SameStage, on_a_phone }
+import test_tabs { BoundingBox, BrowserTab, css, wait }
+import ../helpers { SameStage, on_a_phone, on_stage }
 
 with test_tabs
 
@@ -20,4 +20,43 @@ test "on a phone, the countdown hides no ring when all twenty are up" with Rando
   sign = tab.bounding_box(css(".countdown"))
   rings = tab.bounding_boxes(css(".pool"))
   expect rings.size == 20 and not rings.any(ring => ring.overlaps(sign))
+}
+
+// Whether a box is over any floor that a ring could be on, whichever stage is drawn. A ring is
+// at least 36 cm inside the rim.
+fn reaches_the_rings(box: BoundingBox, floor: BoundingBox) -> Bool {
+  (x, y) = (floor.x + floor.width / 2.0, floor.y + floor.height / 2.0)
+  across = (x.clamp(box.x, box.x + box.width) - x) / (floor.width / 2.0)
+  down = (y.clamp(box.y, box.y + box.height) - y) / (floor.height / 2.0)
+  (across * across + down * down).sqrt() < 504.0 / 540.0
+}
+
+const upright_windows = [(360, 560), (360, 640), (390, 800), (600, 700), (800, 800), (1024, 1300)]
+const wide_windows = [(667, 320), (800, 370), (900, 760), (1024, 700), (1280, 600), (1920, 1000)]
+
+// The windows in which something lies on the rings, or on something else.
+fn crowded_windows(tab: BrowserTab) -> List<(Int, Int)> {
+  var crowded = List<(Int, Int)>()
+  for (width, height) in upright_windows[..] + wide_windows {
+    tab.resize(width, height)
+    wait(600ms)
+    floor = tab.bounding_box(css("circle[fill='url(#boards)']"))
+    boxes = tab.bounding_boxes(css(".readout, .pad, .toolbar, .ringmaster span, .countdown"))
+    is_stacked = boxes.any(box => boxes.count(other => other.overlaps(box)) > 1)
+    if is_stacked or boxes.any(box => reaches_the_rings(box, floor)) {
+      crowded.push((width, height))
+    }
+  }
+
+  crowded
+}
+
+test "no sign or button lies where a ring could be, in a window of any shape" {
+  set_time_limit(5m)
+  tab = if each(true, false) { on_a_phone(390, 800) } else { on_stage() }
+
+  // The welcome is the ringmaster's longest remark.
+  expect crowded_windows(tab) == [] and tab.count(css(".ringmaster span")) == 1
+  pause_at_the_countdown(tab)
+  expect crowded_windows(tab) == [] and tab.count(css(".countdown")) == 1
 }
