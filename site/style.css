@@ -24,8 +24,6 @@
 body { margin: 0; background: var(--night); }
 
 .theater { position: fixed; inset: 0; overflow: hidden; background: var(--night); color: var(--cream); }
-.stage { position: absolute; inset: 0; touch-action: none; user-select: none; -webkit-user-select: none; }
-.stage > svg { position: absolute; inset: 0; width: 100%; height: 100%; overflow: visible; pointer-events: none; }
 
 /* A plate's color says which way it turns, as the arrows in its ring do. */
 .right { --way: var(--gold); }

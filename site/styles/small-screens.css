@@ -49,6 +49,17 @@
   .ringmaster span, .ringmaster .countdown { padding: 0.2rem 0.8rem; font-size: 0.95rem; }
 }
 
+/* A remark has to fit on one line between the pads. */
+@media (max-width: 760px) and (max-height: 560px) and (orientation: landscape) {
+  .ringmaster { inset-inline: 11rem; }
+  .ringmaster span { padding-inline: 0.5rem; font-size: 0.8rem; }
+}
+
+/* Here the readouts leave no room between them. */
+@media (max-width: 520px) {
+  .ringmaster .countdown { top: 5.8rem; }
+}
+
 @media (max-aspect-ratio: 1) {
   .stage { inset: 4rem 0 calc(var(--above-pads) + 4.5rem); }
   .theater:has(.poster) .stage { top: 0; }
