@@ -72,6 +72,15 @@ test "a finger leads her without hooking, and she's let go when it lifts" {
   expect tab.count(css(".target")) == 0
 }
 
+test "she goes on following a finger after a second one has brushed the stage" {
+  tab = on_a_phone(390, 800)
+  tab.finger_down(css(".stage"), 200.0, 200.0)
+  goal = place_of(tab, ".target")
+  tab.finger_down(css(".stage"), 20.0, 300.0, finger: 2)
+  tab.finger_up(finger: 2)
+  expect tab.count(css(".target")) == 1 and place_of(tab, ".target") == goal
+}
+
 test "two thumbs can hold two pads, and an interrupted touch lets go of them" {
   tab = on_a_phone(390, 800)
   tab.finger_down("Carve right", 20.0, 20.0)
