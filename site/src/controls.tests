@@ -1,3 +1,4 @@
+import random
 import test_tabs { css, wait }
 import ./helpers { heading, on_a_phone, on_stage, open_muted, place_of }
 
@@ -79,6 +80,37 @@ test "she goes on following a finger after a second one has brushed the stage" {
   tab.finger_down(css(".stage"), 20.0, 300.0, finger: 2)
   tab.finger_up(finger: 2)
   expect tab.count(css(".target")) == 1 and place_of(tab, ".target") == goal
+}
+
+type Touched = stage_left | stage_right | turn_pad | hook_pad
+
+test "whichever fingers come and go, she follows one that's on the stage, unless a pad turns her" {
+  set_time_limit(2m)
+  tab = on_a_phone(390, 800)
+  var rng = random.new(each(0..3)), down = Set<Touched>()
+  for _ in 0..40 {
+    index = rng.below(Touched.all.size)
+    (touched, finger) = (Touched.all[index], index + 1)
+    if down.has(touched) {
+      tab.finger_up(finger: finger)
+      down.swap_remove(touched)
+    } else {
+      match touched {
+        :stage_left => tab.finger_down(css(".stage"), 100.0, 250.0, finger: finger)
+        :stage_right => tab.finger_down(css(".stage"), 290.0, 250.0, finger: finger)
+        :turn_pad => tab.finger_down("Carve left", 30.0, 30.0, finger: finger)
+        :hook_pad => tab.finger_down("Hook", 30.0, 30.0, finger: finger)
+      }
+
+      down.add(touched)
+    }
+
+    is_led = not down.has(:turn_pad) and (down.has(:stage_left) or down.has(:stage_right))
+    expect tab.count(css(".target")) == (if is_led { 1 } else { 0 })
+    if is_led {
+      expect down.has(if place_of(tab, ".target").x < 0.0 { :stage_left } else { :stage_right })
+    }
+  }
 }
 
 test "two thumbs can hold two pads, and an interrupted touch lets go of them" {
