@@ -82,8 +82,8 @@ view Stage() {
     class="stage"
     on.pointerdown={if show.is_steering { controls.press_stage(event) }}
     on.pointermove={if show.is_steering { controls.point(event) }}
-    on.pointerup={controls.release_stage(event)}
-    on.pointercancel={controls.release_stage(event)}
+    on.pointerup={controls.release_pointer(event)}
+    on.pointercancel={controls.release_pointer(event)}
   >
     <Tent is_cheering={reactions.is_cheering}/>
     if show.phase != :finale {

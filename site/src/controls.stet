@@ -13,6 +13,9 @@ var held = Map<Source, Control>()
 // The place on the floor that she's following, if she's being led and not turned.
 pub var target: Point? = none
 
+// Where each finger that's on the stage is, since one that's at rest doesn't say so again.
+var fingers = Map<Int, Point>()
+
 // Keys go by their place, so that A and D are under the left hand on any keyboard.
 table control_for(code: Str) -> Control? {
   "ArrowLeft" or "KeyA"  => :left
@@ -22,6 +25,8 @@ table control_for(code: Str) -> Control? {
 }
 
 pub fn is_held(control: Control) -> Bool { @held.any((_, other) => other == control) }
+
+fn is_turned_by_hand() -> Bool { is_held(:left) or is_held(:right) }
 
 pub fn steering(performer: Skater) -> Steering {
   by_hand = (if is_held(:right) { 1.0 } else { 0.0 }) - (if is_held(:left) { 1.0 } else { 0.0 })
@@ -36,6 +41,7 @@ fn hold(take source: Source, control: Control) {
 
 pub fn release_all() {
   @held = Map()
+  @fingers = Map()
   @target = none
 }
 
@@ -53,9 +59,10 @@ pub fn release_key(event: KeyEvent) {
 
 // A pointer mustn't take over from a key that's being held, as it would if the mouse were nudged.
 pub fn point(event: PointerEvent) {
-  if is_held(:left) or is_held(:right) { return }
   pixel = Point { x: event.x, y: event.y }
-  @target = camera.floor_under(pixel, Point { x: event.width, y: event.height })
+  place = camera.floor_under(pixel, Point { x: event.width, y: event.height })
+  if event.touch { @fingers[event.id] = place }
+  if not is_turned_by_hand() { @target = place }
 }
 
 // A finger has to be down just to lead her, so only a mouse or a pen hooks by pressing.
@@ -64,11 +71,12 @@ pub fn press_stage(event: PointerEvent) {
   if event.button == 0 and not event.touch { hold(:pointer(event.id), :hook) }
 }
 
-pub fn release_stage(event: PointerEvent) {
-  release_pointer(event)
-  if event.touch { @target = none }
-}
-
 pub fn press_pad(event: PointerEvent, control: Control) { hold(:pointer(event.id), control) }
 
-pub fn release_pointer(event: PointerEvent) { _ = @held.swap_remove(:pointer(event.id)) }
+// When a finger lifts, from the stage or a pad, one that's still on the stage leads her.
+pub fn release_pointer(event: PointerEvent) {
+  _ = @held.swap_remove(:pointer(event.id))
+  if not event.touch { return }
+  _ = @fingers.swap_remove(event.id)
+  @target = if is_turned_by_hand() { none } else { @fingers.values().last() }
+}
