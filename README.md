@@ -8,6 +8,11 @@ It's a web page of HTML and SVG, written in Stet. Stet's pages are experimental,
     stet test           # runs the tests, some of them in Chromium
     stet prove          # proves the claims
 
+## Open questions for the owner
+
+- **Should a hook last through a pause?** A pause lets go of every key and button, so she flies off her pole when the act goes on, even if Space is still down. The page could keep what's still held, except after leaving the window, where it can't hear a key come up.
+- **Should a crash close a figure?** If the one plate without a star falls, the rest are a whole figure, and it's applauded as usual. The figure could wait for her next correct pass instead.
+
 ## How to play
 
 Skate through the ring round a pole, the way that its arrows point. The ring's edge shows how much spin is left, and it turns red when the plate wobbles.
@@ -36,7 +41,7 @@ These hold for every stage, bill and steering. They're claimed of the tick that 
 - **Each pass counts once.** A pass counts in the first tick that she's alongside a pole, and is tallied as correct or wrong. No other counts there until she's been more than 70 cm away, and the pass touches no other plate. She's only ever alongside a pole within 56 cm of it, so never two at once. Just when she's alongside it inside that ring, and on which side, is only tested.
 - **Poles go up only where there's skating room.** Standing poles are always at least 148 cm apart and 92 cm from the rim, which leaves a 36 cm lane outside every ring. The assistant puts none up within 130 cm of her position, taken to the nearest centimeter. Once he's at the place, a waiting plate is held back for no other reason.
 - **The assistant takes the innermost place that has room,** among his twenty. After 3 seconds of waiting there, he takes the innermost other one, or goes on waiting until there is one. That he walks there and arrives, and that the twenty make a spiral, is only tested.
-- **She stays on the stage,** at least 13 cm inside the rim, whether she's carving, dodging or hooked. Her speed stays between 1 m/s and the bill's best. She hooks a pole only from alongside it, and only while the hook is held.
+- **She stays on the stage,** at least 13 cm inside the rim, whether she's carving, dodging or hooked. Her speed stays between 1 m/s and the bill's best. She hooks a pole only from alongside it, and only while the hook is held. That she goes where she's steered, and that a hook catches and holds, is only tested.
 - **However she's steered, an act is over within 3 minutes of skating.** It ends sooner only if 15 seconds have gone by since the last plate went up, or all twenty are broken. The countdown gives the last 15 seconds before the curtain is due, and never jumps back up.
 - **A figure closes exactly when every spinning plate has a star,** provided that there's at least one. A pass gives or takes its own plate's star and no other, and a new plate has none. Each one that closes is counted, and the size of the largest is kept.
 - **The applause is just what "How to play" says:** 10 a star, 20 a plate for a figure, and 100 at the curtain for each plate that's spinning. It's never negative, and what a closed figure earned is never taken back.
@@ -51,9 +56,11 @@ Times are proved in ticks. That the page plays sixty a second, none in a pause, 
 - In those acts a referee, who sees only where she goes, agrees on every pass and its side, on each plate's spin, on the score, and on the crashes and figures that are announced.
 - A hook turns her more tightly than carving does, and all its laps are one pass.
 - The assistant's spiral has room for all twenty. With the pointer resting in the middle, a plate goes up at least every 20 seconds.
-- The understudy keeps all twenty up, on drawn stages and on each bill. By hand, she also did so on the first 100,000 stages of the gala, and the first 20,000 of each other bill. She was tuned on those, and the page draws from a million, so she may yet drop a plate on one.
+- The understudy keeps all twenty up, on drawn stages and on each bill. By hand, she also did so on the first 200,000 stages of the gala, and the first 60,000 of each other bill, though she was tuned on half of those at most. The page draws from a million, so she may yet drop a plate on one.
 - The finale's line is the route that she was seen to skate. A thin white curve, which she didn't skate, joins its end to its start.
 - What the page shows: the tally, gauges, arrows, applause, countdown, review and legend. Also the keys, pointer, touch, pausing, saved scores and phone layouts.
+- No sign or button lies where a ring could be, in twelve windows from 360×560 and 667×320 up.
+- Holding a key does no more to a button or a pause than tapping it, and a late tap or click doesn't dismiss the finale.
 
 Nobody has listened to the sound. A test only checks that Chromium plays the chimes and the fanfare without an error. The difficulty was tuned with programmed skaters, and not with people.
 
