@@ -8,11 +8,6 @@ It's a web page of HTML and SVG, written in Stet. Stet's pages are experimental,
     stet test           # runs the tests, some of them in Chromium
     stet prove          # proves the claims
 
-## Open questions for the owner
-
-- **Should a hook last through a pause?** A pause lets go of every key and button, so she flies off her pole when the act goes on, even if Space is still down. The page could keep what's still held, except after leaving the window, where it can't hear a key come up.
-- **Should a crash close a figure?** If the one plate without a star falls, the rest are a whole figure, and it's applauded as usual. The figure could wait for her next correct pass instead.
-
 ## How to play
 
 Skate through the ring round a pole, the way that its arrows point. The ring's edge shows how much spin is left, and it turns red when the plate wobbles.
@@ -24,12 +19,12 @@ Skate through the ring round a pole, the way that its arrows point. The ring's e
 | Pause | The pause button | P or Escape | The pause button |
 | Mute | The speaker button | M | The speaker button |
 
-- **Figures.** A correct pass stars a plate, for 10 applause, and a wrong one takes the star and its applause back. When every spinning plate has a star, the figure closes for 20 more a plate, and a new one begins. New poles go up in an outward spiral, so the figures have to grow.
-- **The assistant** waits while she's within 130 cm of the place for a pole. After 3 seconds of that, he takes it to the innermost other place on his spiral that has room. If there's no other, he waits until she leaves or one comes free.
+- **Figures.** A correct pass stars a plate, for 10 applause, and a wrong one takes the star and its applause back. When every spinning plate has a star, the figure closes for 20 more a plate, and a new one begins. A crash closes it too, if it leaves at least one plate spinning and all of those have stars. New poles go up in an outward spiral, so the figures have to grow.
+- **The assistant** waits while she's within 130 cm of the place for a pole, measured from her position to the nearest centimeter. After 3 seconds of that, he takes it to the innermost other place on his spiral that has room. If there's no other, he waits until she leaves or one comes free. Chasing him may keep plates waiting until 3:00.
 - **The curtain** falls 15 seconds after the last plate goes up, or after 3 minutes of skating, whichever comes first. Pauses don't count, and a sign counts down the last 15 seconds. It falls at once if no plate is spinning or waiting. Each plate that's still spinning earns 100, and one that never went up stays waiting and earns nothing.
 - **The finale** colors her route by how many plates had gone up, and makes a rosette of any one stretch. Its legend and the rosette's choices run from 3 to the number that went up. It ignores taps and clicks for its first second and a half, so that a late one can't dismiss it.
-- **Three bills** differ in her top speed, and in how fast the plates run down. The browser keeps your best for each. You can also watch the understudy, whose score isn't kept.
-- Leaving the window pauses your act, and time picks up gently when you go on.
+- **Three bills** differ in her top speed, and in how fast the plates run down. The browser keeps your best for each, including any from before the 3-minute limit. You can also watch the understudy, whose score isn't kept.
+- **A pause** lets go of every key, button and finger, and so of her hook. Leaving the window pauses your act, and time picks up gently when you go on.
 
 ## The rules that it keeps
 
