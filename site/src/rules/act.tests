@@ -74,6 +74,22 @@ test "she's let go when the pole that she has hooked falls" {
   expect act.plates.broken.size == 1 and act.skater.hook is none
 }
 
+test "a crash closes the figure if the three plates that are left have stars" {
+  var act = run_up(:right, -200.0)
+  act.plates.slow_down(29_990)
+  for x in [-200, 0, 200] {
+    expect act.plates.raise(Spot { x, y: 200 }, :left, Spot.nearest(act.skater.position))
+  }
+
+  for plate in act.plates.spinning[1..] {
+    act.figures.record(Pass { plate, is_correct: true, spin_change: 0 })
+  }
+
+  expect (act.plates.spinning.size, act.applause()) == (4, 30)
+  expect play(edit act, 1) is [:broke(_), :closed_figure(3)]
+  expect act.applause() == 30 + 60 and act.figures.progress(act.plates.spinning) == 0
+}
+
 test "the act ends fifteen seconds after the last plate goes up, and then stays as it is" {
   var act = Act(:matinee, 5)
   while act.countdown() is none { _ = act.advance(Steering {}) }
