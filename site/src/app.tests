@@ -224,6 +224,24 @@ test "holding Space hooks the pole, and going round and round it earns nothing m
   expect tab.count(css(".crook")) == 0 and (place_of(tab, ".skater") - pole).length() > 56.0
 }
 
+test "a pause lets go of her hook, even if Space is down all the while" {
+  tab = on_stage()
+  tab.key_down("space")
+  ring = take_a_run_up(tab)
+  _ = pass_through(tab, ring, true)
+  wait(1s)
+  expect tab.count(css(".crook")) == 1
+
+  for _ in 0..2 {
+    tab.press("p")
+    tab.key_repeat("space")
+  }
+
+  wait(1500ms)
+  expect tab.count(css(".crook")) == 0 and not tab.is_visible("Interval")
+  expect (place_of(tab, ".skater") - place_of(tab, ring)).length() > 56.0
+}
+
 test "closing a figure brings applause and a cheer, and clears the stars" {
   tab = open_muted()
   tab.click("Watch the understudy")
