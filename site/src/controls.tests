@@ -30,6 +30,23 @@ test "opposite keys cancel, and two keys for one turn both have to be let go" {
   expect heading(tab).is_near(52.0, 4.0)
 }
 
+test "a key that's held through a pause does nothing more until it's pressed again" {
+  (key, is_by_key) = (each("left", "right", "a", "d", "space"), each(true, false))
+  tab = on_stage()
+  tab.key_down(key)
+  for button in ["Pause", "Skate on"] {
+    if is_by_key { tab.press("p") } else { tab.click(button) }
+    tab.key_repeat(key)
+  }
+
+  // A pad lights up while its control is held, even where the styles hide it.
+  expect tab.count(css(".theater:has(.held)")) == 0
+  tab.key_up(key)
+  tab.key_down(key)
+  tab.key_repeat(key)
+  expect tab.count(css(".theater:has(.held)")) == 1
+}
+
 test "she skates to the pointer, until a key takes over" {
   tab = on_stage()
   tab.resize(1200, 890)
