@@ -10,6 +10,9 @@ pub type Control = left | right | hook
 type Source = key(code: Text) | pointer(id: Int)
 var held = Map<Source, Control>()
 
+// What was still down when everything was let go. A key's repeats don't take hold again.
+var dropped = Set<Source>()
+
 // The place on the floor that she's following, if she's being led and not turned.
 pub var target: Point? = none
 
@@ -35,11 +38,13 @@ pub fn steering(performer: Skater) -> Steering {
 }
 
 fn hold(take source: Source, control: Control) {
+  @dropped.swap_remove(source)
   @held[source] = control
   if control != :hook { @target = none }
 }
 
 pub fn release_all() {
+  for source, _ in @held { @dropped.add(source) }
   @held = Map()
   @fingers = Map()
   @target = none
@@ -49,6 +54,7 @@ pub fn press_key(event: KeyEvent) {
   if event.ctrl or event.meta or event.alt { return }
   control = control_for(event.code) else return
   event.prevent_default()
+  if event.repeat and @dropped.has(:key(event.code)) { return }
   hold(:key(event.code), control)
 }
 
