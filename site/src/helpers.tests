@@ -38,11 +38,16 @@ pub fn on_stage() -> BrowserTab {
   tab
 }
 
-pub fn on_a_phone(width: Int, height: Int) -> BrowserTab {
+pub fn open_in_window(width: Int, height: Int, is_touch: Bool = true) -> BrowserTab {
   tab = test_tabs.open_blank_tab()
-  tab.add_touch_screen()
+  if is_touch { tab.add_touch_screen() }
   tab.resize(width, height)
   tab.visit("/")
+  tab
+}
+
+pub fn on_a_phone(width: Int, height: Int) -> BrowserTab {
+  tab = open_in_window(width, height)
   tab.tap("Take the stage")
   tab
 }
