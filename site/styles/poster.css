@@ -1,5 +1,5 @@
 /* A poster hangs beside the stage, which moves over to make room. On a tall screen it goes below. */
-.theater { --poster-width: min(26rem, 48vw); }
+.theater { --poster-width: clamp(20rem, 48vw, 26rem); }
 .stage { transition: inset 0.5s ease; }
 .theater:has(.poster) .stage { left: calc(var(--poster-width) + 1.5rem); }
 
@@ -51,11 +51,12 @@
 
 @media (max-aspect-ratio: 1) {
   .theater { --poster-width: min(30rem, 100vw - 1rem); --stage-height: min(36%, 80vw); }
+  .theater:has(.title) { --stage-height: min(36%, 80vw, 100% - 25.5rem); }
   .theater:has(.poster) .stage { left: 0; bottom: calc(100% - var(--stage-height)); }
   .poster { top: var(--stage-height); left: 50%; translate: -50% 0; max-height: calc(100% - var(--stage-height) - 0.5rem); }
 }
 
-@media (max-width: 600px), (max-height: 680px) {
+@media (max-width: 600px), (max-height: 680px), (max-aspect-ratio: 1) and (max-height: 940px) {
   .poster { gap: 0.45rem; padding: 1rem 1.1rem; }
   .poster h1 { font-size: 1.7rem; }
   .poster h1 em { display: inline; font-size: 0.7em; }
@@ -63,6 +64,17 @@
   .lessons { gap: 0.2rem; margin: 0.1rem 0; }
   .lessons li { grid-template-columns: 3.6rem 1fr; }
   .lessons p { font-size: 0.85rem; }
+}
+
+/* On a phone that's on its side, the title takes room from the stage to show all down to its main button. */
+@media (max-height: 440px) and (orientation: landscape) {
+  .theater:has(.title) { --poster-width: min(25rem, 60vw); }
+  .poster.title { max-height: calc(100% - 0.5rem); gap: 0.3rem; padding-top: 0.6rem; }
+  .title h1 { margin-top: 0; font-size: 1.45rem; }
+  .title .lessons { margin: 0; }
+  .title .lessons li { grid-template-columns: 2.7rem 1fr; }
+  .title .lessons p { line-height: 1.2; }
+  .title .primary { min-height: 2.75rem; }
 }
 
 @media (prefers-reduced-motion: reduce) {

@@ -1,11 +1,12 @@
 // The poster that opens the show, and explains it.
+import browser
 import ../records
 import ../rules/act { Bill }
 import ../show
 import ./poles
 
 pub view Title() {
-  <section class="poster" aria-labelledby="title">
+  <section class="poster title" aria-labelledby="title">
     <hgroup>
       <p class="billing">"One skater · Twenty plates · No brakes"</p>
       <h1 id="title">"Skating " <em>"among the "</em> "Plates"</h1>
@@ -20,7 +21,8 @@ pub view Title() {
       {show.bill.difficulty}
       if records.best(show.bill) > 0 { " · Your best is {records.best(show.bill).with_commas()}" }
     </p>
-    <button class="primary" autofocus on.click={show.begin(false)}>"Take the stage"</button>
+    // `autofocus` would scroll past the lessons, wherever this button is out of view.
+    <button class="primary" on.mount={element.focus(prevent_scroll: true)} on.click={show.begin(false)}>"Take the stage"</button>
     <button class="ghost" on.click={show.begin(true)}>"Watch the understudy"</button>
     <Instructions/>
   </section>
