@@ -89,6 +89,19 @@ pub fn pass_through(tab: BrowserTab, ring: Str, with_arrows: Bool) -> F64 {
   panic("she never reached the ring")
 }
 
+// Stops within a tenth of a second of the curtain.
+pub fn play_to_the_curtain(tab: BrowserTab) {
+  tab.set_frame_rate(10)
+  while tab.count(css(".countdown")) == 0 { wait(1s) }
+  while tab.count(css(".review")) == 0 { wait(100ms) }
+}
+
+// Taps whatever is now in the middle of a box.
+pub fn tap_at(tab: BrowserTab, box: test_tabs.BoundingBox) {
+  tab.finger_down(css(".theater"), box.x + box.width / 2.0, box.y + box.height / 2.0)
+  tab.finger_up()
+}
+
 // Stands in for chance, so that every tab gets the same stage.
 pub data SameStage {}
 

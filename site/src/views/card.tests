@@ -1,7 +1,7 @@
 // What a player can see of the three cards: the title, the interval and the review.
 import random
 import test_tabs { BoundingBox, BrowserTab, css, wait }
-import ../helpers { open_in_window, text_of }
+import ../helpers { on_a_phone, open_in_window, play_to_the_curtain, tap_at, text_of }
 
 with test_tabs
 
@@ -98,4 +98,56 @@ test "where even its essentials can't fit, the title opens at its top, and Enter
   expect count_in_view(tab, ".primary") == 0 and is_at_its_top(tab)
   tab.press("enter")
   expect tab.count(css(".readout")) == 4
+}
+
+// The sheet clips its sign, so this is how much of that shows, in pixels from its top.
+fn sign_showing(tab: BrowserTab) -> F64 {
+  if not tab.is_visible(css("{card} .more")) { return 0.0 }
+  sign = tab.bounding_box(css("{card} .more"))
+  (bottom_of(tab.bounding_box(css("{card} .sheet"))) - sign.y).clamp(0.0, sign.height)
+}
+
+fn has_sign(tab: BrowserTab) -> Bool {
+  sign_showing(tab) > 15.0 and count_in_view(tab, ".more") == 1
+}
+
+// A card can be scrolled only by whole pixels.
+fn has_no_sign(tab: BrowserTab) -> Bool { sign_showing(tab) < 1.0 }
+
+// Scrolls until the sign lies on a button, and taps it just there.
+fn tap_through_the_sign(tab: BrowserTab, button: Str) {
+  tab.scroll_by(css(card), 0.0, tab.bounding_box(button).y + 4.0 - tab.bounding_box(css(".more")).y)
+  (box, sign) = (tab.bounding_box(button), tab.bounding_box(css(".more")))
+  expect has_sign(tab) and box.overlaps(sign)
+  tab.finger_down(button, max(sign.x - box.x, 0.0) + 15.0, 12.0)
+  tab.finger_up()
+}
+
+test "on a small phone the review shows that there's more, and its last buttons can be tapped" {
+  set_time_limit(5m)
+  (width, height) = each((360, 560), (667, 320))
+  tab = on_a_phone(width, height)
+  play_to_the_curtain(tab)
+  expect count_in_view(tab, ":is(h1, .score)") == 2 and has_sign(tab)
+  tap_at(tab, tab.bounding_box("Skate again"))
+  expect tab.count(css(".review")) == 1
+
+  wait(1500ms)
+  expect is_at_its_top(tab)
+  tab.scroll_by(css(card), 0.0, 2000.0)
+  expect has_no_sign(tab) and count_in_view(tab, ".notices") == 1
+
+  tap_through_the_sign(tab, "Save the pattern")
+  expect tab.downloads().size == 1
+  tap_through_the_sign(tab, "Leave the stage")
+  expect count_in_view(tab, essentials) == 8 and tab.has_text(css(".aside"), "Your best is")
+}
+
+test "on a small phone the interval and the title show that there's more" {
+  tab = on_a_phone(667, 320)
+  tab.tap("Pause")
+  expect count_in_view(tab, ":is(h2, .primary)") == 2 and has_sign(tab)
+  tab.tap("Leave the stage")
+  tab.resize(375, 553)
+  expect count_in_view(tab, ".instructions") == 0 and has_sign(tab)
 }

@@ -1,6 +1,7 @@
 import test_tabs { BrowserTab, css, wait }
 import ../helpers {
-  SameStage, attribute, heading, numbers_in, on_stage, open_muted, place_of, text_of,
+  SameStage, attribute, heading, numbers_in, on_stage, open_muted, place_of, play_to_the_curtain,
+  tap_at, text_of,
 }
 import ../rules/stage { Point }
 
@@ -76,19 +77,6 @@ test "an act with no passes earns only the curtain bonus, and a late Space doesn
   expect text_of(tab, ".review h1") == "Fetch the broom"
   expect text_of(tab, ".score strong") == "{kept}00"
   expect tab.texts(css(".notices dd"))[..5] == ["0", "0", "0", "0", "{kept}00"]
-}
-
-// Stops within a tenth of a second of the curtain.
-fn play_to_the_curtain(tab: BrowserTab) {
-  tab.set_frame_rate(10)
-  while tab.count(css(".countdown")) == 0 { wait(1s) }
-  while tab.count(css(".review")) == 0 { wait(100ms) }
-}
-
-// Taps whatever is now in the middle of a box.
-fn tap_at(tab: BrowserTab, box: test_tabs.BoundingBox) {
-  tab.finger_down(css(".theater"), box.x + box.width / 2.0, box.y + box.height / 2.0)
-  tab.finger_up()
 }
 
 test "a late tap for the hook doesn't throw her route away" {

@@ -22,7 +22,13 @@ pub view Title() {
       if records.best(show.bill) > 0 { " · Your best is {records.best(show.bill).with_commas()}" }
     </p>
     // `autofocus` would scroll past the lessons, wherever this button is out of view.
-    <button class="primary" on.mount={element.focus(prevent_scroll: true)} on.click={show.begin(false)}>"Take the stage"</button>
+    <button
+      class="primary"
+      on.mount={element.focus(prevent_scroll: true)}
+      on.click={show.begin(false)}
+    >
+      "Take the stage"
+    </button>
     <button class="ghost" on.click={show.begin(true)}>"Watch the understudy"</button>
     <Instructions/>
   </section>
