@@ -151,3 +151,74 @@ test "on a small phone the interval and the title show that there's more" {
   tab.resize(375, 553)
   expect count_in_view(tab, ".instructions") == 0 and has_sign(tab)
 }
+
+// Looks at the card from its top, half way down and its end. Wherever something is cut off below,
+// the whole sign has to show, and wherever the card can't be scrolled further, none of it may.
+fn is_signed_truly(tab: BrowserTab) -> Bool {
+  tab.scroll_by(css(card), 0.0, -2000.0)
+  for _ in 0..2 {
+    cut_off = height_cut_off(tab)
+    if cut_off <= 0.0 { break }
+    if not has_sign(tab) { return false }
+    tab.scroll_by(css(card), 0.0, cut_off / 2.0)
+  }
+
+  tab.scroll_by(css(card), 0.0, 2000.0)
+  height_cut_off(tab) <= 0.0 and has_no_sign(tab) and not tab.overflows_horizontally(css(card))
+}
+
+// How far the card's words and buttons go on past its border.
+fn height_cut_off(tab: BrowserTab) -> F64 {
+  lowest = tab.bounding_boxes(css("{card} :is(p, button, dl)")).map(bottom_of).max()
+  (lowest else panic("the card is empty")) - (bottom_of(tab.bounding_box(css(card))) - 2.0)
+}
+
+fn hides_an_essential(tab: BrowserTab) -> Bool {
+  if has_no_sign(tab) { return false }
+  sign = tab.bounding_box(css("{card} .more"))
+  tab.bounding_boxes(css("{card} {essentials}")).any(box => box.overlaps(sign))
+}
+
+test "in any window, the interval and the title have a sign just while there's more below" {
+  set_time_limit(5m)
+  tab = open_in_window(390, 800, is_touch: each(true, false))
+  tab.set_frame_rate(1)
+  var faults = List<Text>()
+  for (width, height) in windows() {
+    look_at_both_cards(tab, width, height, _ => {
+      if hides_an_essential(tab) or not is_signed_truly(tab) { faults.push("{width}x{height}") }
+    })
+  }
+
+  expect faults == []
+}
+
+test "in any window, the review has a sign just while there's more below" {
+  set_time_limit(5m)
+  tab = on_a_phone(390, 800)
+  play_to_the_curtain(tab)
+  wait(1500ms)
+  var faults = List<Text>()
+  for (width, height) in windows() {
+    tab.resize(width, height)
+    if not is_signed_truly(tab) { faults.push("{width}x{height}") }
+  }
+
+  expect faults == []
+}
+
+fn fits_with_no_sign(tab: BrowserTab) -> Bool {
+  height_cut_off(tab) < 0.0 and is_at_its_top(tab) and has_no_sign(tab)
+}
+
+test "at 1280 by 800 each card fits and has no sign, and Enter begins the act" {
+  set_time_limit(5m)
+  tab = open_in_window(1280, 800, is_touch: false)
+  expect fits_with_no_sign(tab)
+  for key in ["enter", "p"] { tab.press(key) }
+  expect tab.is_visible("Interval") and fits_with_no_sign(tab)
+  tab.press("p")
+  play_to_the_curtain(tab)
+  wait(1500ms)
+  expect fits_with_no_sign(tab)
+}
