@@ -38,7 +38,8 @@
 .legend { display: flex; align-items: center; gap: 0.7rem; height: 1.8rem; margin: 0; font-size: 0.85rem; font-weight: 400; font-variant-numeric: tabular-nums; color: #c3b2c8; white-space: nowrap; }
 .legend i { flex: 1; height: 4px; border-radius: 2px; background: linear-gradient(to right in hsl increasing hue, hsl(170 95% 66%), hsl(var(--last-hue) 95% 66%)); }
 .legend input { flex: none; width: 70%; margin-left: auto; }
-.afterward { display: grid; grid-template-columns: 1fr 1fr; }
+.afterward { display: flex; flex-wrap: wrap; }
+.afterward button { flex: 1; padding-inline: 0.3rem; }
 
 @keyframes bloom { from { rotate: -12deg; opacity: 0.3; } }
 @keyframes look-down { from { scale: 1.3 0.86; opacity: 0; } }
@@ -53,7 +54,7 @@
 @media (max-width: 600px), (max-height: 560px) {
   .review :is(.dots, .tally, .notices) { order: 1; }
   .score strong { font-size: 2.2rem; }
-  .afterward button { padding-inline: 0.3rem; font-size: 0.9rem; }
+  .afterward button { font-size: 0.9rem; }
 }
 
 @media (prefers-reduced-motion: reduce) {

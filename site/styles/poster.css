@@ -12,8 +12,6 @@
   width: var(--poster-width);
   max-height: calc(100% - 1.5rem);
   overflow-y: auto;
-  display: grid;
-  grid-auto-rows: max-content;
   gap: 0.7rem;
   padding: 1.6rem 1.7rem 1.4rem;
   border: 2px solid #d9a441;
@@ -29,7 +27,7 @@
 .poster .segmented { display: flex; width: 100%; background: #2e1a3c; }
 .poster .segmented button { flex: 1 1 auto; padding-inline: 0.4rem; }
 .poster .segmented [aria-pressed="true"] { background: var(--velvet); color: var(--cream); }
-.poster > .primary { min-height: 3rem; font-size: 1.1rem; font-weight: 700; }
+.poster .primary { min-height: 3rem; font-size: 1.1rem; font-weight: 700; }
 
 .lessons { display: grid; gap: 0.5rem; margin: 0.4rem 0; padding: 0; list-style: none; }
 .lessons li { display: grid; grid-template-columns: 4.6rem 1fr; gap: 0.8rem; align-items: center; margin: 0; }
@@ -43,11 +41,42 @@
 .aside.record { font-weight: 700; color: var(--rose); }
 .instructions { margin: 0; font-size: 0.85rem; line-height: 1.7; text-align: center; color: #c3b2c8; }
 
-.interval { width: min(21rem, 90vw); border: 2px solid #d9a441; background: #190c24; color: var(--cream); text-align: center; }
-.interval[open] { display: grid; gap: 0.6rem; }
+.interval { width: min(21rem, 90vw); gap: 0.6rem; border: 2px solid #d9a441; background: #190c24; color: var(--cream); text-align: center; }
 .interval h2 { margin: 0; font: 700 2.2rem var(--font-heading); }
 .interval button:not([class]) { background: #3a2150; }
-.interval > * { margin: 0; }
+.interval p { margin: 0; }
+.interval h2 + p { color: var(--muted-foreground); }
+
+.card-body { display: grid; gap: inherit; overflow-y: clip; }
+
+/* The sign's own place is just past the end of the body, where it's clipped away. While that place
+   is out of view, it sticks in the card's bottom padding, which has to be as tall as it is. */
+.more {
+  --height: 1.2rem;
+  position: sticky;
+  bottom: calc(-1 * var(--height));
+  order: 2;
+  justify-self: center;
+  display: flex;
+  align-items: center;
+  gap: 0.2rem;
+  height: var(--height);
+  margin-bottom: calc(-1 * var(--height));
+  padding-inline: 0.8rem;
+  border-radius: 1rem;
+  background: var(--cream);
+  color: var(--night);
+  font-size: 0.78rem;
+  font-weight: 700;
+  pointer-events: none;
+}
+
+/* A browser that can tell whether there's more needs no clip, which may leave half a sign showing. */
+@supports (container-type: scroll-state) {
+  .poster, .interval { container-type: scroll-state; }
+  .card-body { overflow-y: visible; }
+  @container not scroll-state(scrollable: bottom) { .more { visibility: hidden; } }
+}
 
 @media (max-aspect-ratio: 1) {
   .theater { --poster-width: min(30rem, 100vw - 1rem); --stage-height: min(36%, 80vw); }
@@ -57,7 +86,7 @@
 }
 
 @media (max-width: 600px), (max-height: 680px), (max-aspect-ratio: 1) and (max-height: 940px) {
-  .poster { gap: 0.45rem; padding: 1rem 1.1rem; }
+  .poster { gap: 0.45rem; padding: 1rem 1.1rem 1.25rem; }
   .poster h1 { font-size: 1.7rem; }
   .poster h1 em { display: inline; font-size: 0.7em; }
   .poster .billing { font-size: 0.62rem; }

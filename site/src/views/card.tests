@@ -100,22 +100,13 @@ test "where even its essentials can't fit, the title opens at its top, and Enter
   expect tab.count(css(".readout")) == 4
 }
 
-// The sheet clips its sign, so this is how much of that shows, in pixels from its top.
-fn sign_showing(tab: BrowserTab) -> F64 {
-  if not tab.is_visible(css("{card} .more")) { return 0.0 }
-  sign = tab.bounding_box(css("{card} .more"))
-  (bottom_of(tab.bounding_box(css("{card} .sheet"))) - sign.y).clamp(0.0, sign.height)
-}
+fn has_sign(tab: BrowserTab) -> Bool { not has_no_sign(tab) and count_in_view(tab, ".more") == 1 }
 
-fn has_sign(tab: BrowserTab) -> Bool {
-  sign_showing(tab) > 15.0 and count_in_view(tab, ".more") == 1
-}
-
-// A card can be scrolled only by whole pixels.
-fn has_no_sign(tab: BrowserTab) -> Bool { sign_showing(tab) < 1.0 }
+fn has_no_sign(tab: BrowserTab) -> Bool { not tab.is_visible(css(".more")) }
 
 // Scrolls until the sign lies on a button, and taps it just there.
 fn tap_through_the_sign(tab: BrowserTab, button: Str) {
+  tab.scroll_by(css(card), 0.0, -2000.0)
   tab.scroll_by(css(card), 0.0, tab.bounding_box(button).y + 4.0 - tab.bounding_box(css(".more")).y)
   (box, sign) = (tab.bounding_box(button), tab.bounding_box(css(".more")))
   expect has_sign(tab) and box.overlaps(sign)
@@ -145,6 +136,7 @@ test "on a small phone the review shows that there's more, and its last buttons 
 
 test "on a small phone the interval and the title show that there's more" {
   tab = on_a_phone(667, 320)
+  tab.set_reduced_motion(each(false, true))
   tab.tap("Pause")
   expect count_in_view(tab, ":is(h2, .primary)") == 2 and has_sign(tab)
   tab.tap("Leave the stage")
@@ -205,6 +197,19 @@ test "in any window, the review has a sign just while there's more below" {
   }
 
   expect faults == []
+}
+
+test "as a window grows a pixel at a time, the title's sign is whole until it goes" {
+  set_time_limit(2m)
+  tab = open_in_window(375, 600)
+  tab.set_frame_rate(1)
+  expect has_sign(tab)
+  for height in 660..760 {
+    tab.resize(375, height)
+    expect has_sign(tab) or (has_no_sign(tab) and height_cut_off(tab) < 0.0)
+  }
+
+  expect has_no_sign(tab)
 }
 
 fn fits_with_no_sign(tab: BrowserTab) -> Bool {

@@ -6,6 +6,7 @@ import ../records
 import ../rules/act { Act }
 import ../rules/commentary
 import ../show
+import ./card { CardBody }
 import ./pattern { Floor, Rosette, Spark, WholeRoute }
 import ./readouts { Tally }
 
@@ -45,31 +46,33 @@ pub view Finale(act: Act) {
     if @design == :route { <Spark skated={act.route}/> }
   </div>
   <section class="poster review" class.settling={@is_settling} aria-labelledby="verdict">
-    <hgroup>
-      <p class="billing">
-        {act.bill.title} if show.is_watching { " · The understudy" }
-      </p>
-      // The heading takes the focus. If a button did, a late try at a hook would press it.
-      <h1 id="verdict" tabindex="-1" autofocus>{commentary.verdict(act.plates.spinning.size)}</h1>
-    </hgroup>
-    <p class="score"><strong>{act.applause().with_commas()}</strong> " applause"</p>
-    if show.is_record {
-      <p class="aside record">"A new best!"</p>
-    } else if records.best(act.bill) > 0 {
-      <p class="aside">"Your best is {records.best(act.bill).with_commas()}"</p>
-    }
-    <Tally plates={act.plates}/>
-    <Notices act={act}/>
-    <Designs raised={act.plates.raised()} design={edit @design} plates_up={edit @plates_up}/>
-    <button class="primary" on.click={show.begin(false)}>
-      if show.is_watching { "Your turn" } else { "Skate again" }
-    </button>
-    <div class="afterward">
-      <button class="ghost" on.click={save_pattern()}>
-        <Icon name={icons.download}/>"Save the pattern"
+    <CardBody>
+      <hgroup>
+        <p class="billing">
+          {act.bill.title} if show.is_watching { " · The understudy" }
+        </p>
+        // The heading takes the focus. If a button did, a late try at a hook would press it.
+        <h1 id="verdict" tabindex="-1" autofocus>{commentary.verdict(act.plates.spinning.size)}</h1>
+      </hgroup>
+      <p class="score"><strong>{act.applause().with_commas()}</strong> " applause"</p>
+      if show.is_record {
+        <p class="aside record">"A new best!"</p>
+      } else if records.best(act.bill) > 0 {
+        <p class="aside">"Your best is {records.best(act.bill).with_commas()}"</p>
+      }
+      <Tally plates={act.plates}/>
+      <Notices act={act}/>
+      <Designs raised={act.plates.raised()} design={edit @design} plates_up={edit @plates_up}/>
+      <button class="primary" on.click={show.begin(false)}>
+        if show.is_watching { "Your turn" } else { "Skate again" }
       </button>
-      <button class="ghost" on.click={show.return_to_title()}>"Leave the stage"</button>
-    </div>
+      <div class="afterward">
+        <button class="ghost" on.click={save_pattern()}>
+          <Icon name={icons.download}/>"Save the pattern"
+        </button>
+        <button class="ghost" on.click={show.return_to_title()}>"Leave the stage"</button>
+      </div>
+    </CardBody>
   </section>
 }
 

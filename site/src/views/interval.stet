@@ -1,15 +1,18 @@
 // The dialog that's up while the act is paused.
 import widgets/dialog
 import ../show
+import ./card { CardBody }
 import ./title { Instructions }
 
 pub view Interval(...dialog) {
   <dialog.Dialog class="interval" aria-labelledby="interval" on.close={show.resume()} ...>
-    <h2 id="interval">"Interval"</h2>
-    <p>"Every plate is holding its breath."</p>
-    <button class="primary" autofocus on.click={show.resume()}>"Skate on"</button>
-    <button on.click={show.begin(false)}>"Start a new act"</button>
-    <button class="ghost" on.click={show.return_to_title()}>"Leave the stage"</button>
-    <Instructions/>
+    <CardBody>
+      <h2 id="interval">"Interval"</h2>
+      <p>"Every plate is holding its breath."</p>
+      <button class="primary" autofocus on.click={show.resume()}>"Skate on"</button>
+      <button on.click={show.begin(false)}>"Start a new act"</button>
+      <button class="ghost" on.click={show.return_to_title()}>"Leave the stage"</button>
+      <Instructions/>
+    </CardBody>
   </dialog.Dialog>
 }

@@ -3,34 +3,39 @@ import browser
 import ../records
 import ../rules/act { Bill }
 import ../show
+import ./card { CardBody }
 import ./poles
 
 pub view Title() {
   <section class="poster title" aria-labelledby="title">
-    <hgroup>
-      <p class="billing">"One skater · Twenty plates · No brakes"</p>
-      <h1 id="title">"Skating " <em>"among the "</em> "Plates"</h1>
-    </hgroup>
-    <Lessons/>
-    <div class="segmented" role="group" aria-label="Difficulty">
-      for bill in Bill.all {
-        <button aria-pressed={bill == show.bill} on.click={show.choose(bill)}>{bill.title}</button>
-      }
-    </div>
-    <p class="aside">
-      {show.bill.difficulty}
-      if records.best(show.bill) > 0 { " · Your best is {records.best(show.bill).with_commas()}" }
-    </p>
-    // `autofocus` would scroll past the lessons, wherever this button is out of view.
-    <button
-      class="primary"
-      on.mount={element.focus(prevent_scroll: true)}
-      on.click={show.begin(false)}
-    >
-      "Take the stage"
-    </button>
-    <button class="ghost" on.click={show.begin(true)}>"Watch the understudy"</button>
-    <Instructions/>
+    <CardBody>
+      <hgroup>
+        <p class="billing">"One skater · Twenty plates · No brakes"</p>
+        <h1 id="title">"Skating " <em>"among the "</em> "Plates"</h1>
+      </hgroup>
+      <Lessons/>
+      <div class="segmented" role="group" aria-label="Difficulty">
+        for bill in Bill.all {
+          <button aria-pressed={bill == show.bill} on.click={show.choose(bill)}>
+            {bill.title}
+          </button>
+        }
+      </div>
+      <p class="aside">
+        {show.bill.difficulty}
+        if records.best(show.bill) > 0 { " · Your best is {records.best(show.bill).with_commas()}" }
+      </p>
+      // `autofocus` would scroll past the lessons, wherever this button is out of view.
+      <button
+        class="primary"
+        on.mount={element.focus(prevent_scroll: true)}
+        on.click={show.begin(false)}
+      >
+        "Take the stage"
+      </button>
+      <button class="ghost" on.click={show.begin(true)}>"Watch the understudy"</button>
+      <Instructions/>
+    </CardBody>
   </section>
 }
 
