@@ -71,11 +71,12 @@
   pointer-events: none;
 }
 
-/* A browser that can tell whether there's more needs no clip, which may leave half a sign showing. */
+/* A browser that can tell whether there's more needs no clip, which may leave half a sign showing.
+   A rule here for `visibility` or `display` would move every page test to Chromium. */
 @supports (container-type: scroll-state) {
   .poster, .interval { container-type: scroll-state; }
   .card-body { overflow-y: visible; }
-  @container not scroll-state(scrollable: bottom) { .more { visibility: hidden; } }
+  @container not scroll-state(scrollable: bottom) { .more { scale: 0; } }
 }
 
 @media (max-aspect-ratio: 1) {
@@ -85,7 +86,7 @@
   .poster { top: var(--stage-height); left: 50%; translate: -50% 0; max-height: calc(100% - var(--stage-height) - 0.5rem); }
 }
 
-@media (max-width: 600px), (max-height: 680px), (max-aspect-ratio: 1) and (max-height: 940px) {
+@media (max-width: 600px), (max-height: 680px), (max-height: 940px) and (orientation: portrait) {
   .poster { gap: 0.45rem; padding: 1rem 1.1rem 1.25rem; }
   .poster h1 { font-size: 1.7rem; }
   .poster h1 em { display: inline; font-size: 0.7em; }

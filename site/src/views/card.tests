@@ -102,7 +102,7 @@ test "where even its essentials can't fit, the title opens at its top, and Enter
 
 fn has_sign(tab: BrowserTab) -> Bool { not has_no_sign(tab) and count_in_view(tab, ".more") == 1 }
 
-fn has_no_sign(tab: BrowserTab) -> Bool { not tab.is_visible(css(".more")) }
+fn has_no_sign(tab: BrowserTab) -> Bool { tab.bounding_box(css(".more")).height == 0.0 }
 
 // Scrolls until the sign lies on a button, and taps it just there.
 fn tap_through_the_sign(tab: BrowserTab, button: Str) {
