@@ -7,6 +7,7 @@ import ./controls
 import ./reactions
 import ./show
 import ./sound
+import ./speaker { Speaker, WebAudio }
 import ./views/finale { Finale }
 import ./views/interval { Interval }
 import ./views/pads { Pads }
@@ -14,6 +15,8 @@ import ./views/readouts { Readouts }
 import ./views/scene { Scene }
 import ./views/tent { Tent }
 import ./views/title { Title }
+
+with Speaker = WebAudio {}
 
 type Shortcut = pause | mute
 

@@ -1,22 +1,13 @@
 // The band in the pit. Every sound is made on the spot, from tones and filtered noise.
 import browser
-import random
 import storage
 import ./rules/act { Act, Event }
+import ./speaker { Speaker, Voice }
 
 live saved_mute = storage.slot("is_muted", false)
 pub live is_muted = @saved_mute.value
 
 pub fn toggle_mute() { @saved_mute.set(not @is_muted) }
-
-// A browser allows sound only after a click or a key press, so this is made for the first note.
-var audio: AudioContext? = none
-
-fn context() -> AudioContext? {
-  if @is_muted { return none }
-  if @audio is none and window.supports("AudioContext") { @audio = AudioContext() }
-  @audio
-}
 
 // The note that's some steps up a pentatonic scale from middle C, in which no two notes clash.
 fn note(step: Int) -> F64 {
@@ -59,44 +50,14 @@ fn fanfare(applause_seconds: F64) {
   hiss(1700.0, 0.12, applause_seconds)
 }
 
-// A volume control that comes up at once, and then dies away.
-fn envelope(output: AudioContext, volume: F64, start: F64, seconds: F64) -> GainNode {
-  node = GainNode(output)
-  node.gain.set_value_at_time(0.0, start)
-  node.gain.linear_ramp_to_value_at_time(volume, start + 0.008)
-  node.gain.exponential_ramp_to_value_at_time(0.001, start + seconds)
-  node.connect(output.destination)
-  node
-}
-
 fn tone(pitch: F64, wave: OscillatorType, volume: F64, seconds: F64, delay: F64 = 0.0) {
-  output = context() else return
-  start = output.current_time + delay
-  source = OscillatorNode(output, frequency: pitch, type: wave)
-  source.connect(envelope(output, volume, start, seconds))
-  source.start(start)
-  source.stop(start + seconds)
-}
-
-// A second of noise, which is played on a loop.
-const noise_rate = 22_050
-var noise: AudioBuffer? = none
-
-fn new_noise() -> AudioBuffer {
-  buffer = AudioBuffer(length: noise_rate, sample_rate: noise_rate)
-  var rng = random.new(1)
-  buffer.copy_to_channel(List.filled_by(noise_rate, _ => F32(rng.float() * 2.0 - 1.0)), 0)
-  buffer
+  emit(Voice { timbre: :tone(wave), pitch, volume, seconds, delay })
 }
 
 fn hiss(pitch: F64, volume: F64, seconds: F64, delay: F64 = 0.0) {
-  output = context() else return
-  if @noise is none { @noise = new_noise() }
-  start = output.current_time + delay
-  source = AudioBufferSourceNode(output, buffer: @noise, loop_value: true)
-  filter = BiquadFilterNode(output, frequency: pitch, type: :bandpass)
-  source.connect(filter)
-  filter.connect(envelope(output, volume, start, seconds))
-  source.start(start)
-  source.stop(start + seconds)
+  emit(Voice { timbre: :hiss, pitch, volume, seconds, delay })
+}
+
+fn emit(voice: Voice) {
+  if not @is_muted { Speaker.play(voice) }
 }

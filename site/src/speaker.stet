@@ -1,0 +1,72 @@
+// Where the band's sounds come out. It's a port, so that a test can listen in.
+import browser
+import random
+
+// A tone of some shape, or noise that's filtered to a pitch.
+pub type Timbre = tone(OscillatorType) | hiss
+
+// It starts `delay` seconds from now, and then dies away over `seconds`.
+pub data Voice { timbre: Timbre, pitch: F64, volume: F64, seconds: F64, delay: F64 }
+
+pub port Speaker {
+  play(voice: Voice)
+}
+
+pub data WebAudio {}
+
+pub WebAudio is Speaker {
+  fn play(self, voice: Voice) {
+    if context() is some(output) { schedule(output, voice) }
+  }
+}
+
+// A browser allows sound only after a click or a key press, so this is made for the first note.
+var audio: AudioContext? = none
+
+fn context() -> AudioContext? {
+  if @audio is none and window.supports("AudioContext") { @audio = AudioContext() }
+  @audio
+}
+
+fn schedule(output: AudioContext, voice: Voice) {
+  start = output.current_time + voice.delay
+  volume = envelope(output, voice.volume, start, voice.seconds)
+  match voice.timbre {
+    :tone(wave) => {
+      source = OscillatorNode(output, frequency: voice.pitch, type: wave)
+      source.connect(volume)
+      source.start(start)
+      source.stop(start + voice.seconds)
+    }
+    :hiss => {
+      if @noise is none { @noise = new_noise() }
+      source = AudioBufferSourceNode(output, buffer: @noise, loop_value: true)
+      filter = BiquadFilterNode(output, frequency: voice.pitch, type: :bandpass)
+      source.connect(filter)
+      filter.connect(volume)
+      source.start(start)
+      source.stop(start + voice.seconds)
+    }
+  }
+}
+
+// A volume control that comes up at once, and then dies away.
+fn envelope(output: AudioContext, volume: F64, start: F64, seconds: F64) -> GainNode {
+  node = GainNode(output)
+  node.gain.set_value_at_time(0.0, start)
+  node.gain.linear_ramp_to_value_at_time(volume, start + 0.008)
+  node.gain.exponential_ramp_to_value_at_time(0.001, start + seconds)
+  node.connect(output.destination)
+  node
+}
+
+// A second of noise, which is played on a loop.
+const noise_rate = 22_050
+var noise: AudioBuffer? = none
+
+fn new_noise() -> AudioBuffer {
+  buffer = AudioBuffer(length: noise_rate, sample_rate: noise_rate)
+  var rng = random.new(1)
+  buffer.copy_to_channel(List.filled_by(noise_rate, _ => F32(rng.float() * 2.0 - 1.0)), 0)
+  buffer
+}
