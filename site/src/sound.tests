@@ -1,4 +1,5 @@
-import test_tabs { css, open_tab }
+import test_tabs { BrowserTab, css, open_tab, wait }
+import ./helpers { numbers_in, pass_through, play_to_the_curtain, take_a_run_up, text_of }
 
 with test_tabs
 
@@ -30,4 +31,96 @@ test "the mute key works in the interval too" {
   tab.press("p")
   tab.press("m")
   expect tab.is_visible("Interval") and tab.stored(:local, "is_muted") == "true"
+}
+
+type Sound = chime | buzz | swish | new_plate | crash | fanfare | curtain
+
+// Each sound is known by one of its voices.
+fn sound_of(voice: Voice) -> Sound? {
+  match voice.timbre {
+    :tone(:sine) if voice.delay == 0.0 and voice.volume > 0.1 => :chime
+    :tone(:sawtooth) if voice.pitch == 110.0 => :buzz
+    :tone(:triangle) => :new_plate
+    :tone(_) => none
+    :hiss if voice.pitch < 1000.0 => :swish
+    :hiss if voice.pitch > 4000.0 => :crash
+    :hiss => if voice.seconds < 2.0 { :fanfare } else { :curtain }
+  }
+}
+
+type Ear { voices: List<Voice> = [] }
+
+Ear is Speaker {
+  fn play(edit self, voice: Voice) { @voices.push(voice) }
+}
+
+fn Ear.sounds(self) -> List<Sound> { @voices.filter_map(sound_of) }
+
+fn Ear.count(self, sound: Sound) -> Int { @sounds().count(other => other == sound) }
+
+// Watches the understudy until her first figure closes. A pass shows as a drop in her speed.
+fn count_passes_in_a_figure(tab: BrowserTab) -> Int {
+  tab.click("Watch the understudy")
+  var passes = 0, last_speed = 0.0
+  while tab.count(css(".cheering")) == 0 {
+    wait(100ms)
+    speed = numbers_in(text_of(tab, ".speed strong"))[0]
+    if speed < last_speed { passes += 1 }
+    last_speed = speed
+  }
+
+  passes
+}
+
+test "the title is silent, each of her passes chimes, and her figure has a fanfare"
+    with Speaker = Ear {} {
+  tab = open_tab("/")
+  wait(20s)
+  expect Speaker.voices == []
+  passes = count_passes_in_a_figure(tab)
+  expect passes >= 3 and Speaker.count(:chime) == passes
+  expect Speaker.count(:fanfare) == 1
+}
+
+test "a page that's muted from the start makes no sound at all" with Speaker = Ear {} {
+  set_time_limit(2m)
+  tab = helpers.open_muted()
+  wait(20s)
+  expect count_passes_in_a_figure(tab) >= 3
+  play_to_the_curtain(tab)
+  expect Speaker.voices == []
+}
+
+test "a whole act makes a sound for each thing that its review counts, and then the curtain's"
+    with Speaker = Ear {} {
+  set_time_limit(2m)
+  is_understudy = each(true, false)
+  tab = open_tab("/")
+  tab.click(if is_understudy { "Watch the understudy" } else { "Take the stage" })
+  play_to_the_curtain(tab)
+  [correct, wrong, closed, ..] = numbers_in(text_of(tab, ".notices dd")) else panic("no review")
+  [_, waiting, broken] = numbers_in(text_of(tab, ".tally dd")) else panic("no tally")
+  expect (if is_understudy { closed } else { broken }) > 5.0
+
+  heard = Sound.all.map(sound => F64(Speaker.count(sound)))
+  expect heard == [correct, wrong, 0.0, 17.0 - waiting, broken, closed, 1.0]
+  expect Speaker.sounds().last() == :curtain
+}
+
+test "the player's own pass chimes or buzzes, and her hook swishes" with Speaker = Ear {} {
+  with_arrows = each(true, false)
+  tab = open_tab("/")
+  tab.click("Take the stage")
+  tab.key_down("space")
+  _ = pass_through(tab, take_a_run_up(tab), with_arrows)
+  heard = Speaker.sounds().filter(sound => sound != :new_plate)
+  expect heard == [if with_arrows { Sound.chime } else { Sound.buzz }, :swish]
+}
+
+test "the title stays silent when the act behind it ends" with Speaker = Ear {} {
+  set_time_limit(2m)
+  tab = open_tab("/")
+  tab.set_frame_rate(10)
+  wait(150s)
+  expect tab.is_visible("Take the stage") and Speaker.voices == []
 }
