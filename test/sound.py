@@ -3,18 +3,43 @@
 import fcntl, functools, http.server, json, os, shutil, subprocess, sys, tempfile, threading, time
 
 # This runs before the page. It makes Chromium as strict as a phone, which starts or wakes its sound
-# only while a press is being handled.
+# only while a press is being handled. It also counts the notes, and measures what comes out.
 STRICT_BROWSER = """
 const isPressed = () => window.event?.isTrusted && /click|key|pointerup|cancel/.test(window.event.type)
-window.contexts = []
+Object.assign(window, { contexts: [], notes: 0 })
 window.AudioContext = class extends AudioContext {
   constructor() {
     super()
     contexts.push(this)
+    this.meter = new AnalyserNode(this)
     if (!isPressed()) this.suspend()
   }
+  get destination() { return this.meter }
   resume() { return isPressed() ? super.resume() : new Promise(() => {}) }
 }
+const start = AudioScheduledSourceNode.prototype.start
+AudioScheduledSourceNode.prototype.start = function (when) { notes += 1; start.call(this, when) }
+window.isAudible = () => contexts.some(context => {
+  const samples = new Float32Array(2048)
+  context.meter.getFloatTimeDomainData(samples)
+  return context.state == 'running' && samples.some(sample => sample != 0)
+})
+"""
+
+REFUSALS = [
+    "delete window.AudioContext",
+    "window.AudioContext = class { constructor() { throw new DOMException('', 'NotSupportedError') } }",
+    """window.AudioContext = class extends AudioContext {
+      constructor() { super(); this.suspend() }
+      get state() { return 'suspended' }
+      resume() { return Promise.reject(new DOMException('', 'NotAllowedError')) }
+    }""",
+]
+
+ERROR_LOG = """
+window.errors = []
+for (const name of ['error', 'unhandledrejection']) addEventListener(name, () => errors.push(name))
+console.error = message => errors.push(`${message}`)
 """
 
 IS_RUNNING = "contexts.length == 1 && contexts[0].state == 'running'"
@@ -56,8 +81,8 @@ class Browser:
 class Tab:
     """A phone with the title open, and nothing stored."""
 
-    def __init__(self, browser):
-        self.browser = browser
+    def __init__(self, browser, audio=STRICT_BROWSER):
+        self.browser, self.audio = browser, audio
 
     def __enter__(self):
         self.context = self.browser.call("Target.createBrowserContext", {})
@@ -65,13 +90,15 @@ class Tab:
         self.session = self.browser.call("Target.attachToTarget", {"flatten": True, **target})
         self.call("Page.enable")
         self.call("Emulation.setDeviceMetricsOverride", width=390, height=800, deviceScaleFactor=1, mobile=True)
-        self.call("Page.addScriptToEvaluateOnNewDocument", source=STRICT_BROWSER)
+        self.call("Page.addScriptToEvaluateOnNewDocument", source=ERROR_LOG + self.audio)
         self.call("Page.navigate", url=os.environ["URL"])
         self.wait_for("document.querySelector('.title')")
         return self
 
     def __exit__(self, *_):
+        errors = self.run("errors")
         self.browser.call("Target.disposeBrowserContext", self.context)
+        assert errors == [], errors
 
     def call(self, method, **params):
         return self.browser.call(method, params, **self.session)
@@ -97,6 +124,15 @@ class Tab:
         self.call("Input.dispatchTouchEvent", type="touchStart", touchPoints=[{"x": x, "y": y}])
         self.call("Input.dispatchTouchEvent", type="touchEnd", touchPoints=[])
 
+    def press(self, key, code, number):
+        for kind in ("rawKeyDown", "keyUp"):
+            self.call("Input.dispatchKeyEvent", type=kind, key=key, code=code, windowsVirtualKeyCode=number)
+
+    def pause_and_stop_the_sound(self):
+        self.tap("Pause")
+        self.wait_for("document.querySelector('.interval')")
+        self.run("contexts[0].suspend()")
+
 
 def the_tap_that_takes_the_stage_starts_the_sound(browser):
     with Tab(browser) as tab:
@@ -105,8 +141,56 @@ def the_tap_that_takes_the_stage_starts_the_sound(browser):
         tab.wait_for(IS_RUNNING)
 
 
+def each_press_that_ends_a_pause_wakes_the_sound(browser):
+    with Tab(browser) as tab:
+        tab.tap("Take the stage")
+        for go_on in [
+            lambda: tab.tap("Skate on"),
+            lambda: tab.tap("Start a new act"),
+            lambda: tab.tap_at(5, 400),
+            lambda: tab.press("p", "KeyP", 80),
+            lambda: tab.press("Escape", "Escape", 27),
+        ]:
+            tab.pause_and_stop_the_sound()
+            go_on()
+            tab.wait_for(IS_RUNNING)
+
+
+def a_muted_page_starts_no_sound_until_the_press_that_unmutes_it(browser):
+    for unmute in [lambda tab: tab.tap("Mute"), lambda tab: tab.press("m", "KeyM", 77)]:
+        with Tab(browser) as tab:
+            for label in ["Mute", "Watch the understudy", "Pause", "Skate on"]:
+                tab.tap(label)
+            tab.wait_for("document.querySelector('.star')")
+            assert tab.run("contexts.length") == 0
+            unmute(tab)
+            tab.wait_for(IS_RUNNING)
+            tab.wait_for("isAudible()")
+
+
+def notes_are_not_saved_up_while_the_sound_is_stopped(browser):
+    with Tab(browser) as tab:
+        tab.tap("Watch the understudy")
+        tab.wait_for(IS_RUNNING)
+        notes = tab.run("contexts[0].suspend().then(() => notes)")
+        tab.wait_for("document.querySelector('.cheering')")
+        assert tab.run("notes") == notes
+
+
+def the_act_plays_on_if_sound_is_refused(browser):
+    for refusal in REFUSALS:
+        with Tab(browser, refusal) as tab:
+            for label in ["Watch the understudy", "Pause", "Skate on"]:
+                tab.tap(label)
+            tab.wait_for("document.querySelector('.star')")
+
+
 CHECKS = [
     the_tap_that_takes_the_stage_starts_the_sound,
+    each_press_that_ends_a_pause_wakes_the_sound,
+    a_muted_page_starts_no_sound_until_the_press_that_unmutes_it,
+    notes_are_not_saved_up_while_the_sound_is_stopped,
+    the_act_plays_on_if_sound_is_refused,
 ]
 
 
