@@ -64,6 +64,7 @@ pub fn begin(is_understudy: Bool) {
   @is_watching = is_understudy
   @pace = 1.0
   @phase = :skating
+  sound.wake()
 }
 
 pub fn return_to_title() {
@@ -83,6 +84,7 @@ pub fn resume() {
   if @phase != :paused { return }
   @pace = resuming_pace
   @phase = :skating
+  sound.wake()
 }
 
 // A player who has gone to another window can't steer, and a key that's let go there is never

@@ -7,7 +7,15 @@ import ./speaker { Speaker, Voice }
 live saved_mute = storage.slot("is_muted", false)
 pub live is_muted = @saved_mute.value
 
-pub fn toggle_mute() { @saved_mute.set(not @is_muted) }
+pub fn toggle_mute() {
+  @saved_mute.set(not @is_muted)
+  wake()
+}
+
+// Call this from the handler of a press, since a browser may start its sound at no other time.
+pub fn wake() {
+  if not @is_muted { Speaker.wake() }
+}
 
 // The note that's some steps up a pentatonic scale from middle C, in which no two notes clash.
 fn note(step: Int) -> F64 {

@@ -48,9 +48,10 @@ fn sound_of(voice: Voice) -> Sound? {
   }
 }
 
-type Ear { voices: List<Voice> = [] }
+type Ear { voices: List<Voice> = [], wakings: Int = 0 }
 
 Ear is Speaker {
+  fn wake(edit self) { @wakings += 1 }
   fn play(edit self, voice: Voice) { @voices.push(voice) }
 }
 
@@ -88,7 +89,7 @@ test "a page that's muted from the start makes no sound at all" with Speaker = E
   wait(20s)
   expect count_passes_in_a_figure(tab) >= 3
   play_to_the_curtain(tab)
-  expect Speaker.voices == []
+  expect Speaker.voices == [] and Speaker.wakings == 0
 }
 
 test "a whole act makes a sound for each thing that its review counts, and then the curtain's"
@@ -105,6 +106,11 @@ test "a whole act makes a sound for each thing that its review counts, and then 
   heard = Sound.all.map(sound => F64(Speaker.count(sound)))
   expect heard == [correct, wrong, 0.0, 17.0 - waiting, broken, closed, 1.0]
   expect Speaker.sounds().last() == :curtain
+
+  // The sound is woken for each act, including one that's begun from the review.
+  wait(2s)
+  tab.click(css(".review .primary"))
+  expect Speaker.wakings == 2
 }
 
 test "the player's own pass chimes or buzzes, and her hook swishes" with Speaker = Ear {} {

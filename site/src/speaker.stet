@@ -9,23 +9,40 @@ pub type Timbre = tone(OscillatorType) | hiss
 pub data Voice { timbre: Timbre, pitch: F64, volume: F64, seconds: F64, delay: F64 }
 
 pub port Speaker {
+  // Starts the sound, or wakes it if it has stopped. A browser may allow that only during a press.
+  wake()
   play(voice: Voice)
 }
 
 pub data WebAudio {}
 
 pub WebAudio is Speaker {
+  fn wake(self) {
+    if context() is some(output) and output.state != :running { resume(output) }
+  }
+
+  // While the sound is stopped its clock is too, so any notes would all come at once when it woke.
   fn play(self, voice: Voice) {
-    if context() is some(output) { schedule(output, voice) }
+    if context() is some(output) and output.state == :running { schedule(output, voice) }
   }
 }
 
-// A browser allows sound only after a click or a key press, so this is made for the first note.
 var audio: AudioContext? = none
 
+// This is none if the browser has no sound, or refuses it.
 fn context() -> AudioContext? {
-  if @audio is none and window.supports("AudioContext") { @audio = AudioContext() }
+  if @audio is none and window.supports("AudioContext") {
+    @audio = AudioContext() catch _ { return none }
+  }
+
   @audio
+}
+
+// A browser that refuses may fail this or never answer, and the next press tries again.
+action resume(output: AudioContext) {
+  overlap if running
+
+  await output.resume() catch _ {}
 }
 
 fn schedule(output: AudioContext, voice: Voice) {
