@@ -12,6 +12,7 @@ window.AudioContext = class extends AudioContext {
     super()
     contexts.push(this)
     this.meter = new AnalyserNode(this)
+    this.meter.connect(new GainNode(this, { gain: 0 })).connect(super.destination)
     if (!isPressed()) this.suspend()
   }
   get destination() { return this.meter }
@@ -168,6 +169,17 @@ def a_muted_page_starts_no_sound_until_the_press_that_unmutes_it(browser):
             tab.wait_for("isAudible()")
 
 
+def muting_cuts_a_fanfare_short(browser):
+    with Tab(browser) as tab:
+        tab.tap("Watch the understudy")
+        tab.wait_for("document.querySelector('.cheering') && isAudible()")
+        tab.press("m", "KeyM", 77)
+
+        # The meter looks back a twentieth of a second.
+        tab.wait_for(f"contexts[0].currentTime > {tab.run('contexts[0].currentTime')} + 0.2")
+        assert not tab.run("isAudible()")
+
+
 def notes_are_not_saved_up_while_the_sound_is_stopped(browser):
     with Tab(browser) as tab:
         tab.tap("Watch the understudy")
@@ -189,6 +201,7 @@ CHECKS = [
     the_tap_that_takes_the_stage_starts_the_sound,
     each_press_that_ends_a_pause_wakes_the_sound,
     a_muted_page_starts_no_sound_until_the_press_that_unmutes_it,
+    muting_cuts_a_fanfare_short,
     notes_are_not_saved_up_while_the_sound_is_stopped,
     the_act_plays_on_if_sound_is_refused,
 ]
