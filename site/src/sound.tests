@@ -48,11 +48,16 @@ fn sound_of(voice: Voice) -> Sound? {
   }
 }
 
-type Ear { voices: List<Voice> = [], wakings: Int = 0 }
+type Ear { voices: List<Voice> = [], wakings: Int = 0, is_ringing: Bool = false }
 
 Ear is Speaker {
   fn wake(edit self) { @wakings += 1 }
-  fn play(edit self, voice: Voice) { @voices.push(voice) }
+  fn hush(edit self) { @is_ringing = false }
+
+  fn play(edit self, voice: Voice) {
+    @voices.push(voice)
+    @is_ringing = true
+  }
 }
 
 fn Ear.sounds(self) -> List<Sound> { @voices.filter_map(sound_of) }
@@ -121,6 +126,27 @@ test "the player's own pass chimes or buzzes, and her hook swishes" with Speaker
   _ = pass_through(tab, take_a_run_up(tab), with_arrows)
   heard = Speaker.sounds().filter(sound => sound != :new_plate)
   expect heard == [if with_arrows { Sound.chime } else { Sound.buzz }, :swish]
+}
+
+test "however the page is muted in an act, nothing rings on, and it's heard again once unmuted"
+    with Speaker = Ear {} {
+  ways = ["button", "key", "another tab"]
+  (muting, unmuting) = (ways[each(0..3)], ways[each(0..3)])
+  tab = open_tab("/")
+  tab.set_frame_rate(10)
+  tab.click("Watch the understudy")
+  expect test_tabs.becomes_true(10s, () => Speaker.is_ringing)
+  for (way, is_muting) in [(muting, true), (unmuting, false)] {
+    match way {
+      "button" => tab.click("Mute")
+      "key" => tab.press("m")
+      else => tab.store(:local, "is_muted", "{is_muting}")
+    }
+
+    expect not Speaker.is_ringing
+    wait(8s)
+    expect Speaker.is_ringing == not is_muting
+  }
 }
 
 test "the title stays silent when the act behind it ends" with Speaker = Ear {} {

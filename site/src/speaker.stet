@@ -12,6 +12,9 @@ pub port Speaker {
   // Starts the sound, or wakes it if it has stopped. A browser may allow that only during a press.
   wake()
   play(voice: Voice)
+
+  // Cuts off every voice that has been played so far.
+  hush()
 }
 
 pub data WebAudio {}
@@ -25,6 +28,8 @@ pub WebAudio is Speaker {
   fn play(self, voice: Voice) {
     if context() is some(output) and output.state == :running { schedule(output, voice) }
   }
+
+  fn hush(self) { unplug_mixer() }
 }
 
 var audio: AudioContext? = none
@@ -67,13 +72,29 @@ fn schedule(output: AudioContext, voice: Voice) {
   }
 }
 
+// Every voice goes out through this, so that they can all be cut off together.
+var mixer: GainNode? = none
+
+fn mixer_for(output: AudioContext) -> GainNode {
+  if @mixer is some(mixer) { return mixer }
+  node = GainNode(output)
+  node.connect(output.destination)
+  @mixer = node
+  node
+}
+
+fn unplug_mixer() {
+  if @mixer is some(mixer) { mixer.disconnect() }
+  @mixer = none
+}
+
 // A volume control that comes up at once, and then dies away.
 fn envelope(output: AudioContext, volume: F64, start: F64, seconds: F64) -> GainNode {
   node = GainNode(output)
   node.gain.set_value_at_time(0.0, start)
   node.gain.linear_ramp_to_value_at_time(volume, start + 0.008)
   node.gain.exponential_ramp_to_value_at_time(0.001, start + seconds)
-  node.connect(output.destination)
+  node.connect(mixer_for(output))
   node
 }
 
