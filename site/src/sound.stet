@@ -17,6 +17,13 @@ pub fn wake() {
   if not @is_muted { Speaker.wake() }
 }
 
+// This is a task so that it also hears of a mute in another tab.
+task hush_when_muted {
+  run while @is_muted
+
+  Speaker.hush()
+}
+
 // The note that's some steps up a pentatonic scale from middle C, in which no two notes clash.
 fn note(step: Int) -> F64 {
   semitones = step / 5 * 12 + [0, 2, 4, 7, 9][step % 5]
