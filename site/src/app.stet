@@ -18,6 +18,10 @@ import ./views/title { Title }
 
 with Speaker = WebAudio {}
 
+// Nothing wakes or plays the speaker, except the two functions that check the mute.
+claim never uses Speaker.play except [sound.emit]
+claim never uses Speaker.wake except [sound.wake]
+
 type Shortcut = pause | mute
 
 const commands = [
