@@ -1,5 +1,5 @@
 /* A poster hangs beside the stage, which moves over to make room. On a tall screen it goes below. */
-.theater { --poster-width: clamp(20rem, 48vw, 26rem); }
+.theater { --poster-width: clamp(21rem, 48vw, 26rem); }
 .stage { transition: inset 0.5s ease; }
 .theater:has(.poster) .stage { left: calc(var(--poster-width) + 1.5rem); }
 
