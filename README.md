@@ -2,10 +2,10 @@
 
 A plate spinner on roller skates has twenty plates to keep turning, and no brakes. Each pass trades some of her speed for a plate's spin. An act lasts about two minutes, and never more than three. The finale draws her route on the floor as a loop, which you can turn into a rosette and save.
 
-It's a web page of HTML and SVG, written in Stet. Stet's pages are experimental, and this one has only been tried in Chromium.
+It's a web page of HTML and SVG, written in Stet. Stet's pages are experimental, and this one has only been tried in Chromium, and not in Safari or Firefox, or on a real phone.
 
     stet run --watch    # serves it at http://127.0.0.1:8080, with Node 22.15 or later
-    stet test           # runs the tests, some of them in Chromium
+    stet test           # runs the tests, some of them in Chromium. --scripts adds test/sound.py
     stet prove          # proves the claims
 
 ## How to play
@@ -24,7 +24,9 @@ Skate through the ring round a pole, the way that its arrows point. The ring's e
 - **The curtain** falls 15 seconds after the last plate goes up, or after 3 minutes of skating, whichever comes first. Pauses don't count, and a sign counts down the last 15 seconds. It falls at once if no plate is spinning or waiting. Each plate that's still spinning earns 100, and one that never went up stays waiting and earns nothing.
 - **The finale** colors her route by how many plates had gone up, and makes a rosette of any one stretch. Its legend and the rosette's choices run from 3 to the number that went up. It ignores taps and clicks for its first second and a half, so that a late one can't dismiss it.
 - **Three bills** differ in her top speed, and in how fast the plates run down. The browser keeps your best for each, including any from before the 3-minute limit. You can also watch the understudy, whose score isn't kept.
-- **A pause** lets go of every key, button and finger, and so of her hook. Leaving the window pauses your act, and time picks up gently when you go on.
+- **A pause** lets go of every key, button and finger, and so of her hook. A key that's still down has to be pressed again. Leaving the window pauses your act, and time picks up gently when you go on.
+- **The cards** are the title, the interval and the review. In any window from 360×560 or 667×320 up, each opens at its top, and the title shows the name, the three lessons, the bills and "Take the stage" without scrolling. Enter begins the act. A card says "Scroll for more" while it has more below, and a press goes through that sign to any button under it.
+- **The sound.** Each pass, hook, new plate, crash and closed figure makes its sound, and so does the curtain. The act behind the title is silent. A muted page starts no sound, and muting cuts off any that's playing. The press that begins an act, goes on from a pause or unmutes starts the sound, or wakes it if the browser has stopped it. While it's stopped or refused, the act plays on in silence, and what was missed isn't played later.
 
 ## The rules that it keeps
 
@@ -43,6 +45,8 @@ These hold for every stage, bill and steering. They're claimed of the tick that 
 
 Times are proved in ticks. That the page plays sixty a second, none in a pause, and then shows the finale, is only tested.
 
+The compiler also checks that nothing starts or plays a sound except by way of the two functions that look at the mute. That they obey it is only tested.
+
 ### Checked as it runs
 - The proof that she stays on the stage rests on the rim stopping her, and on a check in each tick that her position is a number within 10 km. Only a bug could fail that, and it would halt the act.
 
@@ -56,13 +60,15 @@ Times are proved in ticks. That the page plays sixty a second, none in a pause, 
 - What the page shows: the tally, gauges, arrows, applause, countdown, review and legend. Also the keys, pointer, touch, pausing, saved scores and phone layouts.
 - No sign or button lies where a ring could be, in twelve windows from 360×560 and 667×320 up.
 - Holding a key does no more to a button or a pause than tapping it, and a late tap or click doesn't dismiss the finale.
+- The cards' rules, in 35 windows. A browser that has no scroll-state queries hides the sign by clipping it, and may show part of it when only the card's margin is left below. That way was only looked at by hand, in Chromium with those queries taken out.
+- The sound's rules. Page tests count the sounds of whole acts against their reviews. test/sound.py plays the built site in a Chromium that's made to start its sound only during a press. It stops and refuses the sound, and measures that something comes out, and that nothing does once it's muted.
 
-Nobody has listened to the sound. A test only checks that Chromium plays the chimes and the fanfare without an error. The difficulty was tuned with programmed skaters, and not with people.
+Nobody has listened to the sound. The difficulty was tuned with programmed skaters, and not with people.
 
 ## The code
 
 - site/src/rules/ is the game, with no vars or views. Start with pass.stet, plate.stet and plates.stet. act.stet puts them together, in sixty fixed ticks a second, and its claims use tick.stet to say what a tick should do. referee.tests judges whole acts from outside.
-- site/src/ has the page's state: show.stet runs the clock, and the others keep the controls, reactions, records and sound.
+- site/src/ has the page's state: show.stet runs the clock, and the others keep the controls, reactions, records and sound. sound.stet decides what's heard, and speaker.stet is the only file that may use the browser's audio.
 - site/src/views/ draws it all, with the styles in site/styles/.
 
 It uses Stet's look, icons, dialog, tabs, tooltips and shortcuts. An act has no tooltips, since one would take the Escape that pauses it. The steering keys aren't shortcuts, since those report a press and these are held. The ringmaster's remarks aren't toasts, which stack up and run on the wall clock, where a remark has to replace the last one and wait through a pause.
