@@ -49,7 +49,8 @@ IS_RUNNING = "contexts.length == 1 && contexts[0].state == 'running'"
 class Browser:
     """Talks to Chromium's DevTools, which reads its file 3 and writes its file 4."""
 
-    def __init__(self, path, profile):
+    def __init__(self, path, profile, site):
+        self.site = site
         (its_input, self.requests), (replies, its_output) = os.pipe(), os.pipe()
 
         def place_pipes():
@@ -92,7 +93,7 @@ class Tab:
         self.call("Page.enable")
         self.call("Emulation.setDeviceMetricsOverride", width=390, height=800, deviceScaleFactor=1, mobile=True)
         self.call("Page.addScriptToEvaluateOnNewDocument", source=ERROR_LOG + self.audio)
-        self.call("Page.navigate", url=os.environ["URL"])
+        self.call("Page.navigate", url=self.browser.site)
         self.wait_for("document.querySelector('.title')")
         return self
 
@@ -220,12 +221,12 @@ def main():
             reason.write("Chromium wasn't found")
         return
 
+    handler = functools.partial(Site, directory=os.environ["SITE"])
+    server = http.server.ThreadingHTTPServer(("127.0.0.1", 0), handler)
+    threading.Thread(target=server.serve_forever, daemon=True).start()
     with tempfile.TemporaryDirectory(ignore_cleanup_errors=True) as profile:
-        browser = Browser(path, profile)
+        browser = Browser(path, profile, f"http://127.0.0.1:{server.server_port}")
         try:
-            handler = functools.partial(Site, directory=os.environ["SITE"])
-            server = http.server.ThreadingHTTPServer(("127.0.0.1", int(os.environ["PORT"])), handler)
-            threading.Thread(target=server.serve_forever, daemon=True).start()
             for check in CHECKS:
                 print(check.__name__.replace("_", " "), flush=True)
                 check(browser)
