@@ -137,7 +137,17 @@ fn after_holding(key: Str, repeats: Int, button: Str) -> (Text, Text) {
   seen
 }
 
-test "a key that's held does no more to the show than one that's tapped, whatever has the focus" {
+// Unmuting starts the sound, and a real speaker would move the test to Chromium.
+data Unplugged {}
+
+Unplugged is Speaker {
+  fn wake(self) {}
+  fn play(self, _voice: speaker.Voice) {}
+  fn hush(self) {}
+}
+
+test "a key that's held does no more to the show than one that's tapped, whatever has the focus"
+    with Speaker = Unplugged {} {
   set_time_limit(2m)
   button = each("Pause", "Mute", "Skate on", "Start a new act", "Leave the stage")
   for key in game_keys {
