@@ -59,6 +59,22 @@ pub fn gauge_of(tab: BrowserTab, ring: Str) -> F64 {
   numbers_in(attribute(tab, "{ring} .gauge", "stroke-dasharray"))[0]
 }
 
+// Where each ring is, and which way its arrows point.
+pub fn rings_of(tab: BrowserTab) -> List<(Point, Bool)> {
+  List.filled_by(tab.count(css(".ring")), n => {
+    ring = ".ring:nth-child({n + 1} of .ring)"
+    (place_of(tab, ring), attribute(tab, "{ring} .arrows", "transform").starts_with("scale(1"))
+  })
+}
+
+// The stage and bill that the interval gives. It leaves the act running.
+pub fn billing_of(tab: BrowserTab) -> Text {
+  tab.press("p")
+  billing = text_of(tab, ".interval .billing")
+  tab.press("p")
+  billing
+}
+
 // Lets her cross the stage and get up to full speed, and returns a selector for the nearest ring.
 pub fn take_a_run_up(tab: BrowserTab) -> Text {
   wait(3500ms)

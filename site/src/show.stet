@@ -2,7 +2,8 @@
 import ./controls
 import ./reactions
 import ./records
-import ./rules/act { Act, Bill }
+import ./rules/act { Act }
+import ./rules/booking { Booking, stages }
 import ./rules/skater { Skater, ticks_per_second }
 import ./rules/understudy
 import ./sound
@@ -22,8 +23,10 @@ const warm_up_ticks = 40 * ticks_per_second
 pub type Phase = title | skating | paused | finale
 
 pub var phase = Phase.title
-pub var bill = Bill.evening
 pub var act = warmed_up_act()
+
+// The stage and bill of the last act that was begun. The one behind the title has its own.
+pub var booking = Booking { stage: 1, bill: :evening }
 
 // Whether the understudy has the stage, as she does behind the title.
 pub var is_watching = true
@@ -47,21 +50,25 @@ pub live drawn_skater = Skater {
     + @act.skater.forward() * @act.skater.stride() * @spare_ms / tick_ms,
 }
 
-fn new_seed() -> Int { Random.below(1_000_000) }
-
 fn warmed_up_act() -> Act {
-  var warming = Act(:evening, new_seed())
+  var warming = Act(:evening, 1 + Random.below(stages))
   for _ in 0..warm_up_ticks { _ = warming.advance(understudy.steering(warming)) }
   warming
 }
 
-pub fn choose(chosen: Bill) { @bill = chosen }
+pub fn skate_again() { begin(@booking, false) }
 
-pub fn begin(is_understudy: Bool) {
+pub fn skate_a_new_stage() {
+  begin(@booking.on_another_stage(Random.below(stages - 1)), false)
+}
+
+pub fn begin(booked: Booking, is_understudy: Bool) {
   controls.release_all()
-  @act = Act(@bill, new_seed())
+  @booking = booked
+  @act = booked.opening()
   reactions.start_over()
   @is_watching = is_understudy
+  @spare_ms = 0.0
   @pace = 1.0
   @phase = :skating
   sound.wake()

@@ -23,11 +23,16 @@
 .poster hgroup { text-align: center; }
 .poster h1 { margin: 0.3rem 0 0; font: 700 3.4rem/0.92 var(--font-heading); color: var(--cream); outline: none; }
 .poster h1 em { display: block; letter-spacing: 0; font-size: 0.5em; font-weight: 400; line-height: 1.35; color: var(--rose); }
-.poster .billing { margin: 0; font-size: 0.7rem; font-weight: 600; letter-spacing: 0.13em; text-transform: uppercase; color: var(--gold); }
+.billing { margin: 0; font-size: 0.7rem; font-weight: 600; letter-spacing: 0.13em; text-transform: uppercase; color: var(--gold); }
 .poster .segmented { display: flex; width: 100%; background: #2e1a3c; }
 .poster .segmented button { flex: 1 1 auto; padding-inline: 0.4rem; }
 .poster .segmented [aria-pressed="true"] { background: var(--velvet); color: var(--cream); }
 .poster .primary { min-height: 3rem; font-size: 1.1rem; font-weight: 700; }
+
+.entrance { display: flex; gap: 0.6rem; }
+.entrance .primary { flex: 1; padding-inline: 0.4rem; }
+.stage-field { display: flex; align-items: center; gap: 0.4rem; margin: 0; font-size: 0.85rem; color: #c3b2c8; }
+.stage-field input { width: 5.2rem; height: 100%; padding-inline: 0.3rem; background: #2e1a3c; color: var(--cream); font-size: 1rem; text-align: center; }
 
 .lessons { display: grid; gap: 0.5rem; margin: 0.4rem 0; padding: 0; list-style: none; }
 .lessons li { display: grid; grid-template-columns: 4.6rem 1fr; gap: 0.8rem; align-items: center; margin: 0; }
@@ -39,11 +44,12 @@
 
 .aside { margin: -0.3rem 0 0; font-size: 0.85rem; text-align: center; color: #c3b2c8; }
 .aside.record { font-weight: 700; color: var(--rose); }
+.aside.problem { color: #ff9d94; }
 .instructions { margin: 0; font-size: 0.85rem; line-height: 1.7; text-align: center; color: #c3b2c8; }
 
 .interval { width: min(21rem, 90vw); gap: 0.6rem; border: 2px solid #d9a441; background: #190c24; color: var(--cream); text-align: center; }
 .interval h2 { margin: 0; font: 700 2.2rem var(--font-heading); }
-.interval button:not([class]) { background: #3a2150; }
+:is(.interval, .encore) button:not([class]) { background: #3a2150; }
 .interval p { margin: 0; }
 .interval h2 + p { color: var(--muted-foreground); }
 

@@ -49,7 +49,8 @@ pub view Finale(act: Act) {
     <CardBody>
       <hgroup>
         <p class="billing">
-          {act.bill.title} if show.is_watching { " · The understudy" }
+          "Stage {show.booking.stage} · {act.bill.title}"
+          if show.is_watching { " · The understudy" }
         </p>
         // The heading takes the focus. If a button did, a late try at a hook would press it.
         <h1 id="verdict" tabindex="-1" autofocus>{commentary.verdict(act.plates.spinning.size)}</h1>
@@ -63,9 +64,12 @@ pub view Finale(act: Act) {
       <Tally plates={act.plates}/>
       <Notices act={act}/>
       <Designs raised={act.plates.raised()} design={edit @design} plates_up={edit @plates_up}/>
-      <button class="primary" on.click={show.begin(false)}>
-        if show.is_watching { "Your turn" } else { "Skate again" }
-      </button>
+      <div class="encore">
+        <button class="primary" on.click={show.skate_again()}>
+          if show.is_watching { "Your turn" } else { "Skate again" }
+        </button>
+        <button on.click={show.skate_a_new_stage()}>"A new stage"</button>
+      </div>
       <div class="afterward">
         <button class="ghost" on.click={save_pattern()}>
           <Icon name={icons.download}/>"Save the pattern"

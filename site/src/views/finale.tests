@@ -239,9 +239,10 @@ fn hound_assistant(tab: BrowserTab, marks: [Point], seconds: Int) {
   }
 }
 
-test "a review at 3:00 goes only as far as the plates that went up" with Random = SameStage {} {
+test "a review at 3:00 goes only as far as the plates that went up" {
   set_time_limit(5m)
   tab = open_muted()
+  tab.type("Stage", "77847")
   tab.click("Matinée")
   tab.click("Take the stage")
 

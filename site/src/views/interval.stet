@@ -9,8 +9,9 @@ pub view Interval(...dialog) {
     <CardBody>
       <h2 id="interval">"Interval"</h2>
       <p>"Every plate is holding its breath."</p>
+      <p class="billing">"Stage {show.booking.stage} · {show.booking.bill.title}"</p>
       <button class="primary" autofocus on.click={show.resume()}>"Skate on"</button>
-      <button on.click={show.begin(false)}>"Start a new act"</button>
+      <button on.click={show.skate_again()}>"Start a new act"</button>
       <button class="ghost" on.click={show.return_to_title()}>"Leave the stage"</button>
       <Instructions/>
     </CardBody>

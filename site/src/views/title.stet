@@ -1,10 +1,17 @@
 // The poster that opens the show, and explains it.
 import browser
+import ../choice
 import ../records
 import ../rules/act { Bill }
 import ../show
 import ./card { CardBody }
 import ./poles
+
+fn begin(is_understudy: Bool) {
+  if choice.book() is some(booked) { return show.begin(booked, is_understudy) }
+  Window.focus("stage-number")
+  Window.scroll_into_view("message")
+}
 
 pub view Title() {
   <section class="poster title" aria-labelledby="title">
@@ -16,27 +23,54 @@ pub view Title() {
       <Lessons/>
       <div class="segmented" role="group" aria-label="Difficulty">
         for bill in Bill.all {
-          <button aria-pressed={bill == show.bill} on.click={show.choose(bill)}>
+          <button aria-pressed={bill == choice.bill} on.click={choice.choose_bill(bill)}>
             {bill.title}
           </button>
         }
       </div>
-      <p class="aside">
-        {show.bill.difficulty}
-        if records.best(show.bill) > 0 { " · Your best is {records.best(show.bill).with_commas()}" }
-      </p>
-      // `autofocus` would scroll past the lessons, wherever this button is out of view.
-      <button
-        class="primary"
-        on.mount={element.focus(prevent_scroll: true)}
-        on.click={show.begin(false)}
-      >
-        "Take the stage"
-      </button>
-      <button class="ghost" on.click={show.begin(true)}>"Watch the understudy"</button>
+      // A small phone has no room for another line above "Take the stage".
+      if choice.message is some(message) {
+        <p id="message" class="aside problem" role="alert">{message}</p>
+      } else {
+        best = records.best(choice.bill)
+        <p class="aside">
+          {choice.bill.difficulty}
+          if best > 0 { " · Your best is {best.with_commas()}" }
+        </p>
+      }
+      <div class="entrance">
+        <StageField/>
+        // `autofocus` would scroll past the lessons, wherever this button is out of view.
+        <button
+          class="primary"
+          on.mount={element.focus(prevent_scroll: true)}
+          on.click={begin(false)}
+        >
+          "Take the stage"
+        </button>
+      </div>
+      <button class="ghost" on.click={begin(true)}>"Watch the understudy"</button>
       <Instructions/>
     </CardBody>
   </section>
+}
+
+view StageField() {
+  <label class="stage-field">
+    "Stage"
+    <input
+      id="stage-number"
+      inputmode="numeric"
+      enterkeyhint="go"
+      autocomplete="off"
+      placeholder="Any"
+      aria-invalid={choice.is_mistyped}
+      aria-describedby={if choice.message is not none { "message" }}
+      value={choice.stage_text}
+      on.input={choice.type_stage(value)}
+      on.keydown.enter={begin(false)}
+    />
+  </label>
 }
 
 view Lessons() {
