@@ -4,6 +4,7 @@ import icons { Icon }
 import widgets/shortcuts
 import widgets/tooltips
 import ./controls
+import ./copier { BrowserCopier, Copier }
 import ./reactions
 import ./show
 import ./sound
@@ -17,6 +18,7 @@ import ./views/tent { Tent }
 import ./views/title { Title }
 
 with Speaker = WebAudio {}
+with Copier = BrowserCopier {}
 
 // Nothing wakes or plays the speaker, except the two functions that check the mute.
 claim never uses Speaker.play except [sound.emit]

@@ -1,4 +1,5 @@
 import test_tabs { BrowserTab, css, role, wait }
+import ./copier { Copier }
 import ./helpers { billing_of, open_muted, play_to_the_curtain, rings_of, text_of }
 
 with test_tabs
@@ -65,4 +66,73 @@ test "the keys steer her in an act that was begun from the field" {
   tab.key_down("left")
   wait(500ms)
   expect helpers.heading(tab).is_near(257.0, 4.0)
+}
+
+fn chosen_bill(tab: BrowserTab) -> Text { text_of(tab, ".segmented [aria-pressed='true']") }
+
+test "a link chooses its stage and bill, and a bad part is ignored, with a message" {
+  (query, stage, billed, complaint) = each(
+    ("stage=4217&bill=gala", "4217", "Royal gala", ""),
+    ("bill=matinee&from=ada&stage=4,217", "4217", "Matinée", ""),
+    ("stage=1", "1", "Evening show", ""),
+    ("bill=gala", "", "Royal gala", ""),
+    ("stage=4217&bill=opera", "4217", "Evening show", "The link's bad bill was ignored."),
+    ("stage=0&bill=gala", "", "Royal gala", "The link's bad stage was ignored."),
+    ("stage=%FF%&bill=gala", "", "Royal gala", "The link's bad stage was ignored."),
+    ("stage=&bill=", "", "Evening show", "The link's bad stage and bill were ignored."),
+  )
+  tab = open_muted(address: "/?{query}")
+  expect tab.value("Stage") == stage and chosen_bill(tab) == billed
+  expect text_of(tab, ".problem") == complaint
+  tab.press("enter")
+  billing = billing_of(tab)
+  expect billing.starts_with("Stage {stage}") and billing.ends_with(billed)
+  for button in ["Pause", "Leave the stage"] { tab.click(button) }
+  expect tab.count(css(".problem")) == 0
+}
+
+test "a link's message goes once a stage or a bill is chosen" {
+  tab = open_muted(address: "/?stage=abc")
+  if each(true, false) { tab.type("Stage", "7") } else { tab.click("Evening show") }
+  expect text_of(tab, ".aside") == "A brisk pace"
+}
+
+fn copy_the_link(tab: BrowserTab) {
+  play_to_the_curtain(tab)
+  wait(1500ms)
+  tab.press_in("Copy the link", "enter")
+}
+
+test "the review copies a link to the stage that was skated, which a friend can open" {
+  set_time_limit(2m)
+  tab = open_muted(address: "/?bill=matinee&from=ada#top")
+  tab.click("Royal gala")
+  tab.click("Take the stage")
+  (rings, billing) = (rings_of(tab), billing_of(tab))
+  copy_the_link(tab)
+  link = tab.copied() else panic("nothing was copied")
+  query = "/?stage={billing.words().list()[1]}&bill=gala"
+  expect link.starts_with("http") and link.ends_with(query) and link.split('/').list().size == 4
+  expect tab.is_visible("Copied") and tab.count(css("textarea")) == 0
+
+  friend = test_tabs.open_tab(query, browser: "friend")
+  friend.click("Mute")
+  friend.click("Take the stage")
+  expect rings_of(friend) == rings and billing_of(friend) == billing
+}
+
+data Refusing {}
+
+Refusing is Copier {
+  fn write(self, _text: Str) -> Copier.write { :refused }
+}
+
+test "a link that can't be copied is shown, ready to copy by hand" with Copier = Refusing {} {
+  set_time_limit(2m)
+  tab = open_muted(address: "/?stage=4217&bill=gala")
+  tab.click("Take the stage")
+  copy_the_link(tab)
+  link = tab.value(css("textarea"))
+  expect link.starts_with("http") and link.ends_with("/?stage=4217&bill=gala")
+  expect tab.is_focused(css("textarea")) and not tab.is_visible("Copied")
 }

@@ -26,8 +26,8 @@ pub fn place_of(tab: BrowserTab, selector: Str) -> Point {
 pub fn heading(tab: BrowserTab) -> F64 { numbers_in(attribute(tab, ".heading", "transform"))[0] }
 
 // A sound would move the test to Chromium, which is much slower than the simulated browser.
-pub fn open_muted() -> BrowserTab {
-  tab = open_tab("/")
+pub fn open_muted(address: Str = "/") -> BrowserTab {
+  tab = open_tab(address)
   tab.store(:local, "is_muted", "true")
   tab
 }

@@ -40,6 +40,9 @@
 .legend input { flex: none; width: 70%; margin-left: auto; }
 .encore { display: flex; gap: 0.5rem; }
 .encore button { flex: 1 1 auto; height: auto; padding-inline: 0.5rem; }
+.sharing { display: flex; flex-wrap: wrap; justify-content: center; align-items: center; font-size: 0.85rem; color: var(--aqua); }
+.sharing label { flex: 0 0 100%; min-width: 0; margin: 0; font-size: inherit; font-weight: 400; color: #c3b2c8; }
+.sharing textarea { min-height: 0; background: #2e1a3c; color: var(--cream); word-break: break-all; resize: none; }
 .afterward { display: flex; flex-wrap: wrap; }
 .afterward button { flex: 1; padding-inline: 0.3rem; }
 
@@ -56,7 +59,7 @@
 @media (max-width: 600px), (max-height: 560px) {
   .review :is(.dots, .tally, .notices) { order: 1; }
   .score strong { font-size: 2.2rem; }
-  .afterward button { font-size: 0.9rem; }
+  :is(.sharing, .afterward) button { font-size: 0.9rem; }
 }
 
 @media (prefers-reduced-motion: reduce) {

@@ -31,3 +31,24 @@ pub fn read_entry(text: Str) -> Entry {
   number = digits.parse_digits(10) else return :mistake
   :numbered(StageNumber.of(number) else return :mistake)
 }
+
+// The end of a link to this stage and bill.
+pub fn Booking.query(self) -> Text { "?stage={@stage}&bill={@bill.name}" }
+
+// What a link asks for. A part that's missing or bad is none, and only a bad one has a complaint.
+pub data Invitation { stage: StageNumber?, bill: Bill?, complaint: Text? }
+
+pub fn read_link(stage_part: Str?, bill_part: Str?) -> Invitation {
+  stage = if read_entry(stage_part else "") is :numbered(number) { number } else { none }
+  bill = Bill.from_name(bill_part else "")
+  is_stage_bad = stage_part is not none and stage is none
+  is_bill_bad = bill_part is not none and bill is none
+  Invitation { stage, bill, complaint: complaint(is_stage_bad, is_bill_bad) }
+}
+
+table complaint(is_stage_bad: Bool, is_bill_bad: Bool) -> Text? {
+  true  | true  => "The link's bad stage and bill were ignored."
+  true  | false => "The link's bad stage was ignored."
+  false | true  => "The link's bad bill was ignored."
+  false | false => none
+}

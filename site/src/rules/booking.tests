@@ -1,3 +1,4 @@
+import url
 import ./understudy
 
 test "another stage may be any of the others, from the first to the last" {
@@ -44,4 +45,11 @@ test "commas and spaces are ignored wherever they are, and nothing else is" {
   ] {
     expect read_entry(text) == :mistake
   }
+}
+
+test "a link reads back as its stage and bill" (booked: Booking) {
+  query = booked.query()
+  (stage, bill) = (url.find_param(query[1..], "stage"), url.find_param(query[1..], "bill"))
+  expect read_link(stage, bill)
+    == Invitation { stage: booked.stage, bill: booked.bill, complaint: none }
 }

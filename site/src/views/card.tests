@@ -39,6 +39,26 @@ test "on a small phone the title shows its essentials, when it's opened and on c
   expect count_in_view(tab, essentials) == 8 and count_in_view(tab, ".aside") == 1
 }
 
+test "on a small phone, a link's stage and any message are in view with the essentials" {
+  set_time_limit(2m)
+  (width, height) = each((667, 320), (360, 560))
+  tab = open_in_window(width, height)
+  for query in ["stage=4217&bill=gala", "stage=4217&bill=opera", "stage=x&bill=opera"] {
+    tab.visit("/?{query}")
+    expect count_in_view(tab, essentials) == 8 and count_in_view(tab, ":is(input, .aside)") == 2
+    expect not hides_an_essential(tab)
+  }
+}
+
+test "a refused act brings its message into view, from wherever the title was scrolled to" {
+  tab = open_in_window(480, 160)
+  tab.type("Stage", "4.5")
+  tab.scroll_by(css(card), 0.0, 2000.0)
+  expect count_in_view(tab, ".problem") == 0
+  tab.tap("Watch the understudy")
+  expect count_in_view(tab, ":is(.problem, input)") == 2
+}
+
 // The smallest windows, both sides of each change of layout, and then some that are drawn.
 fn windows() -> List<(Int, Int)> {
   var rng = random.new(1)

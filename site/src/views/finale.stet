@@ -2,6 +2,7 @@
 import browser
 import icons { Icon }
 import widgets/tabs
+import ../copier { Copier }
 import ../records
 import ../rules/act { Act }
 import ../rules/commentary
@@ -70,6 +71,7 @@ pub view Finale(act: Act) {
         </button>
         <button on.click={show.skate_a_new_stage()}>"A new stage"</button>
       </div>
+      <CopyLink/>
       <div class="afterward">
         <button class="ghost" on.click={save_pattern()}>
           <Icon name={icons.download}/>"Save the pattern"
@@ -78,6 +80,30 @@ pub view Finale(act: Act) {
       </div>
     </CardBody>
   </section>
+}
+
+type Copying = untried | copied | refused(link: Text)
+
+view CopyLink() {
+  var copying = Copying.untried
+
+  action copy_link() {
+    skip if running
+
+    link = "{window.location.origin}{window.location.pathname}{show.booking.query()}"
+    @copying = if await Copier.write(link) is :copied { :copied } else { :refused(link) }
+  }
+
+  <div class="sharing">
+    <button class="ghost" on.click={copy_link()}><Icon name={icons.link}/>"Copy the link"</button>
+    <span role="status">if @copying == :copied { "Copied" }</span>
+    if @copying is :refused(link) {
+      <label>
+        "This browser wouldn't copy it, so here it is."
+        <textarea readonly autofocus value={link} on.mount={element.select()}></textarea>
+      </label>
+    }
+  </div>
 }
 
 view Notices(act: Act) {

@@ -1,0 +1,11 @@
+// The way to the clipboard. It's a port, so that a test can refuse.
+
+pub port Copier {
+  write(text: Str) within 10m -> copied | refused
+}
+
+pub data BrowserCopier {}
+
+pub BrowserCopier is Copier {
+  fn write(self, text: Str) -> Copier.write { if await Clipboard.write(text) { :copied } else { :refused } }
+}
