@@ -1,10 +1,12 @@
 // Which stage an act is skated on, and on which bill.
+import json { Json }
 import ./act { Act, Bill }
 
 pub const stages = 999_999
 pub type StageNumber = Int where 1 <= it <= stages
 
 pub data Booking { stage: StageNumber, bill: Bill }
+Booking is Json
 
 // The number is all that the assistant's twenty places and sides are made from.
 pub fn Booking.opening(self) -> Act { Act(@bill, @stage) }

@@ -1,0 +1,109 @@
+// An act as it was skated: where she was at each tick, and what applause she had. It's a record,
+// and not her steering played again, so no later change to the rules can send it astray.
+import json { Json }
+import math { tau }
+import ./act { Act }
+import ./booking { Booking }
+import ./pass { Speed }
+import ./skater { Skater }
+import ./stage { Coordinate, Spot }
+
+pub type Applause = Int where it >= 0
+
+// A pose is two bytes each for x and y, and one each for her heading and speed. So twenty of the
+// longest acts take a third of what a browser will keep.
+const pose_size = 6
+const headings = 256
+const speed_step = 10
+
+// From this tick on she had this much applause, leaving out the curtain bonus.
+data Cheer { tick: Int, applause: Applause }
+Cheer is Json
+
+pub type Ghost {
+  pub readonly booking: Booking,
+  // All of her applause, with the curtain bonus once the act is over.
+  pub readonly score: Applause = 0,
+  poses: List<u8> = [],
+  cheers: List<Cheer> = [],
+}
+  claim @poses.size % pose_size == 0
+  claim every cheer in @cheers { cheer.tick < @poses.size / pose_size }
+
+pub Ghost is Json { is_saved = true }
+
+// A ghost of the moment before the first tick.
+pub fn Ghost.new(booking: Booking) -> Ghost {
+  var ghost = Ghost { booking }
+  ghost.follow(booking.opening())
+  ghost
+}
+
+// There's one before the first tick, and one after each.
+pub fn Ghost.moments(self) -> Int { @poses.size / pose_size }
+
+// Adds the tick that has just been played.
+pub fn Ghost.follow(edit self, show: Act) {
+  require show.ticks == @moments()
+
+  claim @moments() == show.ticks + 1 and @booking == old @booking and @score == show.applause()
+
+  // It's within a centimeter of her each way, with exactly her applause, which then stands.
+  claim @spot_at(show.ticks) is some(spot)
+    and (F64(spot.x) - show.skater.position.x).abs() <= 1.0
+    and (F64(spot.y) - show.skater.position.y).abs() <= 1.0
+  claim every tick: Int {
+    if tick >= show.ticks { @applause_at(tick) == show.figures.applause }
+  }
+
+  // No earlier moment changes.
+  claim every tick in 0..show.ticks {
+    @spot_at(tick) == (old self).spot_at(tick)
+      and @applause_at(tick) == (old self).applause_at(tick)
+  }
+
+  if show.figures.applause != @applause_at(show.ticks) {
+    @cheers.push(Cheer { tick: show.ticks, applause: show.figures.applause })
+  }
+
+  spot = Spot.nearest(show.skater.position)
+  heading = show.skater.heading.floor_mod(tau) / tau * F64(headings)
+  @poses.put_be16(u16(spot.x + stage.radius))
+  @poses.put_be16(u16(spot.y + stage.radius))
+  @poses.push(u8(heading.to_int_clamped(0, headings - 1)))
+  @poses.push(u8((show.skater.speed - pass.slowest) / speed_step))
+  @score = show.applause()
+}
+
+fn Ghost.spot_at(self, tick: Int) -> Spot? {
+  if not (0 <= tick < @moments()) { return none }
+  x = try @poses.be16(tick * pose_size)
+  y = try @poses.be16(tick * pose_size + 2)
+  Spot { x: try Coordinate.of(Int(x) - stage.radius), y: try Coordinate.of(Int(y) - stage.radius) }
+}
+
+// How to draw it after so many ticks. It's none once its act has ended.
+pub fn Ghost.skater_at(self, tick: Int) -> Skater? {
+  claim if result is some(drawn) {
+    @spot_at(tick) is some(spot) and drawn.position == spot.point()
+  }
+
+  spot = try @spot_at(tick)
+  heading = F64(@poses[tick * pose_size + 4]) * tau / F64(headings)
+  speed = try Speed.of(pass.slowest + Int(@poses[tick * pose_size + 5]) * speed_step)
+  Skater { position: spot.point(), heading, speed }
+}
+
+// Its applause after so many ticks, without the curtain bonus.
+pub fn Ghost.applause_at(self, tick: Int) -> Applause {
+  @cheers.last_where(cheer => cheer.tick <= tick)?.applause else 0
+}
+
+// Whether it can be drawn from start to end, as one that was damaged in storage may not be.
+pub fn Ghost.is_whole(self) -> Bool {
+  for tick in 0..@moments() {
+    if @skater_at(tick) is none { return false }
+  }
+
+  @moments() > 0
+}

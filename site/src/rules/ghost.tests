@@ -1,0 +1,52 @@
+import random
+import ./act { Bill, Steering }
+import ./understudy
+
+// What a spectator saw after a tick.
+data Seen { skater: Skater, applause: Int }
+
+// The understudy skates, but now and then someone else takes over, to hook and to go wrong.
+fn skated(booked: Booking, seed: Int) -> (Ghost, List<Seen>, Act) {
+  var show = booked.opening(), ghost = Ghost(booked), rng = random.new(seed)
+  var seen: List<Seen> = [Seen { skater: show.skater, applause: 0 }], meddling: Steering? = none
+  while not show.is_over() {
+    if show.ticks % 45 == 0 {
+      wild = Steering { turn: rng.float() * 2.0 - 1.0, wants_hook: rng.chance(0.5) }
+      meddling = if rng.chance(0.3) { wild } else { none }
+    }
+
+    _ = show.advance(meddling else understudy.steering(show))
+    ghost.follow(show)
+    seen.push(Seen { skater: show.skater, applause: show.applause() - show.ovation() })
+  }
+
+  (ghost, seen, show)
+}
+
+test "a ghost that was saved is at each moment where she was, with her applause, and then leaves" {
+  seed = each(0..9)
+  (made, seen, show) = skated(Booking { stage: 1 + seed * 111, bill: Bill.all[seed % 3] }, seed)
+  ghost = json.decode<Ghost>(json.encode(made))
+  expect ghost.is_whole() and ghost.score == show.applause() and show.ovation() > 0
+  for tick, was in seen {
+    drawn = ghost.skater_at(tick) else panic("it left at tick {tick}")
+    expect (drawn.position - was.skater.position).length() < 0.71
+
+    // The page draws both of them up to a stride ahead.
+    step = drawn.forward() * drawn.stride() - was.skater.forward() * was.skater.stride()
+    expect step.length() < 0.2
+    expect ghost.applause_at(tick) == was.applause
+  }
+
+  expect ghost.skater_at(show.ticks + 1) is none
+  expect ghost.applause_at(show.ticks + 600) == show.figures.applause
+  expect seen[1..].any(was => was.skater.hook is not none) and show.wrong_passes > 0
+}
+
+test "a ghost that's off the stage, too fast or never there isn't whole" {
+  booked = Booking { stage: 1, bill: :gala }
+  expect Ghost { booking: booked, poses: [4, 56, 0, 0, 255, 240] }.is_whole()
+  expect not Ghost { booking: booked, poses: [4, 57, 0, 0, 255, 240] }.is_whole()
+  expect not Ghost { booking: booked, poses: [4, 56, 0, 0, 255, 241] }.is_whole()
+  expect not Ghost { booking: booked }.is_whole()
+}
