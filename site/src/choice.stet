@@ -30,6 +30,11 @@ pub fn type_stage(text: Str) {
   @invitation.complaint = none
 }
 
+pub fn choose(booked: Booking) {
+  type_stage("{booked.stage}")
+  choose_bill(booked.bill)
+}
+
 // What to skate, with the stage drawn now if the field is empty. It's none if the field is wrong.
 pub fn book() -> Booking? {
   @invitation.complaint = none

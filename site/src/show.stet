@@ -1,5 +1,6 @@
 // The show that's on the page, and the clock that drives it.
 import ./controls
+import ./ghosts
 import ./reactions
 import ./records
 import ./rules/act { Act }
@@ -66,6 +67,8 @@ pub fn begin(booked: Booking, is_understudy: Bool) {
   controls.release_all()
   @booking = booked
   @act = booked.opening()
+  ghosts.dismiss()
+  if not is_understudy { ghosts.begin(booked) }
   reactions.start_over()
   @is_watching = is_understudy
   @spare_ms = 0.0
@@ -76,6 +79,7 @@ pub fn begin(booked: Booking, is_understudy: Bool) {
 
 pub fn return_to_title() {
   @act = warmed_up_act()
+  ghosts.dismiss()
   reactions.start_over()
   @is_watching = true
   @phase = :title
@@ -129,6 +133,7 @@ fn bring_down_curtain() {
   @spare_ms = 0.0
   reactions.start_over()
   @is_record = not @is_watching and records.submit(@act.bill, @act.applause())
+  ghosts.finish()
   if @phase == :title {
     @act = warmed_up_act()
   } else {
@@ -140,6 +145,7 @@ fn bring_down_curtain() {
 fn tick() {
   steering = if @is_watching { understudy.steering(@act) } else { controls.steering(@act.skater) }
   events = @act.advance(steering)
+  ghosts.follow(@act)
   reactions.follow(events, @act)
   if @phase == :title { return }
   for event in events { sound.play(event, @act) }

@@ -47,6 +47,12 @@
 .aside.problem { color: #ff9d94; }
 .instructions { margin: 0; font-size: 0.85rem; line-height: 1.7; text-align: center; color: #c3b2c8; }
 
+.your-stages { padding-top: 0.7rem; border-top: 1px solid #d9a44144; text-align: center; }
+.your-stages ul { margin: 0.3rem 0 0; padding: 0; list-style: none; }
+.your-stages li { margin: 0; }
+.your-stages button { width: 100%; justify-content: space-between; padding-inline: 0.5rem; }
+.your-stages b { color: var(--gold); font-variant-numeric: tabular-nums; }
+
 .interval { width: min(21rem, 90vw); gap: 0.6rem; border: 2px solid #d9a441; background: #190c24; color: var(--cream); text-align: center; }
 .interval h2 { margin: 0; font: 700 2.2rem var(--font-heading); }
 :is(.interval, .encore) button:not([class]) { background: #3a2150; }

@@ -3,6 +3,7 @@ import browser
 import icons { Icon }
 import widgets/tabs
 import ../copier { Copier }
+import ../ghosts { Outcome }
 import ../records
 import ../rules/act { Act }
 import ../rules/commentary
@@ -23,6 +24,16 @@ fn save_pattern() {
   drawing = document.element("svg#pattern")
   source = XMLSerializer().serialize_to_string(drawing)
   Files.download(File([source], "skating-among-the-plates.svg", type: "image/svg+xml"))
+}
+
+fn account_of(outcome: Outcome) -> Text {
+  match outcome {
+    :first => "Your ghost will skate here next time"
+    :raced(0) => "Level with your ghost"
+    :raced(lead) if lead > 0 => "{lead.with_commas()} ahead of your ghost"
+    :raced(lead) => "{(-lead).with_commas()} behind your ghost"
+    :unsaved => "Your ghost couldn't be saved in this browser"
+  }
 }
 
 pub view Finale(act: Act) {
@@ -62,6 +73,7 @@ pub view Finale(act: Act) {
       } else if records.best(act.bill) > 0 {
         <p class="aside">"Your best is {records.best(act.bill).with_commas()}"</p>
       }
+      if ghosts.outcome is some(outcome) { <p class="race">{account_of(outcome)}</p> }
       <Tally plates={act.plates}/>
       <Notices act={act}/>
       <Designs raised={act.plates.raised()} design={edit @design} plates_up={edit @plates_up}/>

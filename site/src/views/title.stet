@@ -1,8 +1,10 @@
 // The poster that opens the show, and explains it.
 import browser
 import ../choice
+import ../ghosts
 import ../records
 import ../rules/act { Bill }
+import ../rules/booking { Booking }
 import ../show
 import ./card { CardBody }
 import ./poles
@@ -21,7 +23,7 @@ pub view Title() {
         <h1 id="title">"Skating " <em>"among the "</em> "Plates"</h1>
       </hgroup>
       <Lessons/>
-      <div class="segmented" role="group" aria-label="Difficulty">
+      <div id="bills" class="segmented" role="group" aria-label="Difficulty">
         for bill in Bill.all {
           <button aria-pressed={bill == choice.bill} on.click={choice.choose_bill(bill)}>
             {bill.title}
@@ -42,6 +44,7 @@ pub view Title() {
         <StageField/>
         // `autofocus` would scroll past the lessons, wherever this button is out of view.
         <button
+          id="take-the-stage"
           class="primary"
           on.mount={element.focus(prevent_scroll: true)}
           on.click={begin(false)}
@@ -51,6 +54,7 @@ pub view Title() {
       </div>
       <button class="ghost" on.click={begin(true)}>"Watch the understudy"</button>
       <Instructions/>
+      if not ghosts.kept.ghosts.is_empty() { <YourStages/> }
     </CardBody>
   </section>
 }
@@ -71,6 +75,29 @@ view StageField() {
       on.keydown.enter={begin(false)}
     />
   </label>
+}
+
+// The list is far down the card, so this goes back up to show what was chosen.
+fn choose_from_list(booked: Booking) {
+  choice.choose(booked)
+  Window.focus("take-the-stage")
+  Window.scroll_into_view("bills")
+}
+
+view YourStages() {
+  <section class="your-stages" aria-labelledby="your-stages">
+    <h2 id="your-stages" class="billing">"Your stages"</h2>
+    <ul>
+      for kept in ghosts.kept.ghosts key kept.booking {
+        <li>
+          <button class="ghost" on.click={choose_from_list(kept.booking)}>
+            <span>"Stage {kept.booking.stage} · {kept.booking.bill.title} "</span>
+            <b>{kept.score.with_commas()}</b>
+          </button>
+        </li>
+      }
+    </ul>
+  </section>
 }
 
 view Lessons() {
