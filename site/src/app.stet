@@ -54,7 +54,7 @@ view Page() {
     <Stage/>
     match show.phase {
       :title => <Title/>
-      :skating | :paused => <Readouts act={show.act} remark={reactions.remark}/>
+      :skating | :paused => <Readouts act={show.act} lead={show.lead_on_ghost} remark={reactions.remark}/>
       :finale => <Finale act={show.act}/>
     }
     if show.is_steering { <Pads/> }
@@ -99,6 +99,7 @@ view Stage() {
       <Scene
         act={show.act}
         skater={show.drawn_skater}
+        ghost={show.drawn_ghost}
         highlights={reactions.highlights}
         target={if show.is_steering { controls.target } else { none }}
       />

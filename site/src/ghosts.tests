@@ -1,30 +1,8 @@
 import test_tabs { BrowserTab, css, wait }
-import ./helpers { open_muted, play_to_the_curtain, text_of }
-import ./rules/act { Bill, Steering }
-import ./rules/understudy
+import ./helpers { open_muted, place_of, play_to_the_curtain, skated, stored_after, text_of }
+import ./rules/stage { Point }
 
 with test_tabs
-
-// A whole act, which the understudy steers for its first `seconds`, and nobody after that.
-fn skated(stage: Int, bill: Bill, seconds: Int = 0) -> Ghost {
-  booked = Booking { stage, bill }
-  var show = booked.opening(), made = Ghost(booked)
-  while not show.is_over() {
-    _ = show.advance(
-      if show.ticks < seconds * 60 { understudy.steering(show) } else { Steering {} }
-    )
-    made.follow(show)
-  }
-
-  made
-}
-
-// What the browser would have after these acts were finished, in this order.
-fn stored_after(acts: [Ghost]) -> Text {
-  var all = Repertoire.read("")
-  for finished in acts { _ = all.add(finished) }
-  all.text()
-}
 
 fn open_after(acts: [Ghost]) -> BrowserTab {
   tab = open_muted()
@@ -153,5 +131,165 @@ test "two tabs that skate at the same time keep both acts, and each lists the ot
     tab.click("Leave the stage")
     expect listed(tab).sorted()
       == ["Stage 4217 · Evening show 500", "Stage 4218 · Evening show 500"]
+  }
+}
+
+fn gap_to_ghost(tab: BrowserTab) -> F64 {
+  (place_of(tab, ".phantom") - place_of(tab, ".skater")).length()
+}
+
+fn lead_of(tab: BrowserTab) -> Text { text_of(tab, ".lead strong") }
+
+fn has_ghost(tab: BrowserTab) -> Bool {
+  expect tab.count(css(".phantom")) == tab.count(css(".lead"))
+  tab.count(css(".phantom")) == 1
+}
+
+test "an idle act's ghost is where she is throughout, with a pause in the middle" {
+  set_time_limit(5m)
+  tab = open_muted()
+  take_stage(tab, 4217)
+  expect not has_ghost(tab)
+  _ = finish_act(tab)
+  tab.reload()
+  tab.click(css(".your-stages button"))
+  tab.click("Take the stage")
+
+  // At this rate the frames fall between ticks.
+  tab.set_frame_rate(7)
+  var looks = 0
+  while tab.count(css(".review")) == 0 {
+    expect gap_to_ghost(tab) < 1.2 and lead_of(tab) == "Level"
+    looks += 1
+    if looks is 50 | 60 { tab.press("p") }
+    expect tab.is_visible("Interval") == (50 <= looks < 60)
+    wait(1s)
+  }
+
+  expect looks > 120 and text_of(tab, ".race") == "Level with your ghost"
+}
+
+test "there's no ghost on another bill or stage, behind the title, or for the understudy" {
+  tab = open_after([skated(4217, :evening)])
+  take_stage(tab, 4217)
+  expect has_ghost(tab)
+  for (stage, bill, button) in [
+    (4217, "Matinée", "Take the stage"),
+    (4218, "Evening show", "Take the stage"),
+    (4217, "Evening show", "Watch the understudy"),
+  ] {
+    for step in ["Pause", "Leave the stage", bill] { tab.click(step) }
+    expect not has_ghost(tab)
+    tab.type("Stage", "{stage}")
+    tab.click(button)
+    expect not has_ghost(tab)
+  }
+
+  for step in ["Pause", "Start a new act"] { tab.click(step) }
+  expect has_ghost(tab)
+}
+
+test "a pass puts her ahead, a wrong one takes that back, and a new act has the same ghost" {
+  set_time_limit(2m)
+  tab = open_after([skated(4217, :evening)])
+  take_stage(tab, 4217)
+
+  // This circle takes her by the third pole one way, and then the other.
+  wait(2s)
+  tab.key_down("left")
+  wait(1500ms)
+  expect lead_of(tab) == "+10"
+  wait(1500ms)
+  tab.key_up("left")
+  expect tab.count(css(".verdict.wrong")) == 1
+  expect lead_of(tab) == "Level" and gap_to_ghost(tab) > 50.0
+
+  for button in ["Pause", "Start a new act"] { tab.click(button) }
+  wait(10s)
+  expect gap_to_ghost(tab) < 1.2 and helpers.billing_of(tab) == "Stage 4217 · Evening show"
+}
+
+// What's on the screen at one moment, apart from the ghost.
+data Glance { place: Point, applause: Int, plates: Text }
+
+fn applause_in(text: Str) -> Int {
+  text.replace(",", "").to_int() else panic("{text} isn't a number")
+}
+
+fn glance(tab: BrowserTab) -> Glance {
+  gauges = List.filled_by(tab.count(css(".ring")), n => {
+    "{helpers.gauge_of(tab, ".ring:nth-child({n + 1} of .ring)")}"
+  })
+
+  Glance {
+    place: place_of(tab, ".skater"),
+    applause: applause_in(text_of(tab, ".applause strong")),
+    plates: "{gauges.join(" ")} {helpers.attribute(tab, ".assistant", "transform")}",
+  }
+}
+
+// Takes the stage, and looks ten times a second for 20 seconds. She may be steered meanwhile.
+fn watch(tab: BrowserTab, look: fn(Int)) {
+  tab.reload()
+  tab.set_frame_rate(10)
+  take_stage(tab, 4217)
+  for tenth in 0..200 {
+    look(tenth)
+    wait(100ms)
+  }
+}
+
+// The key to hold in each half second. She wins a star, loses it, and wins it back.
+const turns = "....LLLLLLL.LL.L"
+
+fn weave(tab: BrowserTab, tenth: Int) {
+  if tenth % 5 != 0 { return }
+  for (letter, arrow) in [(u8('L'), "left"), (u8('R'), "right")] {
+    was_down = tenth > 0 and turns.bytes.get(tenth / 5 - 1) == letter
+    is_down = turns.bytes.get(tenth / 5) == letter
+    if is_down and not was_down { tab.key_down(arrow) }
+    if was_down and not is_down { tab.key_up(arrow) }
+  }
+}
+
+test "a better act becomes the ghost, which skates as she did and changes nothing in the next" {
+  set_time_limit(5m)
+  tab = open_muted()
+  var idle = List<Glance>(), better = List<Glance>()
+  watch(tab, _ => idle.push(glance(tab)))
+  _ = finish_act(tab)
+
+  watch(tab, tenth => {
+    better.push(glance(tab))
+    expect (place_of(tab, ".phantom") - idle[tenth].place).length() < 1.2
+    weave(tab, tenth)
+  })
+
+  play_to_the_curtain(tab)
+  score = applause_in(text_of(tab, ".score strong"))
+  expect score > 500 and text_of(tab, ".race") == "{score - 500} ahead of your ghost"
+  expect [30, 35, 55, 80].map(tenth => better[tenth].applause) == [0, 10, 0, 10]
+
+  watch(tab, tenth => {
+    expect glance(tab) == idle[tenth]
+    was = better[tenth]
+    expect (place_of(tab, ".phantom") - was.place).length() < 1.2
+    expect lead_of(tab) == if was.applause == 0 { "Level" } else { "−{was.applause}" }
+  })
+
+  expect finish_act(tab) == "{score - 500} behind your ghost"
+  expect listed(tab) == ["Stage 4217 · Evening show {score}"]
+}
+
+test "the ghost leaves when its own act ended, and its last applause stands" {
+  set_time_limit(2m)
+  short = skated(4217, :evening, seconds: 10, until_tick: 12 * 60)
+  tab = open_after([short])
+  take_stage(tab, 4217)
+  wait(11900ms)
+  expect has_ghost(tab) and short.score > 0
+  for _ in 0..2 {
+    wait(300ms)
+    expect tab.count(css(".phantom")) == 0 and lead_of(tab) == "−{short.score}"
   }
 }

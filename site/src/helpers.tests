@@ -1,6 +1,11 @@
 // Reads the picture back, so that page tests can see what a player sees.
 import test_tabs { BrowserTab, css, open_tab, wait }
+import ./rules/act { Bill, Steering }
+import ./rules/booking { Booking }
+import ./rules/ghost { Ghost }
+import ./rules/repertoire { Repertoire }
 import ./rules/stage { Point }
+import ./rules/understudy
 
 pub fn attribute(tab: BrowserTab, selector: Str, name: Str) -> Text {
   tab.attribute(css(selector), name) else panic("{selector} has no {name}")
@@ -124,4 +129,25 @@ pub data SameStage {}
 pub SameStage is Random {
   fn below(self, n: Int) -> Int { 0 }
   fn bytes(self, n: Int) -> List<u8> { List.filled(n, u8(0)) }
+}
+
+// An act, which the understudy steers for its first `seconds`, and nobody after that.
+pub fn skated(stage: Int, bill: Bill, seconds: Int = 0, until_tick: Int = 180 * 60) -> Ghost {
+  booked = Booking { stage, bill }
+  var show = booked.opening(), made = Ghost(booked)
+  while not show.is_over() and show.ticks < until_tick {
+    _ = show.advance(
+      if show.ticks < seconds * 60 { understudy.steering(show) } else { Steering {} }
+    )
+    made.follow(show)
+  }
+
+  made
+}
+
+// What the browser would have after these acts were finished, in this order.
+pub fn stored_after(acts: [Ghost]) -> Text {
+  var all = Repertoire.read("")
+  for finished in acts { _ = all.add(finished) }
+  all.text()
 }

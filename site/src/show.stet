@@ -44,12 +44,15 @@ var pace = 1.0
 // Someone who has asked for less motion gets a still picture behind the title.
 var prefers_stillness = Window.matches_media("(prefers-reduced-motion: reduce)")
 
+pub live drawn_skater = between_ticks(@act.skater, @spare_ms)
+pub live drawn_ghost = ghosts.rival?.skater_at(@act.ticks).map(pose => between_ticks(pose, @spare_ms))
+
 // Frames fall between ticks, so she's drawn a little way into her next stride.
-pub live drawn_skater = Skater {
-  ..@act.skater,
-  position: @act.skater.position
-    + @act.skater.forward() * @act.skater.stride() * @spare_ms / tick_ms,
+fn between_ticks(performer: Skater, ms: F64) -> Skater {
+  Skater { ..performer, position: performer.position + performer.forward() * performer.stride() * ms / tick_ms }
 }
+
+pub live lead_on_ghost: Int? = ghosts.rival?.lead_of(@act)
 
 fn warmed_up_act() -> Act {
   var warming = Act(:evening, 1 + Random.below(stages))

@@ -32,6 +32,11 @@
 .wheel { fill: var(--rose); }
 .crook { fill: none; stroke: var(--cream); stroke-width: 3; stroke-linecap: round; }
 
+.phantom { opacity: 0.5; }
+.phantom :is(.skin, .costume, .skirt, .hair, .boot, .wheel) { fill: var(--phantom); }
+.phantom :is(.limb, .sash) { stroke: var(--phantom); }
+.halo { fill: none; stroke: var(--phantom); stroke-width: 2; stroke-dasharray: 4 5; }
+
 .trousers { fill: none; stroke: #120c22; stroke-width: 6; stroke-linecap: round; stroke-linejoin: round; }
 .jacket { fill: #8566c9; }
 .sleeve { fill: none; stroke: #8566c9; stroke-width: 5; stroke-linecap: round; }

@@ -42,6 +42,8 @@
   .readout.plates { top: 0.6rem; left: 0.6rem; gap: 0.3rem; }
   .readout.applause { top: 0.6rem; right: 3.6rem; min-width: 5.5rem; }
   .readout.applause strong { font-size: 1.6rem; }
+  .readout.lead { top: 4.4rem; right: 3.6rem; min-width: 5.5rem; }
+  .readout.lead strong { font-size: 1rem; }
   .readout.figure { left: 0.6rem; bottom: var(--above-pads); }
   .readout.speed { right: 0.6rem; bottom: var(--above-pads); }
   .toolbar { top: 0.6rem; right: 0.6rem; }
@@ -63,5 +65,6 @@
 @media (max-aspect-ratio: 1) {
   .stage { inset: 4rem 0 calc(var(--above-pads) + 4.5rem); }
   .theater:has(.poster) .stage { top: 0; }
+  .readout.lead { inset: auto auto var(--above-pads) 50%; translate: -50% 0; flex-direction: column; align-items: center; }
   .ringmaster { inset: auto 0.6rem calc(var(--above-pads) + 4.8rem); }
 }

@@ -99,6 +99,13 @@ pub fn Ghost.applause_at(self, tick: Int) -> Applause {
   @cheers.last_where(cheer => cheer.tick <= tick)?.applause else 0
 }
 
+// Her applause less its own at the same moment, without either curtain bonus.
+pub fn Ghost.lead_of(self, show: Act) -> Int {
+  claim result == show.applause() - show.ovation() - @applause_at(show.ticks)
+
+  show.figures.applause - @applause_at(show.ticks)
+}
+
 // Whether it can be drawn from start to end, as one that was damaged in storage may not be.
 pub fn Ghost.is_whole(self) -> Bool {
   for tick in 0..@moments() {

@@ -40,24 +40,8 @@ fn posture(skater: Skater) -> Text {
 }
 
 pub view SkaterFigure(skater: Skater, ticks: Int) {
-  live stroke = if skater.hook is none { (F64(ticks) * 0.13).sin() } else { 1.0 }
-
   <g class="skater" transform={camera.standing_at(skater.position)}>
-    <g transform={posture(skater)}>
-      <Leg push={-@stroke}/>
-      <Arm degrees={165.0 + @stroke * 16.0}/>
-      <Leg push={@stroke}/>
-      <path class="costume" d="M-4-40L-3-58Q3-62 8-57L5-40Z"/>
-      <path class="skirt" d="M-4-43H5Q13-36 13-30Q-4-24-20-34Q-10-36-4-43Z"/>
-      <path class="sash" d="M-4-43H5"/>
-      <path
-        class="hair"
-        d="M0-73Q-10-80-15-71T-27 {-68.0 + (@stroke * 3.0).round()}Q-18-60-11-66T0-69Z"
-      />
-      <circle class="skin" cx="5" cy="-68" r="7.5"/>
-      <path class="hair" d="M-2-63Q-7-77 5-77Q12-77 13-70Q5-73-2-63Z"/>
-      <Arm degrees={12.0 - @stroke * 16.0}/>
-    </g>
+    <Body skater={skater} ticks={ticks}/>
     if skater.hook is some(hook) {
       grip = camera.project(hook.pole.point() - skater.position) - Point { x: 0.0, y: hand_height }
       <path
@@ -65,6 +49,34 @@ pub view SkaterFigure(skater: Skater, ticks: Int) {
         d="M0 {-hand_height}L{camera.pair(grip)}m-5 0a5 4 0 1 0 10 0a5 4 0 1 0-10 0"
       />
     }
+  </g>
+}
+
+// It has no spotlight, trail or hook, and the styles take away her colors.
+pub view GhostFigure(skater: Skater, ticks: Int) {
+  <g class="phantom" transform={camera.standing_at(skater.position)}>
+    <ellipse class="halo" rx="17" ry="11"/>
+    <Body skater={skater} ticks={ticks}/>
+  </g>
+}
+
+view Body(skater: Skater, ticks: Int) {
+  live stroke = if skater.hook is none { (F64(ticks) * 0.13).sin() } else { 1.0 }
+
+  <g transform={posture(skater)}>
+    <Leg push={-@stroke}/>
+    <Arm degrees={165.0 + @stroke * 16.0}/>
+    <Leg push={@stroke}/>
+    <path class="costume" d="M-4-40L-3-58Q3-62 8-57L5-40Z"/>
+    <path class="skirt" d="M-4-43H5Q13-36 13-30Q-4-24-20-34Q-10-36-4-43Z"/>
+    <path class="sash" d="M-4-43H5"/>
+    <path
+      class="hair"
+      d="M0-73Q-10-80-15-71T-27 {-68.0 + (@stroke * 3.0).round()}Q-18-60-11-66T0-69Z"
+    />
+    <circle class="skin" cx="5" cy="-68" r="7.5"/>
+    <path class="hair" d="M-2-63Q-7-77 5-77Q12-77 13-70Q5-73-2-63Z"/>
+    <Arm degrees={12.0 - @stroke * 16.0}/>
   </g>
 }
 

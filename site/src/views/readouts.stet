@@ -3,7 +3,12 @@ import ../rules/act { Act }
 import ../rules/pass
 import ../rules/plates { Plates }
 
-pub view Readouts(act: Act, remark: Str) {
+fn signed(lead: Int) -> Text {
+  if lead == 0 { "Level" } else { "{if lead > 0 { "+" } else { "−" }}{lead.abs().with_commas()}" }
+}
+
+// `lead` is her applause less the ghost's, if one is showing.
+pub view Readouts(act: Act, lead: Int?, remark: Str) {
   live spinning = act.plates.spinning.size
   live progress = act.figures.progress(act.plates.spinning)
 
@@ -12,6 +17,12 @@ pub view Readouts(act: Act, remark: Str) {
     <span>"Applause"</span>
     <strong>{act.applause().with_commas()}</strong>
   </div>
+  if lead is some(difference) {
+    <div class="readout lead" class.behind={difference < 0}>
+      <span>"Vs ghost"</span>
+      <strong>{signed(difference)}</strong>
+    </div>
+  }
   <div class="readout figure">
     <span>"Figure"</span>
     <strong>"★ {@progress} of {@spinning}"</strong>

@@ -6,7 +6,7 @@ import ../rules/skater { Skater }
 import ../rules/stage { Point }
 import ./camera
 import ./flourishes { Flourish, Shards }
-import ./performers { AssistantFigure, SkaterFigure, Spotlight, Trail }
+import ./performers { AssistantFigure, GhostFigure, SkaterFigure, Spotlight, Trail }
 import ./poles { Pole, Ring }
 
 type Role = pole(Plate) | skater | assistant
@@ -25,9 +25,11 @@ fn uprights(act: Act) -> List<Upright> {
 }
 
 // `skater` is where to draw her, which may be part of a tick ahead of the act.
-pub view Scene(act: Act, skater: Skater, target: Point?, highlights: [Highlight]) {
+pub view Scene(act: Act, skater: Skater, ghost: Skater?, target: Point?, highlights: [Highlight]) {
   <svg class="scene" viewBox={camera.view_box} role="img" aria-label="The stage">
     for plate in act.plates.broken { <Shards plate={plate}/> }
+    // The ghost goes under everything that she needs to see.
+    if ghost is some(pose) { <GhostFigure skater={pose} ticks={act.ticks}/> }
     for plate in act.plates.spinning {
       <Ring plate={plate} is_in_figure={act.figures.includes(plate)} ticks={act.ticks}/>
     }
