@@ -5,6 +5,7 @@ import widgets/shortcuts
 import widgets/tooltips
 import ./controls
 import ./copier { BrowserCopier, Copier }
+import ./ghosts
 import ./reactions
 import ./show
 import ./sound
@@ -24,12 +25,13 @@ with Copier = BrowserCopier {}
 claim never uses Speaker.play except [sound.emit]
 claim never uses Speaker.wake except [sound.wake]
 
-type Shortcut = pause | mute
+type Shortcut = pause | mute | ghost
 
 const commands = [
   shortcuts.Command { id: Shortcut.pause, label: "Pause", keys: "p" },
   shortcuts.Command { id: Shortcut.pause, label: "Pause", keys: "escape" },
   shortcuts.Command { id: Shortcut.mute, label: "Mute", keys: "m" },
+  shortcuts.Command { id: Shortcut.ghost, label: "Hide or show the ghost", keys: "g" },
 ]
 
 var listener = shortcuts.Listener()
@@ -46,6 +48,7 @@ fn press_key(event: KeyEvent) {
   match shortcut {
     :pause => if show.phase == :paused { show.resume() } else { show.pause() }
     :mute => sound.toggle_mute()
+    :ghost => ghosts.toggle_hiding()
   }
 }
 

@@ -14,7 +14,13 @@ fn read_kept() -> Repertoire { Repertoire.read(Storage.get(:local, key) else "")
 
 // The player's act so far, and the kept one that she's racing. The understudy has neither.
 var recording: Ghost? = none
-pub var rival: Ghost? = none
+var rival: Ghost? = none
+
+live saved_hiding = storage.slot("is_ghost_hidden", false)
+pub live is_hidden = @saved_hiding.value
+pub live shown: Ghost? = if @is_hidden { none } else { @rival }
+
+pub fn toggle_hiding() { @saved_hiding.set(not @is_hidden) }
 
 // How her last act came out. `lead` is her score less the ghost's.
 pub type Outcome = first | raced(lead: Int) | unsaved

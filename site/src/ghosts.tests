@@ -1,6 +1,7 @@
 import test_tabs { BrowserTab, css, wait }
 import ./helpers { open_muted, place_of, play_to_the_curtain, skated, stored_after, text_of }
 import ./rules/stage { Point }
+import ./rules/understudy
 
 with test_tabs
 
@@ -292,4 +293,43 @@ test "the ghost leaves when its own act ended, and its last applause stands" {
     wait(300ms)
     expect tab.count(css(".phantom")) == 0 and lead_of(tab) == "−{short.score}"
   }
+}
+
+test "G hides the ghost and its readout for later acts too, and it comes back in step" {
+  set_time_limit(5m)
+  tab = open_after([skated(4217, :evening, seconds: 40)])
+  take_stage(tab, 4217)
+  expect has_ghost(tab)
+  tab.key_down("g")
+  tab.key_repeat("g")
+  tab.key_up("g")
+  expect not has_ghost(tab)
+
+  tab.reload()
+  take_stage(tab, 4217)
+  wait(30s)
+  expect not has_ghost(tab)
+  tab.press("g")
+
+  var kept_act = Act(:evening, 4217)
+  for _ in 0..30 * 60 { _ = kept_act.advance(understudy.steering(kept_act)) }
+  expect (place_of(tab, ".phantom") - kept_act.skater.position).length() < 5.0
+  expect lead_of(tab) == "−{kept_act.applause()}"
+}
+
+test "the interval hides and shows the ghost, and an act is kept and compared while it's hidden" {
+  set_time_limit(2m)
+  tab = open_after([skated(4217, :evening, until_tick: 60)])
+  take_stage(tab, 4217)
+  tab.click("Pause")
+  tab.click("Hide the ghost")
+  expect not has_ghost(tab)
+  tab.click("Show the ghost")
+  expect has_ghost(tab)
+  tab.press("g")
+  expect not has_ghost(tab) and tab.is_visible("Show the ghost")
+  tab.click("Skate on")
+  expect finish_act(tab) == "500 ahead of your ghost"
+  expect listed(tab) == ["Stage 4217 · Evening show 500"]
+    and tab.has_text(css(".title"), "shows the ghost")
 }

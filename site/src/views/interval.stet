@@ -1,5 +1,6 @@
 // The dialog that's up while the act is paused.
 import widgets/dialog
+import ../ghosts
 import ../show
 import ./card { CardBody }
 import ./title { Instructions }
@@ -12,6 +13,9 @@ pub view Interval(...dialog) {
       <p class="billing">"Stage {show.booking.stage} · {show.booking.bill.title}"</p>
       <button class="primary" autofocus on.click={show.resume()}>"Skate on"</button>
       <button on.click={show.skate_again()}>"Start a new act"</button>
+      <button on.click={ghosts.toggle_hiding()}>
+        if ghosts.is_hidden { "Show the ghost" } else { "Hide the ghost" }
+      </button>
       <button class="ghost" on.click={show.return_to_title()}>"Leave the stage"</button>
       <Instructions/>
     </CardBody>

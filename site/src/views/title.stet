@@ -135,7 +135,8 @@ pub view Instructions() {
     <br/>
     "Hold the mouse button or " <kbd>"Space"</kbd> " to hook"
     <br/>
-    <kbd>"P"</kbd> " pauses, and " <kbd>"M"</kbd> " mutes"
+    <kbd>"P"</kbd> " pauses, " <kbd>"M"</kbd> " mutes, " <kbd>"G"</kbd>
+    if ghosts.is_hidden { " shows the ghost" } else { " hides the ghost" }
   </p>
   <p class="instructions for-touch">
     "Lead her with a finger, or use the buttons below the stage."
