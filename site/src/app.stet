@@ -57,7 +57,11 @@ view Page() {
     <Stage/>
     match show.phase {
       :title => <Title/>
-      :skating | :paused => <Readouts act={show.act} lead={show.lead_on_ghost} remark={reactions.remark}/>
+      :skating | :paused => <Readouts
+        act={show.act}
+        lead={show.lead_on_ghost}
+        remark={reactions.remark}
+      />
       :finale => <Finale act={show.act}/>
     }
     if show.is_steering { <Pads/> }

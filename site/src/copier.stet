@@ -7,5 +7,7 @@ pub port Copier {
 pub data BrowserCopier {}
 
 pub BrowserCopier is Copier {
-  fn write(self, text: Str) -> Copier.write { if await Clipboard.write(text) { :copied } else { :refused } }
+  fn write(self, text: Str) -> Copier.write {
+    if await Clipboard.write(text) { :copied } else { :refused }
+  }
 }

@@ -45,11 +45,16 @@ var pace = 1.0
 var prefers_stillness = Window.matches_media("(prefers-reduced-motion: reduce)")
 
 pub live drawn_skater = between_ticks(@act.skater, @spare_ms)
-pub live drawn_ghost = ghosts.shown?.skater_at(@act.ticks).map(pose => between_ticks(pose, @spare_ms))
+
+pub live drawn_ghost =
+  ghosts.shown?.skater_at(@act.ticks).map(pose => between_ticks(pose, @spare_ms))
 
 // Frames fall between ticks, so she's drawn a little way into her next stride.
 fn between_ticks(performer: Skater, ms: F64) -> Skater {
-  Skater { ..performer, position: performer.position + performer.forward() * performer.stride() * ms / tick_ms }
+  Skater {
+    ..performer,
+    position: performer.position + performer.forward() * performer.stride() * ms / tick_ms,
+  }
 }
 
 pub live lead_on_ghost: Int? = ghosts.shown?.lead_of(@act)

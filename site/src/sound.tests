@@ -149,6 +149,16 @@ test "however the page is muted in an act, nothing rings on, and it's heard agai
   }
 }
 
+test "the ghost's passes and figures make no sound" with Speaker = Ear {} {
+  tab = open_tab("/?stage=4217")
+  tab.store(:local, "ghosts", helpers.stored_after([helpers.skated(4217, :evening, seconds: 20)]))
+  tab.set_frame_rate(10)
+  tab.click("Take the stage")
+  wait(20s)
+  expect numbers_in(text_of(tab, ".lead strong"))[0] > 100.0
+  expect Speaker.count(:new_plate) > 0 and Speaker.sounds().all(sound => sound == :new_plate)
+}
+
 test "the title stays silent when the act behind it ends" with Speaker = Ear {} {
   set_time_limit(2m)
   tab = open_tab("/")

@@ -42,6 +42,7 @@
 .encore { display: flex; gap: 0.5rem; }
 .encore button { flex: 1 1 auto; height: auto; padding-inline: 0.5rem; }
 .sharing { display: flex; flex-wrap: wrap; justify-content: center; align-items: center; font-size: 0.85rem; color: var(--aqua); }
+.sharing span:not(:empty) { margin-left: 0.5rem; }
 .sharing label { flex: 0 0 100%; min-width: 0; margin: 0; font-size: inherit; font-weight: 400; color: #c3b2c8; }
 .sharing textarea { min-height: 0; background: #2e1a3c; color: var(--cream); word-break: break-all; resize: none; }
 .afterward { display: flex; flex-wrap: wrap; }
@@ -59,7 +60,9 @@
 /* Where the review has to scroll, its details go last so that the buttons are in view. */
 @media (max-width: 600px), (max-height: 560px) {
   .review :is(.dots, .tally, .notices) { order: 1; }
-  .score strong { font-size: 2.2rem; }
+  .poster.review { gap: 0.3rem; padding-top: 0.6rem; }
+  .score strong { font-size: 1.9rem; }
+  .review .primary { min-height: 2.75rem; }
   :is(.sharing, .afterward) button { font-size: 0.9rem; }
 }
 

@@ -24,7 +24,7 @@
 .poster h1 { margin: 0.3rem 0 0; font: 700 3.4rem/0.92 var(--font-heading); color: var(--cream); outline: none; }
 .poster h1 em { display: block; letter-spacing: 0; font-size: 0.5em; font-weight: 400; line-height: 1.35; color: var(--rose); }
 .billing { margin: 0; font-size: 0.7rem; font-weight: 600; letter-spacing: 0.13em; text-transform: uppercase; color: var(--gold); }
-.poster .segmented { display: flex; width: 100%; background: #2e1a3c; }
+.poster .segmented { scroll-margin-top: 0.8rem; display: flex; width: 100%; background: #2e1a3c; }
 .poster .segmented button { flex: 1 1 auto; padding-inline: 0.4rem; }
 .poster .segmented [aria-pressed="true"] { background: var(--velvet); color: var(--cream); }
 .poster .primary { min-height: 3rem; font-size: 1.1rem; font-weight: 700; }

@@ -32,7 +32,7 @@
 .wheel { fill: var(--rose); }
 .crook { fill: none; stroke: var(--cream); stroke-width: 3; stroke-linecap: round; }
 
-.phantom { opacity: 0.5; }
+.phantom { opacity: 0.6; }
 .phantom :is(.skin, .costume, .skirt, .hair, .boot, .wheel) { fill: var(--phantom); }
 .phantom :is(.limb, .sash) { stroke: var(--phantom); }
 .halo { fill: none; stroke: var(--phantom); stroke-width: 2; stroke-dasharray: 4 5; }

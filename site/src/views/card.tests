@@ -59,6 +59,19 @@ test "a refused act brings its message into view, from wherever the title was sc
   expect count_in_view(tab, ":is(.problem, input)") == 2
 }
 
+test "with twenty stages listed, a small title keeps its rules, and shows the one that's tapped" {
+  set_time_limit(2m)
+  (width, height) = each((667, 320), (360, 560))
+  tab = open_in_window(width, height)
+  acts = List.filled_by(20, n => helpers.skated(999_999 - n, :evening, until_tick: 1))
+  tab.store(:local, "ghosts", helpers.stored_after(acts))
+  tab.reload()
+  expect count_in_view(tab, essentials) == 8 and is_at_its_top(tab) and is_signed_truly(tab)
+  tab.tap(css(".your-stages li:nth-child(20) button"))
+  expect tab.value("Stage") == "999999"
+  expect count_in_view(tab, ":is(.segmented, input, .primary)") == 3
+}
+
 // The smallest windows, both sides of each change of layout, and then some that are drawn.
 fn windows() -> List<(Int, Int)> {
   var rng = random.new(1)
@@ -76,7 +89,7 @@ fn windows() -> List<(Int, Int)> {
 }
 
 fn is_at_its_top(tab: BrowserTab) -> Bool {
-  heading = css("{card} :is(h1, h2)")
+  heading = css("{card} :is(h1, #interval)")
   before = tab.bounding_box(heading)
   tab.scroll_by(css(card), 0.0, -2000.0)
   tab.bounding_box(heading) == before
@@ -140,6 +153,7 @@ test "on a small phone the review shows that there's more, and its last buttons 
   tab = on_a_phone(width, height)
   play_to_the_curtain(tab)
   expect count_in_view(tab, ":is(h1, .score)") == 2 and has_sign(tab)
+  expect count_in_view(tab, ":is(.race, .encore button)") == 3 and not hides_an_essential(tab)
   tap_at(tab, tab.bounding_box("Skate again"))
   expect tab.count(css(".review")) == 1
 

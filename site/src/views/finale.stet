@@ -108,7 +108,9 @@ view CopyLink() {
 
   <div class="sharing">
     <button class="ghost" on.click={copy_link()}><Icon name={icons.link}/>"Copy the link"</button>
-    <span role="status">if @copying == :copied { "Copied" }</span>
+    <span role="status">
+      if @copying == :copied { "Copied" }
+    </span>
     if @copying is :refused(link) {
       <label>
         "This browser wouldn't copy it, so here it is."

@@ -4,7 +4,11 @@ import ../rules/pass
 import ../rules/plates { Plates }
 
 fn signed(lead: Int) -> Text {
-  if lead == 0 { "Level" } else { "{if lead > 0 { "+" } else { "−" }}{lead.abs().with_commas()}" }
+  if lead == 0 {
+    "Level"
+  } else {
+    "{if lead > 0 { "+" } else { "−" }}{lead.abs().with_commas()}"
+  }
 }
 
 // `lead` is her applause less the ghost's, if one is showing.

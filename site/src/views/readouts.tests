@@ -60,3 +60,37 @@ test "no sign or button lies where a ring could be, in a window of any shape" {
   pause_at_the_countdown(tab)
   expect crowded_windows(tab) == [] and tab.count(css(".countdown")) == 1
 }
+
+// Every 20 pixels near the smallest windows and the changes of layout, and more thinly elsewhere.
+const widths = [
+  360, 380, 480, 520, 540, 561, 600, 667, 700, 760, 800, 900, 901, 960, 1024, 1280, 1920,
+]
+
+const heights = [320, 360, 440, 500, 560, 561, 600, 668, 740, 800, 900, 1000, 1300]
+
+test "the ghost's readout lies where no ring could be, and on nothing else" {
+  set_time_limit(10m)
+  tab = helpers.open_in_window(390, 800, is_touch: each(true, false))
+  tab.store(:local, "ghosts", helpers.stored_after([helpers.skated(4217, :gala, seconds: 180)]))
+  tab.set_reduced_motion(true)
+  tab.visit("/?stage=4217&bill=gala")
+  tab.press("m")
+  tab.click("Take the stage")
+  pause_at_the_countdown(tab)
+  expect helpers.text_of(tab, ".lead strong").starts_with("−2,")
+  var crowded = List<(Int, Int)>()
+  for width in widths {
+    for height in heights {
+      if width < 667 and height < 560 { continue }
+      tab.resize(width, height)
+      floor = tab.bounding_box(css("circle[fill='url(#boards)']"))
+      lead = tab.bounding_box(css(".lead"))
+      boxes = tab.bounding_boxes(css(".readout, .pad, .toolbar, .ringmaster span, .countdown"))
+      if reaches_the_rings(lead, floor) or boxes.count(box => box.overlaps(lead)) > 1 {
+        crowded.push((width, height))
+      }
+    }
+  }
+
+  expect crowded == []
+}

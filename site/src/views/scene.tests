@@ -26,3 +26,13 @@ test "a plate turns the way that its arrows point" {
   after = numbers_in(attribute(tab, dish, "transform"))[2]
   expect 5.0 < ((after - before) * sign).floor_mod(360.0) < 90.0
 }
+
+test "the ghost is drawn under every ring and under her, so it hides no arrows" {
+  tab = open_muted(address: "/?stage=4217")
+  tab.store(:local, "ghosts", helpers.stored_after([
+    helpers.skated(4217, :evening, until_tick: 60),
+  ]))
+  tab.click("Take the stage")
+  expect tab.count(css(".ring")) == 3 and tab.count(css(".phantom ~ .ring")) == 3
+  expect tab.count(css(".phantom ~ .skater")) == 1
+}
