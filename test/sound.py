@@ -213,7 +213,7 @@ class Site(http.server.SimpleHTTPRequestHandler):
         pass
 
 
-def main():
+def main(checks):
     names = [os.environ.get("CHROME"), os.environ.get("CHROME_PATH"), "chromium", "google-chrome"]
     path = next(filter(None, (name and shutil.which(name) for name in names)), None)
     if not path:
@@ -227,7 +227,7 @@ def main():
     with tempfile.TemporaryDirectory(ignore_cleanup_errors=True) as profile:
         browser = Browser(path, profile, f"http://127.0.0.1:{server.server_port}")
         try:
-            for check in CHECKS:
+            for check in checks:
                 print(check.__name__.replace("_", " "), flush=True)
                 check(browser)
         finally:
@@ -236,4 +236,4 @@ def main():
 
 
 if __name__ == "__main__":
-    main()
+    main(CHECKS)
