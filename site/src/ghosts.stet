@@ -10,6 +10,7 @@ const key = "ghosts"
 pub var kept = read_kept()
 live other_tabs = storage.watch(key, on.outside_change: @kept = read_kept())
 
+// A tab that was frozen misses another's saves, so each act reads again at its start and its end.
 fn read_kept() -> Repertoire { Repertoire.read(Storage.get(:local, key) else "") }
 
 // The player's act so far, and the kept one that she's racing. The understudy has neither.
@@ -34,6 +35,7 @@ pub fn dismiss() {
 }
 
 pub fn begin(booked: Booking) {
+  @kept = read_kept()
   @recording = Ghost(booked)
   @rival = @kept.ghost_for(booked)
 }
@@ -43,7 +45,7 @@ pub fn follow(show: Act) {
   if edit @recording is some(made) { made.follow(show) }
 }
 
-// Called at the curtain. It reads the storage again, since this tab may have missed another's save.
+// Called at the curtain.
 pub fn finish() {
   finished = @recording.take() else return
   @kept = read_kept()

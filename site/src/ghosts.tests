@@ -115,6 +115,13 @@ test "a better act from another tab isn't overwritten, even if this one hasn't h
   expect listed(tab) == ["Stage 7 · Evening show {better.score}", "Stage 8 · Royal gala 200"]
 }
 
+test "she races an act from another tab, even if this one hasn't heard of it" {
+  tab = open_after([])
+  tab.store(:local, key, stored_after([skated(7, :evening, until_tick: 60)]), is_heard: false)
+  take_stage(tab, 7)
+  expect has_ghost(tab)
+}
+
 test "two tabs that skate at the same time keep both acts, and each lists the other's" {
   set_time_limit(2m)
   tabs = [open_muted(), open_muted()]

@@ -23,9 +23,9 @@ Cheer is Json
 pub type Ghost {
   pub readonly booking: Booking,
   // All of her applause, with the curtain bonus once the act is over.
-  pub readonly score: Applause = 0,
-  poses: List<u8> = [],
-  cheers: List<Cheer> = [],
+  pub readonly score: Applause,
+  poses: List<u8>,
+  cheers: List<Cheer>,
 }
   claim @poses.size % pose_size == 0
   claim every cheer in @cheers { cheer.tick < @poses.size / pose_size }
@@ -34,7 +34,7 @@ pub Ghost is Json { is_saved = true }
 
 // A ghost of the moment before the first tick.
 pub fn Ghost.new(booking: Booking) -> Ghost {
-  var ghost = Ghost { booking }
+  var ghost = Ghost { booking, score: 0, poses: [], cheers: [] }
   ghost.follow(booking.opening())
   ghost
 }

@@ -43,10 +43,13 @@ test "a ghost that was saved is at each moment where she was, with her applause,
   expect seen[1..].any(was => was.skater.hook is not none) and show.wrong_passes > 0
 }
 
+fn with_poses(poses: List<u8>) -> Ghost {
+  Ghost { booking: Booking { stage: 1, bill: :gala }, score: 0, poses, cheers: [] }
+}
+
 test "a ghost that's off the stage, too fast or never there isn't whole" {
-  booked = Booking { stage: 1, bill: :gala }
-  expect Ghost { booking: booked, poses: [4, 56, 0, 0, 255, 240] }.is_whole()
-  expect not Ghost { booking: booked, poses: [4, 57, 0, 0, 255, 240] }.is_whole()
-  expect not Ghost { booking: booked, poses: [4, 56, 0, 0, 255, 241] }.is_whole()
-  expect not Ghost { booking: booked }.is_whole()
+  expect with_poses([4, 56, 0, 0, 255, 240]).is_whole()
+  expect not with_poses([4, 57, 0, 0, 255, 240]).is_whole()
+  expect not with_poses([4, 56, 0, 0, 255, 241]).is_whole()
+  expect not with_poses([]).is_whole()
 }

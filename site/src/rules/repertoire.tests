@@ -4,7 +4,7 @@ import ./act { Bill }
 fn ghost_of(stage: Int, bill: Bill, score: Int, mark: u8 = 0) -> Ghost {
   poses = json.encode([u8(0), 0, 0, 0, mark, 0])
   booked = json.encode(Booking { stage, bill })
-  json.decode<Ghost>("\{\"booking\":{booked},\"score\":{score},\"poses\":{poses}}")
+  json.decode<Ghost>("\{\"booking\":{booked},\"score\":{score},\"poses\":{poses},\"cheers\":[]}")
 }
 
 fn stages_of(kept: Repertoire) -> List<Int> { kept.ghosts.map(ghost => ghost.booking.stage) }
@@ -48,6 +48,8 @@ test "a ghost that can't be read is ignored, and the others are kept" {
     "smashed",
     "null",
     second[..second.size - 9],
+    second.replace("score", "scone"),
+    second.replace("cheers", "jeers"),
     second.replace("gala", "opera"),
     second.replace(":2,", ":0,"),
     second.replace(":50", ":-50"),
