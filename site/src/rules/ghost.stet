@@ -49,16 +49,16 @@ pub fn Ghost.follow(edit self, show: Act) {
   claim @moments() == show.ticks + 1 and @booking == old @booking and @score == show.applause()
 
   // It's within a centimeter of her each way, with exactly her applause, which then stands.
-  claim @spot_at(show.ticks) is some(spot)
-    and (F64(spot.x) - show.skater.position.x).abs() <= 1.0
-    and (F64(spot.y) - show.skater.position.y).abs() <= 1.0
+  claim @skater_at(show.ticks) is some(drawn)
+    and (drawn.position.x - show.skater.position.x).abs() <= 1.0
+    and (drawn.position.y - show.skater.position.y).abs() <= 1.0
   claim every tick: Int {
     if tick >= show.ticks { @applause_at(tick) == show.figures.applause }
   }
 
   // No earlier moment changes.
   claim every tick in 0..show.ticks {
-    @spot_at(tick) == (old self).spot_at(tick)
+    identical(@skater_at(tick), (old self).skater_at(tick))
       and @applause_at(tick) == (old self).applause_at(tick)
   }
 
@@ -84,6 +84,7 @@ fn Ghost.spot_at(self, tick: Int) -> Spot? {
 
 // How to draw it after so many ticks. It's none once its act has ended.
 pub fn Ghost.skater_at(self, tick: Int) -> Skater? {
+  claim if tick >= @moments() { result is none }
   claim if result is some(drawn) {
     @spot_at(tick) is some(spot) and drawn.position == spot.point()
   }
