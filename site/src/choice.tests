@@ -28,8 +28,10 @@ test "a typed stage gives the same act after a reload, and the same poles on ano
   wait(1500ms)
   tab.click("Your turn")
   rings = rings_of(tab)
-  expect billing_of(tab) == "Stage 4217 · Royal gala"
-  for button in ["Pause", "Leave the stage", "Matinée", "Take the stage"] { tab.click(button) }
+  expect billing_of(tab) == "Stage 4217 · Royal gala" and tab.count(css(".phantom")) == 0
+  for button in ["Pause", "Leave the stage"] { tab.click(button) }
+  expect tab.count(css(".your-stages")) == 0
+  for button in ["Matinée", "Take the stage"] { tab.click(button) }
   expect rings_of(tab) == rings and rings.size == 3
   expect billing_of(tab) == "Stage 4217 · Matinée"
 }

@@ -78,6 +78,13 @@ test "the twenty latest stages are kept, whether or not the act there was better
   stages = listed(tab).map(line => line.words().list()[1].to_int() else 0)
   expect stages == [21, 1] + List.filled_by(18, n => 20 - n)
   expect listed(tab)[1] == "Stage 1 · Evening show {first.score}"
+
+  take_stage(tab, 2)
+  expect not has_ghost(tab)
+  for button in ["Pause", "Leave the stage"] { tab.click(button) }
+  take_stage(tab, 1)
+  wait(10s)
+  expect lead_of(tab) == "−{first.applause_at(600)}"
 }
 
 test "an act that can't be saved says so, and the earlier ones stay" {
