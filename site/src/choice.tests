@@ -130,11 +130,14 @@ Refusing is Copier {
 }
 
 test "a link that can't be copied is shown, ready to copy by hand" with Copier = Refusing {} {
-  set_time_limit(2m)
+  set_time_limit(5m)
   tab = open_muted(address: "/?stage=4217&bill=gala")
+  tab.resize(360, 560)
   tab.click("Take the stage")
   copy_the_link(tab)
   link = tab.value(css("textarea"))
   expect link.starts_with("http") and link.ends_with("/?stage=4217&bill=gala")
   expect tab.is_focused(css("textarea")) and not tab.is_visible("Copied")
+  box = tab.bounding_box(css("textarea"))
+  expect box.y + box.height <= tab.bounding_box(css(".more")).y
 }

@@ -44,7 +44,7 @@
 .sharing { display: flex; flex-wrap: wrap; justify-content: center; align-items: center; font-size: 0.85rem; color: var(--aqua); }
 .sharing span:not(:empty) { margin-left: 0.5rem; }
 .sharing label { flex: 0 0 100%; min-width: 0; margin: 0; font-size: inherit; font-weight: 400; color: #c3b2c8; }
-.sharing textarea { min-height: 0; background: #2e1a3c; color: var(--cream); word-break: break-all; resize: none; }
+.sharing textarea { scroll-margin-bottom: 1.6rem; min-height: 0; background: #2e1a3c; color: var(--cream); word-break: break-all; resize: none; }
 .afterward { display: flex; flex-wrap: wrap; }
 .afterward button { flex: 1; padding-inline: 0.3rem; }
 

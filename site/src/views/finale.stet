@@ -104,6 +104,7 @@ view CopyLink() {
 
     link = "{window.location.origin}{window.location.pathname}{show.booking.query()}"
     @copying = if await Copier.write(link) is :copied { :copied } else { :refused(link) }
+    if @copying is :refused(_) { Window.scroll_into_view("link") }
   }
 
   <div class="sharing">
@@ -114,7 +115,7 @@ view CopyLink() {
     if @copying is :refused(link) {
       <label>
         "This browser wouldn't copy it, so here it is."
-        <textarea readonly autofocus value={link} on.mount={element.select()}></textarea>
+        <textarea id="link" readonly autofocus value={link} on.mount={element.select()}></textarea>
       </label>
     }
   </div>
