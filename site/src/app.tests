@@ -193,8 +193,11 @@ test "from the interval, she can start again or leave" {
   expect tab.is_focused("Take the stage")
 }
 
+// Here she reaches a ring before the fourth plate goes up.
+const handy_stage = "/?stage=639468"
+
 test "going with the arrows fills a plate, stars it and costs her speed" {
-  tab = on_stage()
+  tab = on_stage(address: handy_stage)
   expect tab.is_visible("Skate through a ring, the way that its arrows point.")
   ring = take_a_run_up(tab)
   lacking = 100 - pass_through(tab, ring, true).to_int_clamped(0, 100)
@@ -208,7 +211,7 @@ test "going with the arrows fills a plate, stars it and costs her speed" {
 }
 
 test "going against the arrows slows the plate, and earns nothing" {
-  tab = on_stage()
+  tab = on_stage(address: handy_stage)
   ring = take_a_run_up(tab)
   before = pass_through(tab, ring, false)
 

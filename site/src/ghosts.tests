@@ -83,8 +83,8 @@ test "the twenty latest stages are kept, whether or not the act there was better
   expect not has_ghost(tab)
   for button in ["Pause", "Leave the stage"] { tab.click(button) }
   take_stage(tab, 1)
-  wait(10s)
-  expect lead_of(tab) == "−{first.applause_at(600)}"
+  wait(12s)
+  expect lead_of(tab) == "−230" and first.applause_at(12 * 60) == 230
 }
 
 test "an act that can't be saved says so, and the earlier ones stay" {

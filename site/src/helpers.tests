@@ -37,8 +37,8 @@ pub fn open_muted(address: Str = "/") -> BrowserTab {
   tab
 }
 
-pub fn on_stage() -> BrowserTab {
-  tab = open_muted()
+pub fn on_stage(address: Str = "/") -> BrowserTab {
+  tab = open_muted(address: address)
   tab.click("Take the stage")
   tab
 }
