@@ -41,14 +41,14 @@ def open_with_twenty(tab, query):
 def finish_an_act(tab):
     tab.tap("Take the stage")
     for waiting in range(16, -1, -1):
-        tab.wait_for(f"document.querySelectorAll('.tally dd')[1].textContent <= {waiting}")
+        tab.wait_for(f"document.querySelectorAll('.tally dd')[1]?.textContent <= {waiting}")
     tab.wait_for("document.querySelector('.review:not(.settling)')")
     print(f"  the longest frame took {tab.run('longestFrame'):.0f} ms", flush=True)
     return tab.run("document.querySelector('.race').textContent")
 
 
 def listed_after_reload(tab):
-    tab.call("Page.reload")
+    tab.call("Page.navigate", url=tab.browser.site)
     tab.wait_for(f"{LISTED}.length")
     return tab.run(LISTED)
 
