@@ -23,7 +23,7 @@ Skate through the ring round a pole, the way that its arrows point. The ring's e
 - **Figures.** A correct pass stars a plate, for 10 applause, and a wrong one takes the star and its applause back. When every spinning plate has a star, the figure closes for 20 more a plate, and a new one begins. A crash closes it too, if it leaves at least one plate spinning and all of those have stars. New poles go up in an outward spiral, so the figures have to grow.
 - **The assistant** waits while she's within 130 cm of the place for a pole, measured from her position to the nearest centimeter. After 3 seconds of that, he takes it to the innermost other place on his spiral that has room. If there's no other, he waits until she leaves or one comes free. Chasing him may keep plates waiting until 3:00.
 - **The curtain** falls 15 seconds after the last plate goes up, or after 3 minutes of skating, whichever comes first. Pauses don't count, and a sign counts down the last 15 seconds. It falls at once if no plate is spinning or waiting. Each plate that's still spinning earns 100, and one that never went up stays waiting and earns nothing.
-- **The finale** colors her route by how many plates had gone up, and makes a rosette of any one stretch. Its legend and the rosette's choices run from 3 to the number that went up. It ignores taps and clicks for its first second and a half, so that a late one can't dismiss it.
+- **The finale** colors her route by how many plates had gone up, and makes a rosette of any one stretch. Its legend and the rosette's choices run from 3, or 16 in a rehearsal, to the number that went up. It ignores taps and clicks for its first second and a half, so that a late one can't dismiss it.
 - **Three bills** differ in her top speed, and in how fast the plates run down. The browser keeps your best for each, including any from before the 3-minute limit. You can also watch the understudy, whose score isn't kept.
 - **A pause** lets go of every key, button and finger, and so of her hook. A key that's still down has to be pressed again. Leaving the window pauses your act, and time picks up gently when you go on.
 - **The cards** are the title, the interval and the review. In any window from 360×560 or 667×320 up, each opens at its top, and the title shows the name, the three lessons, the bills and "Take the stage" without scrolling. Enter begins the act. A card says "Scroll for more" while it has more below, and a press goes through that sign to any button under it.
@@ -31,18 +31,26 @@ Skate through the ring round a pole, the way that its arrows point. The ring's e
 
 ### Stages
 - **A stage has a number,** from 1 to 999,999, which always gives the same twenty places and sides, on every bill. The interval and the review show it. The same stage, bill and steering always give the same act, with a ghost or without.
-- **The title's "Stage" field** chooses one, for you or for "Watch the understudy", and Enter there begins your act. It takes digits, and ignores commas and spaces. With nothing else in it, the stage is drawn by chance. Anything else, or a number out of range, gets a message, and no act begins. The field keeps what you put there until the page is reloaded.
+- **The title's "Stage" field** chooses one, for you, for a rehearsal or for "Watch the understudy", and Enter there begins your whole act. It takes digits, and ignores commas and spaces. With nothing else in it, the stage is drawn by chance. Anything else, or a number out of range, gets a message, and no act begins. The field keeps what you put there until the page is reloaded.
 - **"Skate again", "Your turn" and "Start a new act"** keep the stage and bill. The review's "A new stage" begins your act on a different one, with the same bill.
 - **"Copy the link"** copies the page's address, ending like `?stage=4217&bill=gala`, or shows it if copying is refused. The other bills are `matinee` and `evening`. Opening it shows the title with both chosen. A bad part is ignored, with a message that stays until you choose or begin something. The title's messages take the place of the line about the bill, so that its essentials stay in view.
 
 ### The ghost
-- **Your best act** that reached its curtain is kept for each stage and bill. The first is always kept, and only higher applause replaces it, so a kept best never falls. The understudy's acts and abandoned ones count for nothing.
+- **Your best act** that reached its curtain is kept for each stage and bill. The first is always kept, and only higher applause replaces it, so a kept best never falls. The understudy's acts, rehearsals and abandoned acts count for nothing.
 - **"Your stages"** lists the twenty pairs of stage and bill on which you last finished an act, better or not, latest first and with each best. Only those are kept. Choosing one sets the field and the bill. The title has no list until there's something in it.
 - **A pale ghost** skates the kept act in step with yours, within 5 cm of where you were and with exactly the applause that you had. It's drawn under the rings, so it hides no arrows. It waits through a pause, and leaves when its own act ended. It makes no pass and no sound, and the assistant never waits for it. The understudy has no ghost.
 - **Its readout** is your applause less the ghost's at the same moment, as "+40", "−120" or "Level", without either curtain bonus. Once the ghost has left, its last applause stands.
 - **The review** compares the full scores, or with no earlier act there says "Your ghost will skate here next time". If another tab has kept an act meanwhile, the better one stays, and the review still compares with the ghost that you raced, if there was one.
 - **Hiding the ghost** hides its readout too, and is remembered. Acts are kept and compared either way. G works on every screen, as M does.
 - **A kept act that can't be read** is ignored, and the others aren't harmed. If a first or better act can't be saved, the review says so in place of the comparison, and the earlier ones stay.
+
+### Rehearsals
+- **"Rehearse the ending"** is on the title, where it obeys the field and the bill, and on the review of a whole act, yours or the understudy's, for that stage and bill. You always skate it yourself.
+- **It always opens with sixteen plates spinning,** on the stage's sixteen innermost places, each with its usual side and a new plate's spin. Four are waiting, and you have no stars and no applause. From there it goes as a whole act does.
+- **She starts where she does in a whole act,** unless one of the sixteen would be within 130 cm of her, as it would on about one stage in seven. There she starts about 2 m farther round the rim, toward the audience, and facing the same way.
+- **It's only practice.** It has no ghost and no readout for one, and it never changes a best, a ghost or "Your stages".
+- **The interval and the review** add "Rehearsal" after the stage and bill. The review is headed "End of the rehearsal", and says nothing of a best or a ghost. Its link is to the stage and bill, as any other is.
+- **"Start a new act", "Skate again" and "A new stage"** each begin another rehearsal. The review has "Skate the whole act" in place of "Rehearse the ending", for the same stage and bill.
 
 ## The rules that it keeps
 
