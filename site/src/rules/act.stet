@@ -1,5 +1,5 @@
-// A whole act, from the first three plates to the curtain. It moves in fixed ticks, so it plays the
-// same on every screen.
+// An act, from its opening plates to the curtain. It moves in fixed ticks, so it plays the same on
+// every screen.
 import ./assistant { Assistant }
 import ./figure { Figures }
 import ./pass { Speed }
@@ -10,8 +10,11 @@ import ./skater { Hook, Skater, ticks_per_second }
 import ./stage { Point, Spot }
 import ./tick { brushed, is_passing, run_down, tells_of }
 
-const opening_plates = 3
 const ticks_per_route_point = 2
+
+// She starts at the first of these that's clear of the opening plates. Only a rehearsal's outermost
+// poles can come too near the first, and those are too far apart to crowd the second as well.
+const entrances = [Point { x: -420.0, y: 260.0 }, Point { x: -260.0, y: 420.0 }]
 
 // Once the last plate is up, she has to keep them going for this long.
 const drumroll_ticks = 15 * ticks_per_second
@@ -26,6 +29,12 @@ pub table Bill | title: Str     | difficulty: Str | top_speed: Speed | drag: u16
   gala         | "Royal gala"   | "Flat out"      | 3400             | 46
 }
 
+// How much of the act is skated. A rehearsal is just its ending.
+pub table Program | opening_plates: Int {
+  whole_act       | 3
+  rehearsal       | 16
+}
+
 // `turn` runs from -1 for hard left to 1 for hard right.
 pub data Steering { turn: F64 = 0.0, wants_hook: Bool = false }
 
@@ -33,6 +42,7 @@ pub type Event = passed(Pass) | hooked | raised(Plate) | broke(Plate) | closed_f
 
 pub type Act {
   pub readonly bill: Bill,
+  pub readonly program: Program = :whole_act,
   pub readonly plates: Plates,
   pub readonly skater: Skater,
   pub readonly assistant: Assistant,
@@ -58,20 +68,38 @@ pub type Act {
     if @figures.includes(plate) { plate.number <= 20 - @plates.waiting }
   }
 
-pub fn Act.new(bill: Bill, seed: Int) -> Act {
+pub fn Act.new(bill: Bill, seed: Int, program: Program = :whole_act) -> Act {
   claim result.ticks == 0 and result.curtain_tick == 3 * 60 * 60
-  claim result.bill == bill and result.plates.broken.is_empty()
+  claim result.bill == bill and result.program == program and result.plates.broken.is_empty()
   claim (result.correct_passes, result.wrong_passes, result.figures.applause) == (0, 0, 0)
+  claim result.plates.spinning.size == if program == :rehearsal { 16 } else { 3 }
 
-  assistant = Assistant(seed)
-  skater = Skater { position: Point { x: -420.0, y: 260.0 }, heading: 0.0, speed: 1400 }
-  var plates = Plates()
-  for _ in 0..opening_plates {
-    mark = assistant.free_mark(plates) else panic("an empty stage has room")
-    _ = plates.raise(mark.spot, mark.side, Spot.nearest(skater.position))
+  // Each plate is new, has no star, and leaves her time to pick a side.
+  claim every plate in result.plates.spinning {
+    plate.spin == 70_000
+      and not result.figures.includes(plate)
+      and stage.is_clear_of_skater(plate.spot, Spot.nearest(result.skater.position))
   }
 
-  Act { bill, plates, skater, assistant, route: Route(skater.position, plates.raised()) }
+  assistant = Assistant(seed)
+  for position in entrances {
+    plates = set_stage(assistant, program.opening_plates, Spot.nearest(position)) else continue
+    skater = Skater { position, heading: 0.0, speed: 1400 }
+    return Act { bill, program, plates, skater, assistant, route: Route(position, plates.raised()) }
+  }
+
+  panic("no stage crowds both entrances")
+}
+
+// Puts plates up on his innermost marks. It's none if she's in the way of one.
+fn set_stage(assistant: Assistant, count: Int, skater_spot: Spot) -> Plates? {
+  var plates = Plates()
+  for _ in 0..count {
+    mark = assistant.free_mark(plates) else panic("a new stage has room for all twenty")
+    if not plates.raise(mark.spot, mark.side, skater_spot) { return none }
+  }
+
+  plates
 }
 
 pub fn Act.is_over(self) -> Bool {
@@ -141,7 +169,7 @@ pub fn Act.advance(edit self, steering: Steering) -> List<Event> {
   spec before = old @plates.spinning
   spec left = before.map(plate => run_down(brushed(plate, she), old @bill.drag))
   spec standing = left.filter(plate => plate.spin > 0)
-  claim @bill == old @bill
+  claim @bill == old @bill and @program == old @program
   claim if is_on {
     @plates.spinning[..standing.size] == standing
       and @plates.broken == old @plates.broken + left.filter(plate => plate.spin == 0)

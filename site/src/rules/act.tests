@@ -24,6 +24,64 @@ test "an act opens with three plates up" (bill: Bill, seed: Int) {
   expect Act(bill, seed).plates.spinning.size == 3
 }
 
+const usual_start = Skater { position: Point { x: -420.0, y: 260.0 }, heading: 0.0, speed: 1400 }
+
+test "a rehearsal opens with the sixteen plates that he'd bring first, and nothing earned" (
+  bill: Bill,
+  seed: Int,
+) {
+  var assistant = Assistant(seed), brought = Plates()
+  while brought.raised() < 16 { _ = assistant.advance(edit brought, Spot { x: 540, y: 540 }) }
+
+  act = Act(bill, seed, program: :rehearsal)
+  expect act.plates.spinning == brought.spinning and act.plates.waiting == 4
+  expect act.applause() == 0 and act.figures.progress(act.plates.spinning) == 0
+  expect act.route.stretches.map(stretch => stretch.plates) == [16]
+}
+
+test "she starts in her usual place, unless a rehearsal has a pole within 130 cm of it" {
+  var moved = List<Int>()
+  for seed in 1..=2000 {
+    expect Act(:evening, seed).skater == usual_start
+    act = Act(:evening, seed, program: :rehearsal)
+    spots = act.plates.spinning.map(plate => plate.spot.point())
+    is_crowded = spots.any(spot => (spot - usual_start.position).length() < 130.0)
+    expect spots.size == 16 and spots.all(spot => (spot - act.skater.position).length() >= 130.0)
+    position = if is_crowded { Point { x: -260.0, y: 420.0 } } else { usual_start.position }
+    expect act.skater == Skater { ..usual_start, position }
+    if is_crowded { moved.push(seed) }
+  }
+
+  expect moved.size == 302 and moved[..3] == [6, 7, 15]
+}
+
+test "in an idle rehearsal the sixteen fall together, and he brings the last four as usual" {
+  var act = Act(:gala, 4217, program: :rehearsal)
+  var passed = Set<Int>(), fell_at = Map<Int, Int>(), raised_at = Map<Int, Int>()
+  while not act.is_over() {
+    for event in act.advance(Steering {}) {
+      if event is :passed(counted) { passed.add(counted.plate.number) }
+      if event is :broke(plate) { fell_at[plate.number] = act.ticks }
+      if event is :raised(plate) { raised_at[plate.number] = act.ticks }
+    }
+  }
+
+  expect passed.size < 16
+  for number in 1..=16 {
+    expect passed.has(number) or 25 * 60 < (fell_at.get(number) else 0) < 26 * 60
+  }
+
+  expect raised_at.keys() == [17, 18, 19, 20] and raised_at.get(20) == act.ticks - 15 * 60
+}
+
+test "a rehearsal is long enough to close a figure of twenty, which scores as usual" (bill: Bill) {
+  var act = Act(bill, 4217, program: :rehearsal)
+  while not act.is_over() { _ = act.advance(understudy.steering(act)) }
+  expect (act.figures.closed, act.figures.largest) == (1, 20)
+  stars = 20 + act.figures.progress(act.plates.spinning)
+  expect act.applause() == 10 * stars + 20 * 20 + 100 * 20
+}
+
 test "skating through a ring on the correct side counts once, and slows her" {
   var act = run_up(:right, -30.0)
   expect spin_changes(play(edit act, 31)) == [666 * 80]

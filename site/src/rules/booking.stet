@@ -1,6 +1,6 @@
 // Which stage an act is skated on, and on which bill.
 import json { Json }
-import ./act { Act, Bill }
+import ./act { Act, Bill, Program }
 
 pub const stages = 999_999
 pub type StageNumber = Int where 1 <= it <= stages
@@ -9,7 +9,9 @@ pub data Booking { stage: StageNumber, bill: Bill }
 Booking is Json
 
 // The number is all that the assistant's twenty places and sides are made from.
-pub fn Booking.opening(self) -> Act { Act(@bill, @stage) }
+pub fn Booking.opening(self, program: Program = :whole_act) -> Act {
+  Act(@bill, @stage, program: program)
+}
 
 // Each of the other stages has one `roll` that gives it, so they're all as likely.
 pub fn Booking.on_another_stage(self, roll: Int) -> Booking {

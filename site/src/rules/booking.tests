@@ -53,3 +53,11 @@ test "a link reads back as its stage and bill" (booked: Booking) {
   expect read_link(stage, bill)
     == Invitation { stage: booked.stage, bill: booked.bill, complaint: none }
 }
+
+// No proof can follow the sines and cosines that place the poles, so this tries them all.
+test "on every stage there is, a rehearsal opens with sixteen plates spinning" {
+  set_time_limit(5m)
+  for stage in 1..=stages {
+    expect Booking { stage, bill: :gala }.opening(program: :rehearsal).plates.spinning.size == 16
+  }
+}

@@ -1,5 +1,5 @@
-// Whole acts, skated in all sorts of ways, and judged from outside by where she's seen to go.
-import ./act { Act, Bill, Event, Steering }
+// Acts and rehearsals, skated in all sorts of ways, and judged from outside by where she goes.
+import ./act { Act, Bill, Event, Program, Steering }
 import ./plate { Plate }
 import ./stage { Point }
 import ./understudy
@@ -58,7 +58,7 @@ test "among poles, hooked or not, she keeps moving, never jumps, and hits no pol
   routine: List<Move>,
 ) {
   set_time_limit(2m)
-  var show = Act(bill, seed)
+  var show = Act(bill, seed, program: each(Program.whole_act, Program.rehearsal))
   moves = ticks_of(routine)
   while not show.is_over() {
     was = show.skater.position
@@ -80,7 +80,7 @@ test "a hook that's held out catches the pole that she passes, and holds until t
   routine: List<Move>,
 ) {
   set_time_limit(2m)
-  var show = Act(bill, seed)
+  var show = Act(bill, seed, program: each(Program.whole_act, Program.rehearsal))
   moves = ticks_of(routine)
   while not show.is_over() {
     move = moves[show.ticks % moves.size]
@@ -168,7 +168,8 @@ test "a referee agrees on every pass, its side, and what it does to her and to t
   routine: List<Move>,
 ) {
   set_time_limit(2m)
-  var show = Act(bill, seed), referee = referee_for(show)
+  var show = Act(bill, seed, program: each(Program.whole_act, Program.rehearsal))
+  var referee = referee_for(show)
   moves = ticks_of(routine)
   while not show.is_over() {
     was = show.skater.position
@@ -215,7 +216,8 @@ test "a referee agrees on the stars, the figures and the applause, and on what's
   routine: List<Move>,
 ) {
   set_time_limit(2m)
-  var show = Act(bill, seed), referee = referee_for(show), card = Card {}, crashes = List<Int>()
+  var show = Act(bill, seed, program: each(Program.whole_act, Program.rehearsal))
+  var referee = referee_for(show), card = Card {}, crashes = List<Int>()
 
   // Few figures would close without the understudy, who gets twenty seconds in each routine.
   moves = List.filled(20 * 60, Move {
@@ -246,7 +248,8 @@ test "a referee agrees on the stars, the figures and the applause, and on what's
       == referee.standing.count(plate => card.stars.has(plate.number))
   }
 
-  expect card.figures.size > 0
+  // Her twenty seconds are sure to close a figure of three, but not one of sixteen.
+  expect card.figures.size > 0 or show.program == :rehearsal
   expect (show.figures.closed, show.figures.largest)
     == (card.figures.size, card.figures.max() else 0)
   expect show.applause() == card.applause + 100 * referee.standing.size
@@ -258,8 +261,10 @@ test "her route has where she was at every other tick, in the stretch for the pl
   routine: List<Move>,
 ) {
   set_time_limit(2m)
-  var show = Act(bill, seed), seen = List<(Point, Int)>(), raised = 3
-  start = show.skater.position
+  var show = Act(bill, seed, program: each(Program.whole_act, Program.rehearsal))
+  var seen = List<(Point, Int)>()
+  (start, at_first) = (show.skater.position, show.plates.spinning.size)
+  var raised = at_first
   moves = ticks_of(routine)
   while not show.is_over() {
     _ = show.advance(steering_for(moves[show.ticks % moves.size], show))
@@ -275,7 +280,7 @@ test "her route has where she was at every other tick, in the stretch for the pl
   }
 
   // The finale offers a rosette for each number of plates that went up.
-  for plates in 3..=show.plates.raised() {
+  for plates in at_first..=show.plates.raised() {
     expect (show.route.stretch_at(plates)?.points.size else 0) >= 2
   }
 }
