@@ -3,7 +3,7 @@ import ./controls
 import ./ghosts
 import ./reactions
 import ./records
-import ./rules/act { Act }
+import ./rules/act { Act, Program }
 import ./rules/booking { Booking, stages }
 import ./rules/skater { Skater, ticks_per_second }
 import ./rules/understudy
@@ -31,6 +31,14 @@ pub var booking = Booking { stage: 1, bill: :evening }
 
 // Whether the understudy has the stage, as she does behind the title.
 pub var is_watching = true
+
+pub live is_rehearsing = @act.program == :rehearsal
+
+// Only the player's own whole acts count toward a best or a ghost.
+live is_for_keeps = not @is_watching and not @is_rehearsing
+
+pub live caption =
+  "Stage {@booking.stage} · {@booking.bill.title}{if @is_rehearsing { " · Rehearsal" } else { "" }}"
 
 // Whether the act that has just ended beat the player's best.
 pub var is_record = false
@@ -65,20 +73,24 @@ fn warmed_up_act() -> Act {
   warming
 }
 
-pub fn skate_again() { begin(@booking, false) }
+pub fn skate_again() { skate(@booking, @act.program) }
 
 pub fn skate_a_new_stage() {
-  begin(@booking.on_another_stage(Random.below(stages - 1)), false)
+  skate(@booking.on_another_stage(Random.below(stages - 1)), @act.program)
 }
 
-pub fn begin(booked: Booking, is_understudy: Bool) {
+pub fn skate(booked: Booking, program: Program) { begin(booked, program, false) }
+
+pub fn watch_understudy(booked: Booking) { begin(booked, :whole_act, true) }
+
+fn begin(booked: Booking, program: Program, is_understudy: Bool) {
   controls.release_all()
   @booking = booked
-  @act = booked.opening()
-  ghosts.dismiss()
-  if not is_understudy { ghosts.begin(booked) }
-  reactions.start_over()
+  @act = booked.opening(program: program)
   @is_watching = is_understudy
+  ghosts.dismiss()
+  if @is_for_keeps { ghosts.begin(booked) }
+  reactions.start_over()
   @spare_ms = 0.0
   @pace = 1.0
   @phase = :skating
@@ -140,7 +152,7 @@ fn let_time_pass(ms: F64) {
 fn bring_down_curtain() {
   @spare_ms = 0.0
   reactions.start_over()
-  @is_record = not @is_watching and records.submit(@act.bill, @act.applause())
+  @is_record = @is_for_keeps and records.submit(@act.bill, @act.applause())
   ghosts.finish()
   if @phase == :title {
     @act = warmed_up_act()

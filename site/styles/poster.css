@@ -34,6 +34,9 @@
 .stage-field { display: flex; align-items: center; gap: 0.4rem; margin: 0; font-size: 0.85rem; color: #c3b2c8; }
 .stage-field input { width: 5.2rem; height: 100%; padding-inline: 0.3rem; background: #2e1a3c; color: var(--cream); font-size: 1rem; text-align: center; }
 
+.side-doors { display: flex; flex-wrap: wrap; }
+.side-doors button { flex: 1; padding-inline: 0.3rem; }
+
 .lessons { display: grid; gap: 0.5rem; margin: 0.4rem 0; padding: 0; list-style: none; }
 .lessons li { display: grid; grid-template-columns: 4.6rem 1fr; gap: 0.8rem; align-items: center; margin: 0; }
 .lessons p { margin: 0; font-size: 0.92rem; line-height: 1.35; color: #d9cbdc; }

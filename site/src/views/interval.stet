@@ -10,7 +10,7 @@ pub view Interval(...dialog) {
     <CardBody>
       <h2 id="interval">"Interval"</h2>
       <p>"Every plate is holding its breath."</p>
-      <p class="billing">"Stage {show.booking.stage} · {show.booking.bill.title}"</p>
+      <p class="billing">{show.caption}</p>
       <button class="primary" autofocus on.click={show.resume()}>"Skate on"</button>
       <button on.click={show.skate_again()}>"Start a new act"</button>
       <button on.click={ghosts.toggle_hiding()}>

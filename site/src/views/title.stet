@@ -3,16 +3,26 @@ import browser
 import ../choice
 import ../ghosts
 import ../records
-import ../rules/act { Bill }
+import ../rules/act { Bill, Program }
 import ../rules/booking { Booking }
 import ../show
 import ./card { CardBody }
 import ./poles
 
-fn begin(is_understudy: Bool) {
-  if choice.book() is some(booked) { return show.begin(booked, is_understudy) }
+// What's been chosen. If the field is wrong it's none, and the player is shown why.
+fn book() -> Booking? {
+  if choice.book() is some(booked) { return booked }
   Window.focus("stage-number")
   Window.scroll_into_view("message")
+  none
+}
+
+fn skate(program: Program) {
+  if book() is some(booked) { show.skate(booked, program) }
+}
+
+fn watch_understudy() {
+  if book() is some(booked) { show.watch_understudy(booked) }
 }
 
 pub view Title() {
@@ -47,12 +57,15 @@ pub view Title() {
           id="take-the-stage"
           class="primary"
           on.mount={element.focus(prevent_scroll: true)}
-          on.click={begin(false)}
+          on.click={skate(:whole_act)}
         >
           "Take the stage"
         </button>
       </div>
-      <button class="ghost" on.click={begin(true)}>"Watch the understudy"</button>
+      <div class="side-doors">
+        <button class="ghost" on.click={skate(:rehearsal)}>"Rehearse the ending"</button>
+        <button class="ghost" on.click={watch_understudy()}>"Watch the understudy"</button>
+      </div>
       <Instructions/>
       if not ghosts.kept.ghosts.is_empty() { <YourStages/> }
     </CardBody>
@@ -72,7 +85,7 @@ view StageField() {
       aria-describedby={if choice.message is not none { "message" }}
       value={choice.stage_text}
       on.input={choice.type_stage(value)}
-      on.keydown.enter={begin(false)}
+      on.keydown.enter={skate(:whole_act)}
     />
   </label>
 }

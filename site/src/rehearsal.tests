@@ -1,0 +1,113 @@
+// Rehearsing the ending, from the title's button to the review.
+import test_tabs { BrowserTab, css, wait }
+import ./helpers { billing_of, gauge_of, open_muted, play_to_the_curtain, rings_of, text_of }
+
+with test_tabs
+
+fn begin_from_title(tab: BrowserTab, stage: Int, bill: Str, button: Str) {
+  tab.type("Stage", "{stage}")
+  tab.click(bill)
+  tab.click(button)
+}
+
+fn rehearsing(stage: Int, bill: Str) -> BrowserTab {
+  tab = open_muted()
+  begin_from_title(tab, stage, bill, "Rehearse the ending")
+  tab
+}
+
+// The plates that are spinning, waiting and broken.
+fn tally_of(tab: BrowserTab) -> List<Text> { tab.texts(css(".tally dd")) }
+
+test "a rehearsal opens with the sixteen plates that go up first for the understudy" {
+  set_time_limit(2m)
+  tab = rehearsing(4217, "Evening show")
+  expect tally_of(tab) == ["16", "4", "0"] and text_of(tab, ".applause strong") == "0"
+  expect text_of(tab, ".figure strong") == "★ 0 of 16"
+  for n in 1..=16 {
+    expect gauge_of(tab, ".ring:nth-child({n} of .ring)") == 70.0
+  }
+
+  rings = rings_of(tab)
+  expect billing_of(tab) == "Stage 4217 · Evening show · Rehearsal"
+
+  for button in ["Pause", "Leave the stage", "Watch the understudy"] { tab.click(button) }
+  tab.set_frame_rate(10)
+  while tab.count(css(".ring")) < 16 { wait(1s) }
+  expect rings_of(tab) == rings
+}
+
+test "with the field empty, a rehearsal's stage is drawn by chance" {
+  tab = open_muted()
+  billings = List.filled_by(2, _ => {
+    tab.click("Rehearse the ending")
+    expect tally_of(tab) == ["16", "4", "0"]
+    billing = billing_of(tab)
+    for button in ["Pause", "Leave the stage"] { tab.click(button) }
+    billing
+  })
+
+  expect billings[0] != billings[1]
+}
+
+test "with a mistake in the field, no rehearsal begins" {
+  tab = open_muted()
+  tab.type("Stage", "abc")
+  tab.click("Rehearse the ending")
+  expect text_of(tab, ".problem") == "A stage is a number from 1 to 999,999."
+  expect tab.is_focused("Stage") and tab.count(css(".readout")) == 0
+}
+
+test "a new act from a rehearsal's interval is a rehearsal, and one from the title is whole" {
+  tab = rehearsing(4217, "Evening show")
+  wait(4s)
+  expect text_of(tab, ".applause strong") != "0"
+  for button in ["Pause", "Start a new act"] { tab.click(button) }
+  expect tally_of(tab) == ["16", "4", "0"] and text_of(tab, ".applause strong") == "0"
+  expect billing_of(tab) == "Stage 4217 · Evening show · Rehearsal"
+
+  for button in ["Pause", "Leave the stage", "Take the stage"] { tab.click(button) }
+  expect tally_of(tab) == ["3", "17", "0"] and billing_of(tab) == "Stage 4217 · Evening show"
+}
+
+// Lets the act run out, and returns its applause once the review takes presses.
+fn finish(tab: BrowserTab) -> Int {
+  play_to_the_curtain(tab)
+  wait(1500ms)
+  text_of(tab, ".score strong").replace(",", "").to_int() else panic("there's no score")
+}
+
+fn all_that_is_kept(tab: BrowserTab) -> List<Text?> {
+  [tab.stored(:local, "records"), tab.stored(:local, "ghosts")]
+}
+
+test "a rehearsal has no ghost, and changes no best and no stage in the list, though it earns more" {
+  set_time_limit(5m)
+  tab = open_muted()
+  for stage in [4217, 1] {
+    begin_from_title(tab, stage, "Matinée", "Take the stage")
+    expect finish(tab) == 1000
+    tab.click("Leave the stage")
+  }
+
+  kept = all_that_is_kept(tab)
+  expect kept.all(text => text is not none)
+  begin_from_title(tab, 4217, "Matinée", "Rehearse the ending")
+  wait(1s)
+  expect tab.count(css(":is(.phantom, .lead)")) == 0
+  expect finish(tab) > 1000 and all_that_is_kept(tab) == kept
+
+  tab.reload()
+  tab.click("Matinée")
+  expect text_of(tab, ".aside") == "A gentle pace · Your best is 1,000"
+  expect tab.texts(css(".your-stages li"))
+    == ["Stage 1 · Matinée 1,000", "Stage 4217 · Matinée 1,000"]
+}
+
+test "a first rehearsal isn't kept either, even just after an act that was abandoned" {
+  set_time_limit(2m)
+  tab = helpers.on_stage()
+  wait(1s)
+  for button in ["Pause", "Leave the stage", "Rehearse the ending"] { tab.click(button) }
+  expect finish(tab) > 0 and all_that_is_kept(tab).all(text => text is none)
+}
