@@ -1,6 +1,8 @@
 // Rehearsing the ending, from the title's button to the review.
 import test_tabs { BrowserTab, css, wait }
-import ./helpers { billing_of, gauge_of, open_muted, play_to_the_curtain, rings_of, text_of }
+import ./helpers {
+  attribute, billing_of, gauge_of, open_muted, play_to_the_curtain, rings_of, text_of,
+}
 
 with test_tabs
 
@@ -96,6 +98,7 @@ test "a rehearsal has no ghost, and changes no best and no stage in the list, th
   wait(1s)
   expect tab.count(css(":is(.phantom, .lead)")) == 0
   expect finish(tab) > 1000 and all_that_is_kept(tab) == kept
+  expect not tab.screen().contains("best") and not tab.screen().contains("ghost")
 
   tab.reload()
   tab.click("Matinée")
@@ -110,4 +113,102 @@ test "a first rehearsal isn't kept either, even just after an act that was aband
   wait(1s)
   for button in ["Pause", "Leave the stage", "Rehearse the ending"] { tab.click(button) }
   expect finish(tab) > 0 and all_that_is_kept(tab).all(text => text is none)
+}
+
+test "a rehearsal's review has its own headline, and a legend and rosettes from sixteen plates" {
+  set_time_limit(2m)
+  tab = rehearsing(4217, "Royal gala")
+  _ = finish(tab)
+  expect text_of(tab, ".review h1") == "End of the rehearsal"
+  expect text_of(tab, ".billing") == "Stage 4217 · Royal gala · Rehearsal"
+  expect helpers.numbers_in(text_of(tab, ".legend")) == [16.0, 20.0]
+
+  // The legend's colors run from the first stretch's to the last's. The sixth line is the way home.
+  hues =
+    [1, 5].map(n => helpers.numbers_in(attribute(tab, ".stretch:nth-of-type({n})", "stroke"))[0])
+  expect helpers.numbers_in(attribute(tab, ".legend i", "style").replace("-", " ")) == hues
+  expect tab.count(css(".stretch")) == 6
+
+  tab.click("Rosette")
+  expect ["min", "max"].map(name => attribute(tab, ".legend input", name)) == ["16", "20"]
+  for plates in 16..=20 {
+    tab.type(css("input"), "{plates}")
+    expect tab.is_visible("At {plates} plates") and tab.count(css(".rosette .lines path")) == 12
+  }
+}
+
+test "a rehearsal's review offers another, on the same stage or a new one" {
+  set_time_limit(2m)
+  (button, is_same) = each(("Skate again", true), ("A new stage", false))
+  tab = rehearsing(4217, "Royal gala")
+  _ = finish(tab)
+  tab.click(button)
+  expect tally_of(tab) == ["16", "4", "0"]
+    and billing_of(tab).ends_with(" · Royal gala · Rehearsal")
+  expect billing_of(tab).starts_with("Stage 4217 ") == is_same
+}
+
+test "the reviews lead from a rehearsal to the whole act and her ghost, and back" {
+  set_time_limit(5m)
+  tab = open_muted()
+  tab.store(:local, "ghosts", helpers.stored_after([helpers.skated(4217, :matinee)]))
+  begin_from_title(tab, 4217, "Matinée", "Rehearse the ending")
+  _ = finish(tab)
+  expect not tab.is_visible("Rehearse the ending")
+
+  tab.click("Skate the whole act")
+  expect tally_of(tab) == ["3", "17", "0"] and billing_of(tab) == "Stage 4217 · Matinée"
+  expect tab.count(css(":is(.phantom, .lead)")) == 2
+  expect finish(tab) == 1000 and text_of(tab, ".race") == "Level with your ghost"
+  expect text_of(tab, ".aside") == "A new best!" and not tab.is_visible("Skate the whole act")
+
+  tab.click("Rehearse the ending")
+  expect tally_of(tab) == ["16", "4", "0"] and tab.count(css(":is(.phantom, .lead)")) == 0
+  expect billing_of(tab) == "Stage 4217 · Matinée · Rehearsal"
+  _ = finish(tab)
+  expect tab.count(css(":is(.aside, .race)")) == 0
+}
+
+// How many degrees she turns in half a second, with the left arrow held or with nothing.
+fn turn_of(tab: BrowserTab, is_steered: Bool) -> F64 {
+  before = helpers.heading(tab)
+  if is_steered { tab.key_down("left") }
+  wait(500ms)
+  if is_steered { tab.key_up("left") }
+  (helpers.heading(tab) - before + 180.0).floor_mod(360.0) - 180.0
+}
+
+test "the understudy earns what she always did, and the rehearsal after her is the player's" {
+  set_time_limit(2m)
+  tab = open_muted()
+  begin_from_title(tab, 4217, "Royal gala", "Watch the understudy")
+  expect finish(tab) == 4890
+
+  tab.click("Rehearse the ending")
+  expect tally_of(tab) == ["16", "4", "0"]
+  expect turn_of(tab, false) == 0.0 and turn_of(tab, true) < -60.0
+  expect billing_of(tab) == "Stage 4217 · Royal gala · Rehearsal"
+}
+
+fn tab_to_and_press(tab: BrowserTab, button: Str, key: Str) {
+  for _ in 0..12 {
+    if tab.is_focused(button) { return tab.press(key) }
+    tab.press("tab")
+  }
+
+  panic("Tab never reaches {button}")
+}
+
+test "the keys alone lead to a rehearsal, steer it, and lead on to the whole act and back" {
+  set_time_limit(5m)
+  key = each("enter", "space")
+  tab = open_muted(address: "/?stage=4217&bill=gala")
+  tab_to_and_press(tab, "Rehearse the ending", key)
+  expect tally_of(tab) == ["16", "4", "0"] and turn_of(tab, true) < -60.0
+  _ = finish(tab)
+  tab_to_and_press(tab, "Skate the whole act", key)
+  expect billing_of(tab) == "Stage 4217 · Royal gala"
+  _ = finish(tab)
+  tab_to_and_press(tab, "Rehearse the ending", key)
+  expect billing_of(tab) == "Stage 4217 · Royal gala · Rehearsal"
 }

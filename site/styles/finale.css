@@ -37,7 +37,7 @@
 .review [role="tab"] { flex: 1; justify-content: center; }
 .review [role="tabpanel"] { margin: 0; padding: 0; }
 .legend { display: flex; align-items: center; gap: 0.7rem; height: 1.8rem; margin: 0; font-size: 0.85rem; font-weight: 400; font-variant-numeric: tabular-nums; color: #c3b2c8; white-space: nowrap; }
-.legend i { flex: 1; height: 4px; border-radius: 2px; background: linear-gradient(to right in hsl increasing hue, hsl(170 95% 66%), hsl(var(--last-hue) 95% 66%)); }
+.legend i { flex: 1; height: 4px; border-radius: 2px; background: linear-gradient(to right in hsl increasing hue, hsl(var(--first-hue) 95% 66%), hsl(var(--last-hue) 95% 66%)); }
 .legend input { flex: none; width: 70%; margin-left: auto; }
 .encore { display: flex; gap: 0.5rem; }
 .encore button { flex: 1 1 auto; height: auto; padding-inline: 0.5rem; }

@@ -58,7 +58,7 @@
 
 .interval { width: min(21rem, 90vw); gap: 0.6rem; border: 2px solid #d9a441; background: #190c24; color: var(--cream); text-align: center; }
 .interval h2 { margin: 0; font: 700 2.2rem var(--font-heading); }
-:is(.interval, .encore) button:not([class]) { background: #3a2150; }
+:is(.interval, .encore) button:not([class]), .encore + button { background: #3a2150; }
 .interval p { margin: 0; }
 .interval h2 + p { color: var(--muted-foreground); }
 

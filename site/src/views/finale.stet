@@ -26,6 +26,13 @@ fn save_pattern() {
   Files.download(File([source], "skating-among-the-plates.svg", type: "image/svg+xml"))
 }
 
+fn headline_of(act: Act) -> Text {
+  match act.program {
+    :whole_act => commentary.verdict(act.plates.spinning.size)
+    :rehearsal => "End of the rehearsal"
+  }
+}
+
 fn account_of(outcome: Outcome) -> Text {
   match outcome {
     :first => "Your ghost will skate here next time"
@@ -61,28 +68,33 @@ pub view Finale(act: Act) {
     <CardBody>
       <hgroup>
         <p class="billing">
-          "Stage {show.booking.stage} · {act.bill.title}"
+          {show.caption}
           if show.is_watching { " · The understudy" }
         </p>
         // The heading takes the focus. If a button did, a late try at a hook would press it.
-        <h1 id="verdict" tabindex="-1" autofocus>{commentary.verdict(act.plates.spinning.size)}</h1>
+        <h1 id="verdict" tabindex="-1" autofocus>{headline_of(act)}</h1>
       </hgroup>
       <p class="score"><strong>{act.applause().with_commas()}</strong> " applause"</p>
       if show.is_record {
         <p class="aside record">"A new best!"</p>
-      } else if records.best(act.bill) > 0 {
+      } else if not show.is_rehearsing and records.best(act.bill) > 0 {
         <p class="aside">"Your best is {records.best(act.bill).with_commas()}"</p>
       }
       if ghosts.outcome is some(outcome) { <p class="race">{account_of(outcome)}</p> }
       <Tally plates={act.plates}/>
       <Notices act={act}/>
-      <Designs raised={act.plates.raised()} design={edit @design} plates_up={edit @plates_up}/>
+      <Designs opening={act.program.opening_plates} raised={act.plates.raised()} design={edit @design} plates_up={edit @plates_up}/>
       <div class="encore">
         <button class="primary" on.click={show.skate_again()}>
           if show.is_watching { "Your turn" } else { "Skate again" }
         </button>
         <button on.click={show.skate_a_new_stage()}>"A new stage"</button>
       </div>
+      if show.is_rehearsing {
+        <button on.click={show.skate(show.booking, :whole_act)}>"Skate the whole act"</button>
+      } else {
+        <button on.click={show.skate(show.booking, :rehearsal)}>"Rehearse the ending"</button>
+      }
       <CopyLink/>
       <div class="afterward">
         <button class="ghost" on.click={save_pattern()}>
@@ -132,7 +144,7 @@ view Notices(act: Act) {
   </dl>
 }
 
-view Designs(raised: Int, edit design: Design, edit plates_up: Int) {
+view Designs(opening: Int, raised: Int, edit design: Design, edit plates_up: Int) {
   <tabs.Tabs
     id="designs"
     aria-label="Floor pattern"
@@ -145,13 +157,13 @@ view Designs(raised: Int, edit design: Design, edit plates_up: Int) {
   <tabs.Panel id="designs">
     match @design {
       :route => <p class="legend">
-        "3 plates"
-        <i aria-label="to" role="img" style.--last-hue={pattern.hue(raised)}></i>
+        "{opening} plates"
+        <i aria-label="to" role="img" style.--first-hue={pattern.hue(opening)} style.--last-hue={pattern.hue(raised)}></i>
         "{raised} plates"
       </p>
       :rosette => <label class="legend">
         "At {@plates_up} plates"
-        <input type="range" min="3" max={raised} value={edit @plates_up}/>
+        <input type="range" min={opening} max={raised} value={edit @plates_up}/>
       </label>
     }
   </tabs.Panel>
