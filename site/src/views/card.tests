@@ -168,6 +168,36 @@ test "on a small phone the review shows that there's more, and its last buttons 
   expect count_in_view(tab, essentials) == 8 and tab.has_text(css(".aside"), "Your best is")
 }
 
+// Scrolls to a button, and taps whatever is then on top at its middle.
+fn reach_and_tap(tab: BrowserTab, button: Str) {
+  overhang = bottom_of(tab.bounding_box(button)) - bottom_of(tab.bounding_box(css(card)))
+  tab.scroll_by(css(card), 0.0, max(overhang + 10.0, 0.0))
+  expect encloses(tab.bounding_box(css(card)), tab.bounding_box(button))
+  tap_at(tab, tab.bounding_box(button))
+}
+
+test "on a small phone the rehearsal's buttons can be tapped, and push nothing out of view" {
+  set_time_limit(5m)
+  (width, height) = each((360, 560), (667, 320))
+  tab = open_in_window(width, height)
+  tab.type("Stage", "999999")
+  expect count_in_view(tab, essentials) == 8 and count_in_view(tab, "input") == 1
+  for (button, spinning) in [("Rehearse the ending", "16"), ("Skate the whole act", "3")] {
+    reach_and_tap(tab, button)
+    expect tab.texts(css(".tally dd"))[0] == spinning
+    play_to_the_curtain(tab)
+    wait(1500ms)
+    expect count_in_view(tab, ":is(h1, .score, .encore button)") == 4
+    expect not hides_an_essential(tab) and is_at_its_top(tab) and is_signed_truly(tab)
+    tab.scroll_by(css(card), 0.0, -2000.0)
+  }
+
+  reach_and_tap(tab, "Rehearse the ending")
+  tab.tap("Pause")
+  expect text_of(tab, ".billing") == "Stage 999999 · Evening show · Rehearsal"
+  expect count_in_view(tab, ":is(h2, .billing, .primary)") == 3 and is_signed_truly(tab)
+}
+
 test "on a small phone the interval and the title show that there's more" {
   tab = on_a_phone(667, 320)
   tab.set_reduced_motion(each(false, true))
