@@ -7,6 +7,7 @@ import ./controls
 import ./copier { BrowserCopier, Copier }
 import ./ghosts
 import ./reactions
+import ./records
 import ./show
 import ./sound
 import ./speaker { Speaker, WebAudio }
@@ -24,6 +25,11 @@ with Copier = BrowserCopier {}
 // Nothing wakes or plays the speaker, except the two functions that check the mute.
 claim never uses Speaker.play except [sound.emit]
 claim never uses Speaker.wake except [sound.wake]
+
+// A best or a ghost is saved only by `show.keep`, which is never given a rehearsal.
+claim never uses records.submit except [show.keep]
+claim never uses ghosts.finish except [show.keep]
+claim never uses Storage.set except [show.keep, ghosts.toggle_hiding, sound.toggle_mute]
 
 type Shortcut = pause | mute | ghost
 

@@ -152,14 +152,22 @@ fn let_time_pass(ms: F64) {
 fn bring_down_curtain() {
   @spare_ms = 0.0
   reactions.start_over()
-  @is_record = @is_for_keeps and records.submit(@act.bill, @act.applause())
-  ghosts.finish()
+  @is_record = @is_for_keeps and keep(@act)
   if @phase == :title {
     @act = warmed_up_act()
   } else {
     @phase = :finale
     sound.play_curtain()
   }
+}
+
+// Offers a finished act as a best and as a ghost. Returns whether it's the bill's new best.
+fn keep(finished: Act) -> Bool {
+  proved require finished.program != :rehearsal
+
+  is_best = records.submit(finished.bill, finished.applause())
+  ghosts.finish()
+  is_best
 }
 
 fn tick() {

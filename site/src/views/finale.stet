@@ -83,7 +83,12 @@ pub view Finale(act: Act) {
       if ghosts.outcome is some(outcome) { <p class="race">{account_of(outcome)}</p> }
       <Tally plates={act.plates}/>
       <Notices act={act}/>
-      <Designs opening={act.program.opening_plates} raised={act.plates.raised()} design={edit @design} plates_up={edit @plates_up}/>
+      <Designs
+        opening={act.program.opening_plates}
+        raised={act.plates.raised()}
+        design={edit @design}
+        plates_up={edit @plates_up}
+      />
       <div class="encore">
         <button class="primary" on.click={show.skate_again()}>
           if show.is_watching { "Your turn" } else { "Skate again" }
@@ -158,7 +163,12 @@ view Designs(opening: Int, raised: Int, edit design: Design, edit plates_up: Int
     match @design {
       :route => <p class="legend">
         "{opening} plates"
-        <i aria-label="to" role="img" style.--first-hue={pattern.hue(opening)} style.--last-hue={pattern.hue(raised)}></i>
+        <i
+          aria-label="to"
+          role="img"
+          style.--first-hue={pattern.hue(opening)}
+          style.--last-hue={pattern.hue(raised)}
+        ></i>
         "{raised} plates"
       </p>
       :rosette => <label class="legend">
