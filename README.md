@@ -55,7 +55,7 @@ Skate through the ring round a pole, the way that its arrows point. The ring's e
 ## The rules that it keeps
 
 ### Proved
-These hold for every stage, bill and steering. They're claimed of the tick that the page plays, `Act.advance`, of the values that it keeps, or of the functions that record and keep a ghost.
+These hold for every stage, bill and steering, in a whole act or a rehearsal. They're claimed of the tick that the page plays, `Act.advance`, of the values that it keeps, or of the functions that open an act, and that record and keep a ghost.
 
 - **Plates spinning, broken and waiting always total twenty.** The number waiting never rises, and the number broken never falls. Each tick takes the bill's drag from every plate, and a plate breaks just when it has no spin left.
 - **The side and speed of a pass decide what it does.** It costs a third of her speed above 1 m/s. On the correct side, the plate gains 80% of full spin for each m/s that she paid, and on the wrong side it loses 40%, within the limits of full and none. So a correct pass never harms a plate, a wrong one never helps it, and a faster one never does less. Nothing else gives a plate spin.
@@ -69,6 +69,8 @@ These hold for every stage, bill and steering. They're claimed of the tick that 
 - **A ghost is the act as she skated it.** For each tick that's recorded, it's within a centimeter of her each way, with exactly her applause, and no later tick changes that. After its last tick it's gone, and its applause stands. The lead is her applause less the ghost's, without the curtain bonus. That the page records each of her ticks, saves it, reads it back and draws it in step is only tested.
 - **While a stage and bill are kept, their best never falls.** The first act is kept, and only higher applause replaces it. A finished act puts its pair first, the others keep their order, and only a twenty-first pair pushes out the last. That only her own finished acts are offered, and that the list survives storage and other tabs, is only tested.
 - **"A new stage" is a different one,** on the same bill.
+- **A rehearsal opens with sixteen plates spinning, and a whole act with three.** Each has a new plate's spin and no star, none is within 130 cm of her, and she has no applause. That they're on the innermost places, with their usual sides, is only tested.
+- **The end of a rehearsal saves nothing.** Apart from muting and hiding the ghost, the page saves only in `show.keep`, which is never called at a rehearsal's curtain. This rests on Stet's experimental model of a page. That a rehearsal shows no ghost, and isn't recorded for a later act to save, is only tested.
 
 Times are proved in ticks. That the page plays sixty a second, none in a pause, and then shows the finale, is only tested.
 
@@ -76,10 +78,11 @@ The compiler also checks that nothing starts or plays a sound except by way of t
 
 ### Checked as it runs
 - The proof that she stays on the stage rests on the rim stopping her, and on a check in each tick that her position is a number within 10 km. Only a bug could fail that, and it would halt the act.
+- That an act's opening plates all have room, and that one of her two starting places is clear of them, is checked as it opens. A test opens a rehearsal on each of the 999,999 stages, and none fails.
 - A ghost is recorded a tick at a time, with none skipped or repeated. That's checked at each tick.
 
 ### Only tested
-- In whole acts on drawn stages, with drawn steering, she never stops or jumps, turns before the rim has to stop her, and slips past the poles. A hook catches the pole that she passes, and holds until it's let go or that pole falls.
+- In whole acts and rehearsals on drawn stages, with drawn steering, she never stops or jumps, turns before the rim has to stop her, and slips past the poles. A hook catches the pole that she passes, and holds until it's let go or that pole falls.
 - In those acts a referee, who sees only where she goes, agrees on every pass and its side, on each plate's spin, on the score, and on the crashes and figures that are announced.
 - A hook turns her more tightly than carving does, and all its laps are one pass.
 - The assistant's spiral has room for all twenty. With the pointer resting in the middle, a plate goes up at least every 20 seconds.
@@ -90,6 +93,7 @@ The compiler also checks that nothing starts or plays a sound except by way of t
 - Holding a key does no more to a button or a pause than tapping it, and a late tap or click doesn't dismiss the finale.
 - The field and the link, and that stage 4217 has the same twenty places and sides on each bill and from one version to the next. A refused copy is tested with a stand-in for the clipboard.
 - An act is the same with a ghost as without. `Act.advance` is never given the ghost, and a page test compares the two. Page tests also follow the ghost, its readout, the review and the list through whole acts, with full and damaged storage, and with two tabs.
+- Where she starts a rehearsal, which buttons begin one, and what its interval and review show. Its buttons are tried by keys alone, and by touch at 360×560 and 667×320.
 - test/ghosts.py plays the built site with twenty three-minute acts in its storage, which come to 2 million characters. Saving then takes about a seventh of a second, at the curtain.
 - The cards' rules, in 35 windows. A browser that has no scroll-state queries hides the sign by clipping it, and may show part of it when only the card's margin is left below. That way was only looked at by hand, in Chromium with those queries taken out.
 - The sound's rules. Page tests count the sounds of whole acts against their reviews. test/sound.py plays the built site in a Chromium that's made to start its sound only during a press. It stops and refuses the sound, and measures that something comes out, and that nothing does once it's muted.
@@ -98,7 +102,7 @@ Nobody has listened to the sound. The difficulty was tuned with programmed skate
 
 ## The code
 
-- site/src/rules/ is the game, with no vars or views. Start with pass.stet, plate.stet and plates.stet. act.stet puts them together, in sixty fixed ticks a second, and its claims use tick.stet to say what a tick should do. referee.tests judges whole acts from outside. booking.stet has the stages' numbers and links, ghost.stet records an act, and repertoire.stet decides which are kept.
+- site/src/rules/ is the game, with no vars or views. Start with pass.stet, plate.stet and plates.stet. act.stet puts them together, in sixty fixed ticks a second, and its claims use tick.stet to say what a tick should do. referee.tests judges acts from outside. A rehearsal is an `Act` whose `Program` gives it a different opening. booking.stet has the stages' numbers and links, ghost.stet records an act, and repertoire.stet decides which are kept.
 - site/src/ has the page's state: show.stet runs the clock, and the others keep the title's choice, and the controls, reactions, records, ghosts and sound. sound.stet decides what's heard, and speaker.stet is the only file that may use the browser's audio.
 - site/src/views/ draws it all, with the styles in site/styles/.
 
