@@ -261,9 +261,10 @@ test "a review at 3:00 goes only as far as the plates that went up" {
   expect tab.texts(css(".notices dd"))[4] == (kept * 100).with_commas()
   expect numbers_in(text_of(tab, ".legend")) == [3.0, 16.0]
 
-  // The legend's colors end where her route's do.
+  // The legend's colors begin and end where her route's do.
+  expect attribute(tab, ".stretch:nth-of-type(1)", "stroke") == "hsl(170 95% 66%)"
   expect attribute(tab, ".stretch:nth-of-type(14)", "stroke") == "hsl(352 95% 66%)"
-  expect numbers_in(attribute(tab, ".legend i", "style")) == [352.0]
+  expect numbers_in(attribute(tab, ".legend i", "style")) == [170.0, 352.0]
 
   lines = lines_of(tab)
   expect lines.size == 15
