@@ -41,8 +41,9 @@
 .legend input { flex: none; width: 70%; margin-left: auto; }
 .encore { display: flex; gap: 0.5rem; }
 .encore button { flex: 1 1 auto; height: auto; padding-inline: 0.5rem; }
-.sharing { display: flex; flex-wrap: wrap; justify-content: center; align-items: center; font-size: 0.85rem; color: var(--aqua); }
-.sharing span:not(:empty) { margin-left: 0.5rem; }
+.sharing { position: relative; flex: 1; display: flex; flex-wrap: wrap; justify-content: center; align-items: center; font-size: 0.85rem; color: var(--aqua); }
+.sharing:has(label) { flex-basis: 100%; }
+.sharing [role="status"] { position: absolute; top: calc(50% + 0.55rem); font-size: 0.75rem; line-height: 1; pointer-events: none; }
 .sharing label { flex: 0 0 100%; min-width: 0; margin: 0; font-size: inherit; font-weight: 400; color: #c3b2c8; }
 .sharing textarea { scroll-margin-bottom: 1.6rem; min-height: 0; background: #2e1a3c; color: var(--cream); word-break: break-all; resize: none; }
 .afterward { display: flex; flex-wrap: wrap; }

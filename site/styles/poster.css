@@ -35,7 +35,7 @@
 .stage-field input { width: 5.2rem; height: 100%; padding-inline: 0.3rem; background: #2e1a3c; color: var(--cream); font-size: 1rem; text-align: center; }
 
 .side-doors { display: flex; flex-wrap: wrap; }
-.side-doors button { flex: 1; padding-inline: 0.3rem; }
+.side-doors button { flex: 1; padding-inline: 0.3rem; font-size: 0.875rem; }
 
 .lessons { display: grid; gap: 0.5rem; margin: 0.4rem 0; padding: 0; list-style: none; }
 .lessons li { display: grid; grid-template-columns: 4.6rem 1fr; gap: 0.8rem; align-items: center; margin: 0; }
@@ -58,7 +58,7 @@
 
 .interval { width: min(21rem, 90vw); gap: 0.6rem; border: 2px solid #d9a441; background: #190c24; color: var(--cream); text-align: center; }
 .interval h2 { margin: 0; font: 700 2.2rem var(--font-heading); }
-:is(.interval, .encore) button:not([class]), .encore + button { background: #3a2150; }
+:is(.interval, .encore) button:not([class]) { background: #3a2150; }
 .interval p { margin: 0; }
 .interval h2 + p { color: var(--muted-foreground); }
 

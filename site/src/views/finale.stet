@@ -95,12 +95,18 @@ pub view Finale(act: Act) {
         </button>
         <button on.click={show.skate_a_new_stage()}>"A new stage"</button>
       </div>
-      if show.is_rehearsing {
-        <button on.click={show.skate(show.booking, :whole_act)}>"Skate the whole act"</button>
-      } else {
-        <button on.click={show.skate(show.booking, :rehearsal)}>"Rehearse the ending"</button>
-      }
-      <CopyLink/>
+      <div class="afterward">
+        if show.is_rehearsing {
+          <button class="ghost" on.click={show.skate(show.booking, :whole_act)}>
+            "Skate the whole act"
+          </button>
+        } else {
+          <button class="ghost" on.click={show.skate(show.booking, :rehearsal)}>
+            "Rehearse the ending"
+          </button>
+        }
+        <CopyLink/>
+      </div>
       <div class="afterward">
         <button class="ghost" on.click={save_pattern()}>
           <Icon name={icons.download}/>"Save the pattern"
