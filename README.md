@@ -70,7 +70,7 @@ These hold for every stage, bill and steering, in a whole act or a rehearsal. Th
 - **While a stage and bill are kept, their best never falls.** The first act is kept, and only higher applause replaces it. A finished act puts its pair first, the others keep their order, and only a twenty-first pair pushes out the last. That only her own finished acts are offered, and that the list survives storage and other tabs, is only tested.
 - **"A new stage" is a different one,** on the same bill.
 - **A rehearsal opens with sixteen plates spinning, and a whole act with three.** Each has a new plate's spin and no star, none is within 130 cm of her, and she has no applause. That they're on the innermost places, with their usual sides, is only tested.
-- **The end of a rehearsal saves nothing.** Apart from muting and hiding the ghost, the page saves only in `show.keep`, which is never called at a rehearsal's curtain. This rests on Stet's experimental model of a page. That a rehearsal shows no ghost, and isn't recorded for a later act to save, is only tested.
+- **The end of a rehearsal saves nothing.** Apart from muting and hiding the ghost, the page writes to the browser's storage only in `show.keep`, which is never called at a rehearsal's curtain. This rests on Stet's experimental model of a page. That a rehearsal shows no ghost, and isn't recorded for a later act to save, is only tested.
 
 Times are proved in ticks. That the page plays sixty a second, none in a pause, and then shows the finale, is only tested.
 
