@@ -55,26 +55,29 @@ Skate through the ring round a pole, the way that its arrows point. The ring's e
 ## The rules that it keeps
 
 ### Proved
-These hold for every stage, bill and steering, in a whole act or a rehearsal. They're claimed of the tick that the page plays, `Act.advance`, of the values that it keeps, or of the functions that open an act, and that record and keep a ghost.
+These hold for every stage, bill and steering, in a whole act or a rehearsal. They're about the game's rules, which move in ticks, sixty to a second. Two jobs that they rely on are only tested:
 
-- **Plates spinning, broken and waiting always total twenty.** The number waiting never rises, and the number broken never falls. Each tick takes the bill's drag from every plate, and a plate breaks just when it has no spin left.
-- **The side and speed of a pass decide what it does.** It costs a third of her speed above 1 m/s. On the correct side, the plate gains 80% of full spin for each m/s that she paid, and on the wrong side it loses 40%, within the limits of full and none. So a correct pass never harms a plate, a wrong one never helps it, and a faster one never does less. Nothing else gives a plate spin.
-- **Each pass counts once.** A pass counts in the first tick that she's alongside a pole, and is tallied as correct or wrong. No other counts there until she's been more than 70 cm away, and the pass touches no other plate. She's only ever alongside a pole within 56 cm of it, so never two at once. Just when she's alongside it inside that ring, and on which side, is only tested.
+- **Spotting a pass.** She passes a pole when she comes *alongside* it. It's proved that this happens only within its 56 cm ring, and so never at two poles at once. That skating through a ring does count as alongside, and which side she's then on, is only tested.
+- **The page round the rules.** That it hands on your steering, begins the stage and the kind of act that you chose, keeps time, stops in a pause and draws what happened is only tested.
+
+The rules are these:
+
+- **Plates spinning, broken and waiting always total twenty.** The number waiting never rises, and the number broken never falls. Every plate runs down at the bill's rate, and breaks just when it has no spin left.
+- **The side and speed of a pass decide what it does.** It costs a third of her speed above 1 m/s. On the correct side, the plate gains 80% of full spin for each m/s that she paid, and on the wrong side it loses 40%, within the limits of full and none. So a correct pass never harms a plate, a wrong one never helps it, and a faster one never does less. Nothing else adds to a plate's spin.
+- **Each pass counts once.** It counts as soon as she's alongside a pole, is tallied as correct or wrong, and touches no other plate. No other counts there until she's been more than 70 cm away.
 - **Poles go up only where there's skating room.** Standing poles are always at least 148 cm apart and 92 cm from the rim, which leaves a 36 cm lane outside every ring. The assistant puts none up within 130 cm of her position, taken to the nearest centimeter. Once he's at the place, a waiting plate is held back for no other reason.
-- **The assistant takes the innermost place that has room,** among his twenty. After 3 seconds of waiting there, he takes the innermost other one, or goes on waiting until there is one. That he walks there and arrives, and that the twenty make a spiral, is only tested.
+- **The assistant sets off for the innermost place that has room,** among his twenty. After 3 seconds of waiting there, he takes the innermost other one, or goes on waiting until there is one. That he arrives, and that the twenty make a spiral, is only tested.
 - **She stays on the stage,** at least 13 cm inside the rim, whether she's carving, dodging or hooked. Her speed stays between 1 m/s and the bill's best. She hooks a pole only from alongside it, and only while the hook is held. That she goes where she's steered, and that a hook catches and holds, is only tested.
-- **However she's steered, an act is over within 3 minutes of skating.** It ends sooner only if 15 seconds have gone by since the last plate went up, or all twenty are broken. The countdown gives the last 15 seconds before the curtain is due, and never jumps back up.
-- **A figure closes exactly when every spinning plate has a star,** provided that there's at least one. A pass gives or takes its own plate's star and no other, and a new plate has none. Each one that closes is counted, and the size of the largest is kept.
+- **However she's steered, an act is over within 3 minutes of skating.** It ends sooner only if 15 seconds have gone by since the twentieth plate went up, or all twenty are broken. The countdown gives the last 15 seconds before the curtain is due, and never jumps back up.
+- **A figure closes exactly when every spinning plate has a star,** provided that there's at least one. A pass gives or takes its own plate's star and no other, and a new plate has none. Each figure that closes is counted, and the size of the largest is kept.
 - **The applause is just what "How to play" says:** 10 a star, 20 a plate for a figure, and 100 at the curtain for each plate that's spinning. It's never negative, and what a closed figure earned is never taken back.
-- **A ghost is the act as she skated it.** For each tick that's recorded, it's within a centimeter of her each way, with exactly her applause, and no later tick changes that. After its last tick it's gone, and its applause stands. The lead is her applause less the ghost's, without the curtain bonus. That the page records each of her ticks, saves it, reads it back and draws it in step is only tested.
-- **While a stage and bill are kept, their best never falls.** The first act is kept, and only higher applause replaces it. A finished act puts its pair first, the others keep their order, and only a twenty-first pair pushes out the last. That only her own finished acts are offered, and that the list survives storage and other tabs, is only tested.
+- **A ghost is the act as she skated it.** Each recorded moment has her place, to a centimeter each way, and exactly her applause, and never changes afterward. After its last moment the ghost is gone, and its applause stands. Her lead is her applause less the ghost's, without the curtain bonus. That the page records the whole act, saves it and reads it back is only tested.
+- **While a stage and bill are in "Your stages", their best never falls.** The first act is kept, and only higher applause replaces it. A finished act puts its stage and bill first in the list, the others keep their order, and only a twenty-first pushes out the last. That only your own finished acts count, and that the list survives storage and other tabs, is only tested. So is the best for each bill.
 - **"A new stage" is a different one,** on the same bill.
-- **A rehearsal opens with sixteen plates spinning, and a whole act with three.** Each has a new plate's spin and no star, none is within 130 cm of her, and she has no applause. That they're on the innermost places, with their usual sides, is only tested.
-- **The end of a rehearsal saves nothing.** Apart from muting and hiding the ghost, the page writes to the browser's storage only in `show.keep`, which is never called at a rehearsal's curtain. This rests on Stet's experimental model of a page. That a rehearsal shows no ghost, and isn't recorded for a later act to save, is only tested.
+- **A rehearsal opens with sixteen plates spinning, and a whole act with three.** Each has a new plate's spin and no star, none is within 130 cm of her, and she has no applause. That they all fit is checked each time that an act opens. That they're on the innermost places, with their usual sides, is only tested.
+- **No best or ghost is saved at the end of a rehearsal.** Apart from those two, the page saves only your choices to mute and to hide the ghost. This proof rests on Stet's experimental model of a page. That a rehearsal shows no ghost, and isn't recorded for a later act to save, is only tested.
 
-Times are proved in ticks. That the page plays sixty a second, none in a pause, and then shows the finale, is only tested.
-
-The compiler also checks that nothing starts or plays a sound except by way of the two functions that look at the mute. That they obey it is only tested.
+The compiler also checks that every sound starts or plays by way of the two functions that look at the mute. That they obey it is only tested.
 
 ### Checked as it runs
 - The proof that she stays on the stage rests on the rim stopping her, and on a check in each tick that her position is a number within 10 km. Only a bug could fail that, and it would halt the act.
