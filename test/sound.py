@@ -83,8 +83,8 @@ class Browser:
 class Tab:
     """A phone with the title open, and nothing stored."""
 
-    def __init__(self, browser, audio=STRICT_BROWSER):
-        self.browser, self.audio = browser, audio
+    def __init__(self, browser, audio=STRICT_BROWSER, query=""):
+        self.browser, self.audio, self.query = browser, audio, query
 
     def __enter__(self):
         self.context = self.browser.call("Target.createBrowserContext", {})
@@ -93,7 +93,7 @@ class Tab:
         self.call("Page.enable")
         self.call("Emulation.setDeviceMetricsOverride", width=390, height=800, deviceScaleFactor=1, mobile=True)
         self.call("Page.addScriptToEvaluateOnNewDocument", source=ERROR_LOG + self.audio)
-        self.call("Page.navigate", url=self.browser.site)
+        self.call("Page.navigate", url=f"{self.browser.site}/{self.query}")
         self.wait_for("document.querySelector('.title')")
         return self
 
