@@ -1,6 +1,6 @@
 #!/usr/bin/env python3
 """Plays the built site in Chromium, and measures every sample that reaches its audio output."""
-import sys
+import random, sys
 
 sys.dont_write_bytecode = True
 import sound
@@ -33,6 +33,7 @@ function record(seconds, step, sampleRate) {
   window.stopRecording = async () => { roll(); samples = (await recording).getChannelData(0) }
   window.peak = (from, to) =>
     samples.subarray(from * sampleRate, to * sampleRate).reduce((most, it) => Math.max(most, Math.abs(it)), 0)
+  window.isClipped = () => samples.some((it, n) => Math.abs(it) > 0.1 && it == samples[n + 1] && it == samples[n + 2])
 }
 """
 
@@ -94,10 +95,33 @@ def the_understudy_keeps_her_level_and_her_applause(browser):
         assert 0.25 <= loudest <= 0.31
 
 
+def however_sounds_pile_up_they_stay_under_the_ceiling_and_are_not_clipped(browser):
+    """A short step squeezes the act's sounds together, until dozens of every kind ring at once."""
+    draw, faults = random.Random(1), []
+    for label in ["Take the stage", "Rehearse the ending", "Watch the understudy"]:
+        for step in [0.1, 0.03, 0.01, 0.003]:
+            query = f"?stage={draw.randint(1, 999_999)}&bill={draw.choice(['matinee', 'evening', 'gala'])}"
+            rate, seconds = draw.choice([44100, 48000, 96000]), 1810 * step + 4
+            with Studio(browser, query, seconds, step, rate) as tab:
+                tab.begin(label)
+                frames = 0
+                while not tab.is_over():
+                    x, y, is_hooking = draw.randrange(390), draw.randrange(200, 450), draw.random() < 0.3
+                    tab.call("Input.dispatchMouseEvent", type="mouseMoved", x=x, y=y)
+                    tab.call("Input.dispatchKeyEvent", type="rawKeyDown" if is_hooking else "keyUp", code="Space")
+                    frames += draw.randint(10, 100)
+                    tab.play_until(min(frames, 1810) * step)
+                [loudest] = tab.peaks((0, seconds))
+                if not 0.2 <= loudest < 0.7 or tab.run("isClipped()"):
+                    faults.append((label, query, step, rate, loudest))
+    assert faults == [], faults
+
+
 CHECKS = [
     a_lone_crash_keeps_its_level,
     the_understudy_keeps_her_level_and_her_applause,
     plates_that_fall_together_make_a_crash_and_not_a_blast,
+    however_sounds_pile_up_they_stay_under_the_ceiling_and_are_not_clipped,
 ]
 
 if __name__ == "__main__":
