@@ -28,6 +28,7 @@ Skate through the ring round a pole, the way that its arrows point. The ring's e
 - **A pause** lets go of every key, button and finger, and so of her hook. A key that's still down has to be pressed again. Leaving the window pauses your act, and time picks up gently when you go on.
 - **The cards** are the title, the interval and the review. In any window from 360×560 or 667×320 up, each opens at its top, and the title shows the name, the three lessons, the bills and "Take the stage" without scrolling. Enter begins the act. A card says "Scroll for more" while it has more below, and a press goes through that sign to any button under it.
 - **The sound.** Each pass, hook, new plate, crash and closed figure makes its sound, and so does the curtain. The act behind the title is silent. A muted page starts no sound, and muting cuts off any that's playing. The press that begins an act, goes on from a pause or unmutes starts the sound, or wakes it if the browser has stopped it. While it's stopped or refused, the act plays on in silence, and what was missed isn't played later.
+- **The output never passes 0.7 of full scale.** Plates that fall at the same moment share one crash. A sound that would make the whole too loud is played more softly, or left out if there's no room at all, so nothing is clipped.
 
 ### Stages
 - **A stage has a number,** from 1 to 999,999, which always gives the same twenty places and sides, on every bill. The interval and the review show it. The same stage, bill and steering always give the same act, with a ghost or without.
@@ -100,13 +101,14 @@ The compiler also checks that every sound starts or plays by way of the two func
 - test/ghosts.py plays the built site with twenty three-minute acts in its storage, which come to 2 million characters. Saving then takes about a seventh of a second, at the curtain.
 - The cards' rules, in 35 windows. A browser that has no scroll-state queries hides the sign by clipping it, and may show part of it when only the card's margin is left below. That way was only looked at by hand, in Chromium with those queries taken out.
 - The sound's rules. Page tests count the sounds of whole acts against their reviews. test/sound.py plays the built site in a Chromium that's made to start its sound only during a press. It stops and refuses the sound, and measures that something comes out, and that nothing does once it's muted.
+- The limit of 0.7. Drawn crowds of voices are added up at every millisecond. test/loudness.py records every sample of the built site, in drawn acts and rehearsals at up to 33 times their speed, and checks that a lone sound keeps its level.
 
 Nobody has listened to the sound. The difficulty was tuned with programmed skaters, and not with people.
 
 ## The code
 
 - site/src/rules/ is the game, with no vars or views. Start with pass.stet, plate.stet and plates.stet. act.stet puts them together, in sixty fixed ticks a second, and its claims use tick.stet to say what a tick should do. referee.tests judges acts from outside. A rehearsal is an `Act` whose `Program` gives it a different opening. booking.stet has the stages' numbers and links, ghost.stet records an act, and repertoire.stet decides which are kept.
-- site/src/ has the page's state: show.stet runs the clock, and the others keep the title's choice, and the controls, reactions, records, ghosts and sound. sound.stet decides what's heard, and speaker.stet is the only file that may use the browser's audio.
+- site/src/ has the page's state: show.stet runs the clock, and the others keep the title's choice, and the controls, reactions, records, ghosts and sound. sound.stet decides what's heard, headroom.stet how loudly it may be played, and speaker.stet is the only file that may use the browser's audio.
 - site/src/views/ draws it all, with the styles in site/styles/.
 
 It uses Stet's look, icons, dialog, tabs, tooltips and shortcuts. An act has no tooltips, since one would take the Escape that pauses it. The steering keys aren't shortcuts, since those report a press and these are held. The ringmaster's remarks aren't toasts, which stack up and run on the wall clock, where a remark has to replace the last one and wait through a pause. "Your stages" isn't a data table, since it's a list of buttons in one fixed order, with nothing to sort or filter. Nor is it a combobox under the field, since it's to be read on the title without typing.

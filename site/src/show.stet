@@ -175,6 +175,5 @@ fn tick() {
   events = @act.advance(steering)
   ghosts.follow(@act)
   reactions.follow(events, @act)
-  if @phase == :title { return }
-  for event in events { sound.play(event, @act) }
+  if @phase != :title { sound.play(events, @act) }
 }

@@ -30,7 +30,16 @@ fn note(step: Int) -> F64 {
   261.63 * (F64(semitones) / 12.0).exp2()
 }
 
-pub fn play(event: Event, show: Act) {
+// Called after each tick, with what happened in it.
+pub fn play(events: [Event], show: Act) {
+  for i, event in events {
+    // Plates that fall together share one crash.
+    if event is :broke(_) and events[..i].any(earlier => earlier is :broke(_)) { continue }
+    play_one(event, show)
+  }
+}
+
+fn play_one(event: Event, show: Act) {
   match event {
     // The chimes climb the scale as the figure fills.
     :passed(counted) if counted.is_correct => {

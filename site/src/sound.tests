@@ -1,5 +1,7 @@
 import test_tabs { BrowserTab, css, open_tab, wait }
 import ./helpers { numbers_in, pass_through, play_to_the_curtain, take_a_run_up, text_of }
+import ./rules/act { Steering }
+import ./rules/understudy
 
 with test_tabs
 
@@ -97,6 +99,18 @@ test "a page that's muted from the start makes no sound at all" with Speaker = E
   expect Speaker.voices == [] and Speaker.wakings == 0
 }
 
+// In how many ticks of an evening show any plate falls, if the understudy steers or nobody does.
+fn count_falls(stage: Int, is_understudy: Bool) -> Int {
+  var show = Act(:evening, stage), falls = 0
+  while not show.is_over() {
+    broken = show.plates.broken.size
+    _ = show.advance(if is_understudy { understudy.steering(show) } else { Steering {} })
+    if show.plates.broken.size > broken { falls += 1 }
+  }
+
+  falls
+}
+
 test "a whole act makes a sound for each thing that its review counts, and then the curtain's"
     with Speaker = Ear {} {
   set_time_limit(2m)
@@ -108,8 +122,10 @@ test "a whole act makes a sound for each thing that its review counts, and then 
   [_, waiting, broken] = numbers_in(text_of(tab, ".tally dd")) else panic("no tally")
   expect (if is_understudy { closed } else { broken }) > 5.0
 
+  stage = numbers_in(text_of(tab, ".billing"))[0].to_int() else panic("no stage")
+  falls = F64(count_falls(stage, is_understudy))
   heard = Sound.all.map(sound => F64(Speaker.count(sound)))
-  expect heard == [correct, wrong, 0.0, 17.0 - waiting, broken, closed, 1.0]
+  expect heard == [correct, wrong, 0.0, 17.0 - waiting, falls, closed, 1.0]
   expect Speaker.sounds().last() == :curtain
 
   // The sound is woken for each act, including one that's begun from the review.

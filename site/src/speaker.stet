@@ -1,6 +1,7 @@
 // Where the band's sounds come out. It's a port, so that a test can listen in.
 import browser
 import random
+import ./headroom { Envelope, Headroom }
 
 // A tone of some shape, or noise that's filtered to a pitch.
 pub type Timbre = tone(OscillatorType) | hiss
@@ -52,7 +53,9 @@ action resume(output: AudioContext) {
 
 fn schedule(output: AudioContext, voice: Voice) {
   start = output.current_time + voice.delay
-  volume = envelope(output, voice.volume, start, voice.seconds)
+  envelope = Envelope { start, end: start + voice.seconds, volume: voice.volume }
+  gain = @room.book(envelope, output.current_time) else return
+  volume = volume_control(output, envelope, gain)
   match voice.timbre {
     :tone(wave) => {
       source = OscillatorNode(output, frequency: voice.pitch, type: wave)
@@ -74,6 +77,7 @@ fn schedule(output: AudioContext, voice: Voice) {
 
 // Every voice goes out through this, so that they can all be cut off together.
 var mixer: GainNode? = none
+var room = Headroom()
 
 fn mixer_for(output: AudioContext) -> GainNode {
   if @mixer is some(mixer) { return mixer }
@@ -86,14 +90,15 @@ fn mixer_for(output: AudioContext) -> GainNode {
 fn unplug_mixer() {
   if @mixer is some(mixer) { mixer.disconnect() }
   @mixer = none
+  @room = Headroom()
 }
 
 // A volume control that comes up at once, and then dies away.
-fn envelope(output: AudioContext, volume: F64, start: F64, seconds: F64) -> GainNode {
-  node = GainNode(output)
-  node.gain.set_value_at_time(0.0, start)
-  node.gain.linear_ramp_to_value_at_time(volume, start + 0.008)
-  node.gain.exponential_ramp_to_value_at_time(0.001, start + seconds)
+fn volume_control(output: AudioContext, envelope: Envelope, gain: F64) -> GainNode {
+  node = GainNode(output, gain: 0.0)
+  node.gain.set_value_at_time(0.0, envelope.start)
+  node.gain.linear_ramp_to_value_at_time(gain * envelope.volume, envelope.start + headroom.attack_seconds)
+  node.gain.exponential_ramp_to_value_at_time(gain * headroom.faintest, envelope.end)
   node.connect(mixer_for(output))
   node
 }
