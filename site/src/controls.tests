@@ -1,6 +1,6 @@
 import random
-import test_tabs { css, wait }
-import ./helpers { heading, on_a_phone, on_stage, open_muted, place_of }
+import test_tabs { BrowserTab, css, wait }
+import ./helpers { heading, is_muted, on_a_phone, on_stage, open_muted, place_of }
 
 with test_tabs
 
@@ -101,24 +101,29 @@ test "she goes on following a finger after a second one has brushed the stage" {
 
 type Touched = stage_left | stage_right | turn_pad | hook_pad
 
+fn touch(tab: BrowserTab, touched: Touched) {
+  finger = Int(touched) + 1
+  match touched {
+    :stage_left => tab.finger_down(css(".stage"), 100.0, 250.0, finger: finger)
+    :stage_right => tab.finger_down(css(".stage"), 290.0, 250.0, finger: finger)
+    :turn_pad => tab.finger_down("Carve left", 30.0, 30.0, finger: finger)
+    :hook_pad => tab.finger_down("Hook", 30.0, 30.0, finger: finger)
+  }
+}
+
+fn lift(tab: BrowserTab, touched: Touched) { tab.finger_up(finger: Int(touched) + 1) }
+
 test "whichever fingers come and go, she follows one that's on the stage, unless a pad turns her" {
   set_time_limit(2m)
   tab = on_a_phone(390, 800)
   var rng = random.new(each(0..3)), down = Set<Touched>()
   for _ in 0..40 {
-    index = rng.below(Touched.all.size)
-    (touched, finger) = (Touched.all[index], index + 1)
+    touched = Touched.all[rng.below(Touched.all.size)]
     if down.has(touched) {
-      tab.finger_up(finger: finger)
+      lift(tab, touched)
       down.swap_remove(touched)
     } else {
-      match touched {
-        :stage_left => tab.finger_down(css(".stage"), 100.0, 250.0, finger: finger)
-        :stage_right => tab.finger_down(css(".stage"), 290.0, 250.0, finger: finger)
-        :turn_pad => tab.finger_down("Carve left", 30.0, 30.0, finger: finger)
-        :hook_pad => tab.finger_down("Hook", 30.0, 30.0, finger: finger)
-      }
-
+      touch(tab, touched)
       down.add(touched)
     }
 
@@ -138,6 +143,57 @@ test "two thumbs can hold two pads, and an interrupted touch lets go of them" {
   expect tab.count(css(".held")) == 2 and heading(tab).is_near(52.0, 4.0)
   tab.cancel_touch()
   expect tab.count(css(".held")) == 0
+}
+
+const spare_finger = 9
+
+fn tap_with_a_spare_finger(tab: BrowserTab, button: Str) {
+  tab.finger_down(button, 20.0, 20.0, finger: spare_finger)
+  tab.finger_up(finger: spare_finger)
+}
+
+// The pads that are lit, and the mark that she follows.
+fn count_steering(tab: BrowserTab) -> Int { tab.count(css(".held, .target")) }
+
+test "another finger mutes and unmutes, and the first goes on steering" {
+  touched = each(Touched.hook_pad, Touched.stage_left)
+  tab = on_a_phone(390, 800)
+  touch(tab, touched)
+  for is_muting in [true, false] {
+    tap_with_a_spare_finger(tab, "Mute")
+    expect is_muted(tab) == is_muting and count_steering(tab) == 1
+  }
+
+  lift(tab, touched)
+  tab.tap("Mute")
+  wait(1s)
+  expect is_muted(tab) and not tab.is_visible("Interval")
+}
+
+test "another finger pauses, and the interval stays up when both have lifted" {
+  touched = each(Touched.stage_left, Touched.hook_pad, Touched.turn_pad)
+  tab = on_a_phone(390, 800)
+  touch(tab, touched)
+  tap_with_a_spare_finger(tab, "Pause")
+  lift(tab, touched)
+  wait(1s)
+  expect tab.is_visible("Interval")
+  tab.tap("Skate on")
+  expect not tab.is_visible("Interval") and count_steering(tab) == 0
+}
+
+test "a finger that slides onto Pause or Mute, or off it, doesn't press it" {
+  button = each("Pause", "Mute")
+  tab = on_a_phone(390, 800)
+  touch(tab, :stage_left)
+  tab.finger_move(button, 20.0, 20.0)
+  tab.finger_up()
+  expect not tab.is_visible("Interval") and not is_muted(tab)
+
+  tab.finger_down(button, 20.0, 20.0)
+  tab.finger_move(css(".stage"), 100.0, 250.0)
+  tab.finger_up()
+  expect not tab.is_visible("Interval") and not is_muted(tab)
 }
 
 test "on a phone, nothing on top of the stage overlaps, whichever way up it is" {

@@ -123,6 +123,8 @@ pub fn tap_at(tab: BrowserTab, box: test_tabs.BoundingBox) {
   tab.finger_up()
 }
 
+pub fn is_muted(tab: BrowserTab) -> Bool { tab.attribute("Mute", "aria-pressed") == "true" }
+
 // Stands in for chance, so that every tab gets the same stage.
 pub data SameStage {}
 
