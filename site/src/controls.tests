@@ -182,6 +182,50 @@ test "another finger pauses, and the interval stays up when both have lifted" {
   expect not tab.is_visible("Interval") and count_steering(tab) == 0
 }
 
+test "whichever fingers are down, a tap works once, and a pause lets go of them all" {
+  set_time_limit(3m)
+  tab = on_a_phone(390, 800)
+  tab.set_frame_rate(1)
+  var rng = random.new(1)
+  for choice in 0..16 {
+    var down = Touched.all.filter(touched => (choice >> Int(touched)) % 2 == 1)
+    rng.shuffle(edit down)
+    for touched in down { touch(tab, touched) }
+    (steering, was_muted) = (count_steering(tab), is_muted(tab))
+    tap_with_a_spare_finger(tab, "Mute")
+    expect is_muted(tab) != was_muted and count_steering(tab) == steering
+
+    // Some lift in the interval, and the others are still down, and moving, when it's over.
+    tap_with_a_spare_finger(tab, "Pause")
+    rng.shuffle(edit down)
+    lifted = rng.below(down.size + 1)
+    for touched in down[..lifted] { lift(tab, touched) }
+    expect tab.is_visible("Interval") and is_muted(tab) != was_muted
+    tab.press("p")
+    for touched in down[lifted..] {
+      tab.finger_move(css(".stage"), 200.0, 200.0, finger: Int(touched) + 1)
+      expect count_steering(tab) == 0
+      lift(tab, touched)
+    }
+  }
+}
+
+test "a finger that was steering presses nothing in the interval, whatever it lifts from" {
+  set_time_limit(2m)
+  (width, height) = each((390, 800), (667, 320))
+  tab = on_a_phone(width, height)
+  tab.set_frame_rate(1)
+  places = tab.bounding_boxes(css(".pad"))
+  tab.press("p")
+  for box in places + tab.bounding_boxes(css(".interval button")) {
+    tab.press("p")
+    tab.finger_down(css(".theater"), box.x + box.width - 3.0, box.y + 30.0)
+    tab.press("p")
+    tab.finger_up()
+    expect tab.is_visible("Interval") and tab.is_visible("Hide the ghost")
+  }
+}
+
 test "a finger that slides onto Pause or Mute, or off it, doesn't press it" {
   button = each("Pause", "Mute")
   tab = on_a_phone(390, 800)
