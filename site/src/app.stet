@@ -1,6 +1,5 @@
 // A game about a plate spinner on roller skates. Its rules are in rules/, and its drawings in
 // views/.
-import icons { Icon }
 import widgets/shortcuts
 import widgets/tooltips
 import ./controls
@@ -18,6 +17,7 @@ import ./views/readouts { Readouts }
 import ./views/scene { Scene }
 import ./views/tent { Tent }
 import ./views/title { Title }
+import ./views/toolbar { Toolbar }
 
 with Speaker = WebAudio {}
 with Copier = BrowserCopier {}
@@ -77,26 +77,6 @@ view Page() {
     // A tooltip keeps Escape for itself, and an act needs that key for pausing.
     if show.phase is :title | :finale { <tooltips.Tooltips/> }
   </main>
-}
-
-view Toolbar() {
-  <div class="toolbar">
-    <button
-      class="icon"
-      aria-label="Mute"
-      aria-pressed={sound.is_muted}
-      data-tip={if sound.is_muted { "Unmute" } else { "Mute" }}
-      data-tip-keys="M"
-      on.click={sound.toggle_mute()}
-    >
-      <Icon name={if sound.is_muted { icons.volume_x } else { icons.volume_2 }}/>
-    </button>
-    if show.phase is :skating | :paused {
-      <button class="icon" aria-label="Pause" on.click={show.pause()}>
-        <Icon name={icons.pause}/>
-      </button>
-    }
-  </div>
 }
 
 view Stage() {

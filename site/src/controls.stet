@@ -10,7 +10,8 @@ pub type Control = left | right | hook
 type Source = key(code: Text) | pointer(id: Int)
 var held = Map<Source, Control>()
 
-// What was still down when everything was let go. A key's repeats don't take hold again.
+// What was still down when everything was let go. A key's repeats don't take hold again, and nor
+// do a finger's moves.
 var dropped = Set<Source>()
 
 // The place on the floor that she's following, if she's being led and not turned.
@@ -45,6 +46,7 @@ fn hold(take source: Source, control: Control) {
 
 pub fn release_all() {
   for source, _ in @held { @dropped.add(source) }
+  for id, _ in @fingers { @dropped.add(:pointer(id)) }
   @held = Map()
   @fingers = Map()
   @target = none
@@ -65,6 +67,7 @@ pub fn release_key(event: KeyEvent) {
 
 // A pointer mustn't take over from a key that's being held, as it would if the mouse were nudged.
 pub fn point(event: PointerEvent) {
+  if event.touch and @dropped.has(:pointer(event.id)) { return }
   pixel = Point { x: event.x, y: event.y }
   place = camera.floor_under(pixel, Point { x: event.width, y: event.height })
   if event.touch { @fingers[event.id] = place }
@@ -73,6 +76,7 @@ pub fn point(event: PointerEvent) {
 
 // A finger has to be down just to lead her, so only a mouse or a pen hooks by pressing.
 pub fn press_stage(event: PointerEvent) {
+  @dropped.swap_remove(:pointer(event.id))
   point(event)
   if event.button == 0 and not event.touch { hold(:pointer(event.id), :hook) }
 }

@@ -217,7 +217,8 @@ test "a finger that was steering presses nothing in the interval, whatever it li
   tab.set_frame_rate(1)
   places = tab.bounding_boxes(css(".pad"))
   tab.press("p")
-  for box in places + tab.bounding_boxes(css(".interval button")) {
+  buttons = tab.bounding_boxes(css(".interval button")).filter(box => box.y + 30.0 < F64(height))
+  for box in places + buttons {
     tab.press("p")
     tab.finger_down(css(".theater"), box.x + box.width - 3.0, box.y + 30.0)
     tab.press("p")

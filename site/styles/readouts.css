@@ -41,6 +41,9 @@
 .toolbar { position: absolute; top: 1rem; right: 1rem; display: grid; gap: 0.4rem; }
 .toolbar button { width: 2.6rem; height: 2.6rem; border: 1px solid #d9a44166; border-radius: 50%; background: #150b1ed9; color: var(--cream); }
 
+/* A tap redraws the speaker, and the button wouldn't hear the end of a touch on a part that had gone. */
+.toolbar svg { pointer-events: none; }
+
 .ringmaster { position: absolute; inset: auto 11.5rem 0.8rem; display: grid; justify-items: center; text-align: center; pointer-events: none; }
 .ringmaster p { margin: 0; }
 .ringmaster span, .countdown { display: block; padding: 0.35rem 1.1rem; border-radius: 1.2rem; background: #150b1ee6; font: italic 1.15rem/1.3 var(--font-heading); }

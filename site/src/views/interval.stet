@@ -1,4 +1,5 @@
 // The dialog that's up while the act is paused.
+import browser
 import widgets/dialog
 import ../ghosts
 import ../show
@@ -6,7 +7,23 @@ import ./card { CardBody }
 import ./title { Instructions }
 
 pub view Interval(...dialog) {
-  <dialog.Dialog class="interval" aria-labelledby="interval" on.close={show.resume()} ...>
+  var is_touched = false
+
+  // As a finger that was steering lifts, it may click whatever has opened under it.
+  fn ignore_earlier_fingers(card: HTMLElement) {
+    card.on_click(click => {
+      if not @is_touched and click.pointer_type == "touch" { click.stop_propagation() }
+    }, capture: true)
+  }
+
+  <dialog.Dialog
+    class="interval"
+    aria-labelledby="interval"
+    on.pointerdown={@is_touched = true}
+    on.mount={ignore_earlier_fingers(element)}
+    on.close={show.resume()}
+    ...
+  >
     <CardBody>
       <h2 id="interval">"Interval"</h2>
       <p>"Every plate is holding its breath."</p>
