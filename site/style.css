@@ -26,6 +26,11 @@ body { margin: 0; background: var(--night); }
 
 .theater { position: fixed; inset: 0; overflow: hidden; background: var(--night); color: var(--cream); }
 
+/* Fingers on the stage, or anywhere in an act, leave the view alone, unless they're needed to zoom
+   back out. No other rule may set `touch-action`, since the strictest one wins. */
+.stage, .skating { touch-action: none; }
+.zoomed .stage, .zoomed.skating { touch-action: pinch-zoom; }
+
 /* A plate's color says which way it turns, as the arrows in its ring do. */
 .right { --way: var(--gold); }
 .left { --way: var(--aqua); }

@@ -18,6 +18,7 @@ import ./views/scene { Scene }
 import ./views/tent { Tent }
 import ./views/title { Title }
 import ./views/toolbar { Toolbar }
+import ./zoom
 
 with Speaker = WebAudio {}
 with Copier = BrowserCopier {}
@@ -59,7 +60,13 @@ fn press_key(event: KeyEvent) {
 }
 
 view Page() {
-  <main class="theater dark" on.keydown={press_key(event)} on.keyup={controls.release_key(event)}>
+  <main
+    class="theater dark"
+    class.skating={show.phase == :skating}
+    class.zoomed={zoom.is_zoomed}
+    on.keydown={press_key(event)}
+    on.keyup={controls.release_key(event)}
+  >
     <Stage/>
     match show.phase {
       :title => <Title/>

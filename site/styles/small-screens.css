@@ -11,7 +11,6 @@
   background: #150b1ed9;
   color: var(--cream);
   font-weight: 700;
-  touch-action: none;
   user-select: none;
   -webkit-user-select: none;
 }
