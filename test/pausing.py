@@ -1,6 +1,6 @@
 #!/usr/bin/env python3
 """Plays the built site in Chromium, for what a page test can't do: press outside an open dialog."""
-import sys
+import random, sys
 
 sys.dont_write_bytecode = True
 import sound
@@ -51,7 +51,46 @@ def the_speaker_button_mutes_in_the_interval_and_the_backdrop_ends_it(browser):
             tab.wait_for("isAudible()")
 
 
-CHECKS = [the_speaker_button_mutes_in_the_interval_and_the_backdrop_ends_it]
+def a_press_outside_the_card_mutes_on_the_speaker_and_ends_the_pause_anywhere_else(browser):
+    draw, faults = random.Random(1), []
+    drawn = [(draw.randint(360, 1400), draw.randint(560, 900), draw.random() < 0.5) for _ in range(3)]
+    for width, height, is_touch in [(360, 560, True), (667, 320, False), *drawn]:
+        with Screen(browser, width, height, is_touch) as tab:
+            tab.tap("Take the stage")
+            box = tab.run(f"{SPEAKER}.getBoundingClientRect().toJSON()")
+            x, y = box["x"] + box["width"] / 2, box["y"] + box["height"] / 2
+            on_it = [(x + draw.randint(-12, 12), y + draw.randint(-12, 12)) for _ in range(3)]
+
+            # The last of these is on the edge of Pause, since a small window's card covers its middle.
+            for place in [*on_it, (draw.randrange(width), height - 1), (x - 60, y), (x + 18, y + 48)]:
+                if not tab.is_paused():
+                    tab.press("p", "KeyP", 80)
+                    tab.settle()
+                was_muted = tab.is_muted()
+                tab.tap_at(*place)
+                if not tab.is_paused() == (tab.is_muted() != was_muted) == (place in on_it):
+                    faults.append(f"{place[0]:.0f},{place[1]:.0f} of {width}x{height}")
+    assert faults == [], faults
+
+
+def each_key_works_once_after_a_press_on_the_speaker_in_the_interval(browser):
+    with Screen(browser, 1280, 800, False) as tab:
+        tab.tap("Take the stage")
+        for key in [("p", "KeyP", 80), ("Escape", "Escape", 27)]:
+            tab.tap("Pause")
+            tab.tap("Mute")
+            tab.press("m", "KeyM", 77)
+            assert tab.is_paused() and not tab.is_muted()
+            tab.press(*key)
+            tab.settle()
+            assert not tab.is_paused()
+
+
+CHECKS = [
+    the_speaker_button_mutes_in_the_interval_and_the_backdrop_ends_it,
+    a_press_outside_the_card_mutes_on_the_speaker_and_ends_the_pause_anywhere_else,
+    each_key_works_once_after_a_press_on_the_speaker_in_the_interval,
+]
 
 if __name__ == "__main__":
     sound.main(CHECKS)
