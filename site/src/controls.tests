@@ -223,7 +223,7 @@ test "a finger that was steering presses nothing in the interval, whatever it li
     tab.finger_down(css(".theater"), box.x + box.width - 3.0, box.y + 30.0)
     tab.press("p")
     tab.finger_up()
-    expect tab.is_visible("Interval") and tab.is_visible("Hide the ghost")
+    expect tab.is_visible("Interval") and tab.is_visible("Hide the ghost") and not is_muted(tab)
   }
 }
 

@@ -6,19 +6,30 @@ import ../sound
 
 pub view Toolbar() {
   <div class="toolbar">
-    <Tool
-      aria-label="Mute"
-      aria-pressed={sound.is_muted}
-      data-tip={if sound.is_muted { "Unmute" } else { "Mute" }}
-      data-tip-keys="M"
-      on.press={sound.toggle_mute()}
-    >
-      <Icon name={if sound.is_muted { icons.volume_x } else { icons.volume_2 }}/>
-    </Tool>
+    if show.phase == :paused {
+      // Nothing behind the interval can be pressed, so this is lifted out of its row and above it.
+      <div>
+        <div class="toolbar" popover="manual" on.mount={Window.show_above_modals(element)}><Mute/></div>
+      </div>
+    } else {
+      <Mute/>
+    }
     if show.phase is :skating | :paused {
       <Tool aria-label="Pause" on.press={show.pause()}><Icon name={icons.pause}/></Tool>
     }
   </div>
+}
+
+view Mute() {
+  <Tool
+    aria-label="Mute"
+    aria-pressed={sound.is_muted}
+    data-tip={if sound.is_muted { "Unmute" } else { "Mute" }}
+    data-tip-keys="M"
+    on.press={sound.toggle_mute()}
+  >
+    <Icon name={if sound.is_muted { icons.volume_x } else { icons.volume_2 }}/>
+  </Tool>
 }
 
 // A browser sends no click while several fingers are down, so this spots a tap for itself: a finger
