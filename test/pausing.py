@@ -1,6 +1,7 @@
 #!/usr/bin/env python3
-"""Plays the built site in Chromium, for what a page test can't do: press outside an open dialog."""
-import random, sys
+"""Plays the built site in Chromium, for what a page test can't do: press outside an open dialog, and
+come back to a page that the browser has kept."""
+import random, sys, time
 
 sys.dont_write_bytecode = True
 import sound
@@ -86,10 +87,66 @@ def each_key_works_once_after_a_press_on_the_speaker_in_the_interval(browser):
             assert not tab.is_paused()
 
 
+KEYS = {"left": ("ArrowLeft", "ArrowLeft", 37), "hook": (" ", "Space", 32)}
+
+# Notes the figures and her place as the page goes. A page that's loaded afresh has no note.
+NOTE_THE_ACT = """
+window.actNow = () => [...document.querySelectorAll('.readout')].map(it => it.textContent)
+  + document.querySelector('.skater').getAttribute('transform')
+for (const name of ['pagehide', 'visibilitychange']) addEventListener(name, () => window.actThen ??= actNow())
+"""
+
+
+def begin_an_act(tab, key=None, button="Take the stage"):
+    tab.tap(button)
+    tab.wait_for("document.querySelector('.pads')")
+    tab.run(NOTE_THE_ACT)
+    if key:
+        name, code, number = KEYS[key]
+        tab.call("Input.dispatchKeyEvent", type="rawKeyDown", key=name, code=code, windowsVirtualKeyCode=number)
+        tab.wait_for("document.querySelector('.held')")
+
+
+def come_from_another_page(tab):
+    for address, arrival in [("/licenses.txt", "pre"), ("/?stage=4217", ".title")]:
+        tab.call("Page.navigate", url=tab.browser.site + address)
+        tab.wait_for(f"document.querySelector('{arrival}')")
+
+
+def go_through_history(tab, steps, arrival):
+    history = tab.call("Page.getNavigationHistory")
+    tab.call("Page.navigateToHistoryEntry", entryId=history["entries"][history["currentIndex"] + steps]["id"])
+    tab.wait_for(f"document.querySelector('{arrival}')")
+
+
+def is_as_she_left_it(tab):
+    """Whether the interval is up over an act that hasn't moved, and nothing is held after it."""
+    tab.settle()
+    assert tab.run("'actThen' in window"), "the browser didn't keep the page"
+    if not (tab.is_paused() and tab.run("actNow() == actThen")):
+        return False
+    tab.tap("Skate on")
+    tab.call("Input.dispatchMouseEvent", type="mouseMoved", x=640, y=400)
+    tab.settle()
+    return tab.run("!document.querySelector('.held, .interval') && !!document.querySelector('.target')")
+
+
+def back_and_then_forward_finds_the_interval_up_and_nothing_held(browser):
+    for key, seconds in [("left", 3), ("hook", 0), (None, 0)]:
+        with Screen(browser, 1280, 800, False) as tab:
+            come_from_another_page(tab)
+            begin_an_act(tab, key)
+            go_through_history(tab, -1, "pre")
+            time.sleep(seconds)
+            go_through_history(tab, 1, ".theater")
+            assert is_as_she_left_it(tab), key
+
+
 CHECKS = [
     the_speaker_button_mutes_in_the_interval_and_the_backdrop_ends_it,
     a_press_outside_the_card_mutes_on_the_speaker_and_ends_the_pause_anywhere_else,
     each_key_works_once_after_a_press_on_the_speaker_in_the_interval,
+    back_and_then_forward_finds_the_interval_up_and_nothing_held,
 ]
 
 if __name__ == "__main__":
