@@ -26,6 +26,7 @@ class Screen(Phone):
     def tap_at(self, x, y):
         if self.is_touch:
             return super().tap_at(x, y)
+        self.call("Input.dispatchMouseEvent", type="mouseMoved", x=x, y=y)
         for kind in ("mousePressed", "mouseReleased"):
             self.call("Input.dispatchMouseEvent", type=kind, x=x, y=y, button="left", clickCount=1)
         self.settle()
@@ -97,13 +98,16 @@ for (const name of ['pagehide', 'visibilitychange']) addEventListener(name, () =
 """
 
 
-def begin_an_act(tab, key=None, button="Take the stage"):
+def begin_an_act(tab, held=None, button="Take the stage"):
     tab.tap(button)
     tab.wait_for("document.querySelector('.pads')")
     tab.run(NOTE_THE_ACT)
-    if key:
-        name, code, number = KEYS[key]
+    if held in KEYS:
+        name, code, number = KEYS[held]
         tab.call("Input.dispatchKeyEvent", type="rawKeyDown", key=name, code=code, windowsVirtualKeyCode=number)
+    elif held == "mouse":
+        tab.call("Input.dispatchMouseEvent", type="mousePressed", x=640, y=400, button="left", clickCount=1)
+    if held:
         tab.wait_for("document.querySelector('.held')")
 
 
@@ -142,11 +146,71 @@ def back_and_then_forward_finds_the_interval_up_and_nothing_held(browser):
             assert is_as_she_left_it(tab), key
 
 
+def by_going_back(tab):
+    go_through_history(tab, -1, "pre")
+    go_through_history(tab, 1, ".theater")
+
+
+def by_going_to_another_address(tab):
+    tab.call("Page.navigate", url=f"{tab.browser.site}/icon.svg")
+    tab.wait_for("!document.querySelector('.theater')")
+    go_through_history(tab, -1, ".theater")
+
+
+def by_opening_another_tab(tab):
+    tab.browser.call("Target.createTarget", {"url": "about:blank", **tab.context})
+    tab.wait_for("document.hidden")
+    tab.call("Page.bringToFront")
+
+
+def by_minimizing_the_window(tab):
+    window = tab.call("Browser.getWindowForTarget")["windowId"]
+    for state, is_hidden in [("minimized", "true"), ("normal", "false")]:
+        tab.call("Browser.setWindowBounds", windowId=window, bounds={"windowState": state})
+        tab.wait_for(f"document.hidden == {is_hidden}")
+
+
+# Browsers differ in which events they send, as when a phone is locked, so any one has to be enough.
+def by_a_lone_visibilitychange(tab):
+    tab.run("document.dispatchEvent(new Event('visibilitychange', { bubbles: true }))")
+
+
+def by_a_lone_pagehide(tab):
+    tab.run("dispatchEvent(new PageTransitionEvent('pagehide', { persisted: true }))")
+
+
+def however_she_leaves_her_act_waits_with_nothing_held(browser):
+    faults = []
+    for leave in [
+        by_going_back, by_going_to_another_address, by_opening_another_tab, by_minimizing_the_window,
+        by_a_lone_visibilitychange, by_a_lone_pagehide,
+    ]:
+        for held, button in [("left", "Rehearse the ending"), ("mouse", "Take the stage")]:
+            with Screen(browser, 1280, 800, False) as tab:
+                come_from_another_page(tab)
+                begin_an_act(tab, held, button)
+                leave(tab)
+                if not is_as_she_left_it(tab):
+                    faults.append(f"{leave.__name__} with {held} held")
+    assert faults == [], faults
+
+
+def leaving_from_the_interval_does_not_end_it(browser):
+    with Screen(browser, 1280, 800, False) as tab:
+        come_from_another_page(tab)
+        begin_an_act(tab)
+        tab.tap("Pause")
+        by_going_back(tab)
+        assert is_as_she_left_it(tab)
+
+
 CHECKS = [
     the_speaker_button_mutes_in_the_interval_and_the_backdrop_ends_it,
     a_press_outside_the_card_mutes_on_the_speaker_and_ends_the_pause_anywhere_else,
     each_key_works_once_after_a_press_on_the_speaker_in_the_interval,
     back_and_then_forward_finds_the_interval_up_and_nothing_held,
+    however_she_leaves_her_act_waits_with_nothing_held,
+    leaving_from_the_interval_does_not_end_it,
 ]
 
 if __name__ == "__main__":
