@@ -25,7 +25,8 @@ Skate through the ring round a pole, the way that its arrows point. The ring's e
 - **The curtain** falls 15 seconds after the last plate goes up, or after 3 minutes of skating, whichever comes first. Pauses don't count, and a sign counts down the last 15 seconds. It falls at once if no plate is spinning or waiting. Each plate that's still spinning earns 100, and one that never went up stays waiting and earns nothing.
 - **The finale** colors her route by how many plates had gone up, and makes a rosette of any one stretch. Its legend and the rosette's choices run from 3, or 16 in a rehearsal, to the number that went up. It ignores taps and clicks for its first second and a half, so that a late one can't dismiss it.
 - **Three bills** differ in her top speed, and in how fast the plates run down. The browser keeps your best for each, including any from before the 3-minute limit. You can also watch the understudy, whose score isn't kept.
-- **A pause** lets go of every key, button and finger, and so of her hook. A key or finger that's still down has to be pressed again, and lifting it presses nothing in the interval. Leaving the window pauses your act, and time picks up gently when you go on.
+- **A pause** lets go of every key, button and finger, and so of her hook. A key or finger that's still down has to be pressed again, and lifting it presses nothing in the interval. Time picks up gently when you go on.
+- **Leaving or hiding the page** in any way pauses your act, but not the understudy's. If the browser brings the page back, the interval is up, with the act as you left it. If it loads the page afresh, the title opens.
 - **Pause and Mute** each work once for a tap, whatever other fingers are down, and muting leaves those steering. A finger has to come down on the button and lift on it, so one that slides onto it or off it doesn't press it. The speaker button works in the interval too, and leaves the act paused. Any other press outside the card ends the pause.
 - **Zooming.** The cards can be pinched larger. An act that begins or goes on like that stays zoomed in, and a pinch anywhere on it zooms out. Once the page is at its normal size, fingers in an act never zoom or scroll it.
 - **The cards** are the title, the interval and the review. In any window from 360×560 or 667×320 up, each opens at its top, and the title shows the name, the three lessons, the bills and "Take the stage" without scrolling. Enter begins the act. A card says "Scroll for more" while it has more below, and a press goes through that sign to any button under it.
@@ -99,7 +100,7 @@ The compiler also checks that every sound starts or plays by way of the two func
 - Holding a key does no more to a button or a pause than tapping it, and a late tap or click doesn't dismiss the finale.
 - Pause and Mute are tapped with each choice of four steering fingers down.
 - test/zoom.py pinches the built site, at 21 places in three windows, both zoomed in and not.
-- test/pausing.py presses on and around the speaker button in the interval, by finger and by mouse.
+- test/pausing.py presses on and around the speaker button in the interval, by finger and by mouse. It also leaves an act by Back, by another address, by another tab and by minimizing the window, and comes back to it.
 - The field and the link, and that stage 4217 has the same twenty places and sides on each bill and from one version to the next. A refused copy is tested with a stand-in for the clipboard.
 - An act is the same with a ghost as without. `Act.advance` is never given the ghost, and a page test compares the two. Page tests also follow the ghost, its readout, the review and the list through whole acts, with full and damaged storage, and with two tabs.
 - Where she starts a rehearsal, which buttons begin one, and what its interval and review show. Its buttons are tried by keys alone, and by touch at 360×560 and 667×320.

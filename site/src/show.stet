@@ -118,11 +118,11 @@ pub fn resume() {
   sound.wake()
 }
 
-// A player who has gone to another window can't steer, and a key that's let go there is never
-// heard.
+// A player who has gone to another window or page can't steer, and a key that's let go there is
+// never heard. A browser may send just one of these events.
 task pause_when_away {
   loop {
-    await Window.wait_for(["blur"])
+    await Window.wait_for(["blur", "visibilitychange", "pagehide"])
     if @is_steering { pause() }
   }
 }
