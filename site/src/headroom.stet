@@ -17,7 +17,8 @@ pub const faintest = 0.001
 // The times are in seconds, on the sound's own clock.
 pub data Envelope { start: F64, end: F64, volume: F64 }
 
-// The most that a voice can add to a sample. It never rises after the start.
+// The most that a voice can add to a sample, since its wave or its noise is within full scale. It
+// never rises after the start.
 fn Envelope.level_at(self, time: F64) -> F64 {
   if time < @start or time > @end { return 0.0 }
   decay = max(time - @start - attack_seconds, 0.0) / (@end - @start - attack_seconds)

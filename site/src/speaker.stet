@@ -61,7 +61,7 @@ fn schedule(output: AudioContext, voice: Voice) {
       source = OscillatorNode(output, frequency: voice.pitch, type: wave)
       source.connect(volume)
       source.start(start)
-      source.stop(start + voice.seconds)
+      source.stop(envelope.end)
     }
     :hiss => {
       if @noise is none { @noise = new_noise() }
@@ -70,7 +70,7 @@ fn schedule(output: AudioContext, voice: Voice) {
       source.connect(filter)
       filter.connect(volume)
       source.start(start)
-      source.stop(start + voice.seconds)
+      source.stop(envelope.end)
     }
   }
 }
@@ -95,9 +95,10 @@ fn unplug_mixer() {
 
 // A volume control that comes up at once, and then dies away.
 fn volume_control(output: AudioContext, envelope: Envelope, gain: F64) -> GainNode {
+  top = envelope.start + headroom.attack_seconds
   node = GainNode(output, gain: 0.0)
   node.gain.set_value_at_time(0.0, envelope.start)
-  node.gain.linear_ramp_to_value_at_time(gain * envelope.volume, envelope.start + headroom.attack_seconds)
+  node.gain.linear_ramp_to_value_at_time(gain * envelope.volume, top)
   node.gain.exponential_ramp_to_value_at_time(gain * headroom.faintest, envelope.end)
   node.connect(mixer_for(output))
   node

@@ -9,7 +9,9 @@ pub view Toolbar() {
     if show.phase == :paused {
       // Nothing behind the interval can be pressed, so this is lifted out of its row and above it.
       <div>
-        <div class="toolbar" popover="manual" on.mount={Window.show_above_modals(element)}><Mute/></div>
+        <div class="toolbar" popover="manual" on.mount={Window.show_above_modals(element)}>
+          <Mute/>
+        </div>
       </div>
     } else {
       <Mute/>
