@@ -38,7 +38,8 @@
 .tally { display: flex; justify-content: space-between; gap: 0.9rem; margin: 0; }
 .tally div { display: grid; gap: 0.15rem; text-align: center; }
 
-.toolbar { position: absolute; top: 1rem; right: 1rem; display: grid; grid-auto-rows: 1fr; gap: 0.4rem; }
+.toolbar { position: absolute; top: 1rem; right: 1rem; display: grid; gap: 0.4rem; }
+.toolbar.second-row { translate: 0 calc(100% + 0.4rem); }
 .toolbar[popover] { position: fixed; bottom: auto; left: auto; width: auto; margin: 0; padding: 0; border: none; background: none; box-shadow: none; overflow: visible; }
 .toolbar button { width: 2.6rem; height: 2.6rem; border: 1px solid #d9a44166; border-radius: 50%; background: #150b1ed9; color: var(--cream); }
 

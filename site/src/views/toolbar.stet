@@ -5,17 +5,18 @@ import ../show
 import ../sound
 
 pub view Toolbar() {
-  <div class="toolbar">
-    if show.phase == :paused {
-      // Nothing behind the interval can be pressed, so this is lifted out of its row and above it.
-      <div>
-        <div class="toolbar" popover="manual" on.mount={Window.show_above_modals(element)}>
-          <Mute/>
-        </div>
+  live is_paused = show.phase == :paused
+
+  // Nothing behind the interval can be pressed, so the speaker button is lifted above it.
+  if @is_paused {
+    <div>
+      <div class="toolbar" popover="manual" on.mount={Window.show_above_modals(element)}>
+        <Mute/>
       </div>
-    } else {
-      <Mute/>
-    }
+    </div>
+  }
+  <div class="toolbar" class.second-row={@is_paused}>
+    if not @is_paused { <Mute/> }
     if show.phase is :skating | :paused {
       <Tool aria-label="Pause" on.press={show.pause()}><Icon name={icons.pause}/></Tool>
     }
