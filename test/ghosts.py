@@ -3,20 +3,7 @@
 import base64, json, struct, sys
 
 sys.dont_write_bytecode = True
-import sound
-from sound import Tab
-
-# Each frame is a tenth of a second of the act, and comes as soon as it can. The slowest is noted.
-FAST_FRAMES = """
-let now = 0
-window.longestFrame = 0
-window.requestAnimationFrame = draw => setTimeout(() => {
-  const start = performance.now()
-  draw(now += 100)
-  setTimeout(() => longestFrame = Math.max(longestFrame, performance.now() - start))
-})
-window.cancelAnimationFrame = clearTimeout
-"""
+from harness import FAST_FRAMES, Tab, run_checks
 
 LISTED = "[...document.querySelectorAll('.your-stages li')].map(it => it.textContent)"
 
@@ -33,7 +20,7 @@ def longest_act(stage):
 def open_with_twenty(tab, query):
     kept = "\n".join(longest_act(stage) for stage in range(1, 21))
     tab.run(f"localStorage.ghosts = {json.dumps(kept)}; localStorage.is_muted = true")
-    tab.call("Page.navigate", url=f"{tab.browser.site}/{query}")
+    tab.visit(f"/{query}")
     tab.wait_for(f"{LISTED}.length == 20")
     print(f"  the title was up in {tab.run('performance.now()'):.0f} ms", flush=True)
 
@@ -48,13 +35,13 @@ def finish_an_act(tab):
 
 
 def listed_after_reload(tab):
-    tab.call("Page.navigate", url=tab.browser.site)
+    tab.visit("/")
     tab.wait_for(f"{LISTED}.length")
     return tab.run(LISTED)
 
 
 def a_new_stage_is_saved_and_pushes_out_the_stalest(browser):
-    with Tab(browser, FAST_FRAMES) as tab:
+    with Tab(browser, script=FAST_FRAMES) as tab:
         open_with_twenty(tab, "?stage=4217")
         assert finish_an_act(tab) == "Your ghost will skate here next time"
         earlier = [f"Stage {stage} · Evening show 5,600" for stage in range(1, 20)]
@@ -62,11 +49,11 @@ def a_new_stage_is_saved_and_pushes_out_the_stalest(browser):
 
 
 def the_longest_ghost_is_raced_and_stays(browser):
-    with Tab(browser, FAST_FRAMES) as tab:
+    with Tab(browser, script=FAST_FRAMES) as tab:
         open_with_twenty(tab, "?stage=20")
         assert finish_an_act(tab) == "5,100 behind your ghost"
         assert listed_after_reload(tab) == [f"Stage {stage} · Evening show 5,600" for stage in [20, *range(1, 20)]]
 
 
 if __name__ == "__main__":
-    sound.main([a_new_stage_is_saved_and_pushes_out_the_stalest, the_longest_ghost_is_raced_and_stays])
+    run_checks([a_new_stage_is_saved_and_pushes_out_the_stalest, the_longest_ghost_is_raced_and_stays])

@@ -3,8 +3,7 @@
 import random, sys
 
 sys.dont_write_bytecode = True
-import sound
-from sound import Tab
+from harness import Tab, run_checks
 
 # This runs before the page. The sound goes to a tape, which is made as fast as it can be, and stops
 # for each frame. A frame is a tenth of a second of the act, and takes `step` seconds of tape.
@@ -39,8 +38,13 @@ function record(seconds, step, sampleRate) {
 
 
 class Studio(Tab):
+    """A tab whose sound goes to a tape, and whose act moves only when it's told to."""
+
     def __init__(self, browser, query, seconds, step=0.1, rate=48000):
-        super().__init__(browser, f"{RECORDING_STUDIO}record({seconds + 1}, {step}, {rate})", query)
+        super().__init__(browser, query, script=f"{RECORDING_STUDIO}record({seconds + 1}, {step}, {rate})")
+
+    def settle(self):
+        """There's nothing to wait for, since no frame comes until `play_until`."""
 
     def begin(self, label):
         self.tap(label)
@@ -60,7 +64,7 @@ class Studio(Tab):
         return int(self.run("document.querySelectorAll('.tally dd')[2].textContent"))
 
     def is_over(self):
-        return self.run("!!document.querySelector('.review')")
+        return self.has(".review")
 
 
 GALA = "?stage=4217&bill=gala"
@@ -107,8 +111,8 @@ def however_sounds_pile_up_they_stay_under_the_ceiling_and_are_not_clipped(brows
                 frames = 0
                 while not tab.is_over():
                     x, y, is_hooking = draw.randrange(390), draw.randrange(200, 450), draw.random() < 0.3
-                    tab.call("Input.dispatchMouseEvent", type="mouseMoved", x=x, y=y)
-                    tab.call("Input.dispatchKeyEvent", type="rawKeyDown" if is_hooking else "keyUp", code="Space")
+                    tab.move_mouse(x, y)
+                    tab.set_key("space", is_down=is_hooking)
                     frames += draw.randint(10, 100)
                     tab.play_until(min(frames, 1810) * step)
                 [loudest] = tab.peaks((0, seconds))
@@ -125,4 +129,4 @@ CHECKS = [
 ]
 
 if __name__ == "__main__":
-    sound.main(CHECKS)
+    run_checks(CHECKS)
