@@ -1,6 +1,6 @@
 import test_tabs { css, wait }
 import ./helpers {
-  gauge_of, heading, on_stage, open_muted, pass_through, place_of, take_a_run_up, text_of,
+  gauge_of, heading, on_stage, open_muted, pass_through, place_of, take_a_run_up, tally_of, text_of,
 }
 
 with test_tabs
@@ -56,7 +56,7 @@ test "plates that are left alone wobble and break, and the tally still comes to 
   expect tab.count(css(".ring.wobbling")) == 3 and tab.count(css(".dots .wobbling")) == 3
   wait(15s)
   spinning = tab.count(css(".pole"))
-  expect tab.texts(css(".tally dd")) == ["{spinning}", "{17 - spinning}", "3"]
+  expect tally_of(tab) == [spinning, 17 - spinning, 3]
   dots = ["spinning", "waiting", "broken"].map(kind => tab.count(css(".dots .{kind}")))
   expect dots == [spinning, 17 - spinning, 3]
   expect tab.count(css(".shards")) == 3
@@ -187,7 +187,7 @@ test "from the interval, she can start again or leave" {
   wait(9s)
   tab.click("Pause")
   tab.click("Start a new act")
-  expect tab.texts(css(".tally dd")) == ["3", "17", "0"]
+  expect tally_of(tab) == [3, 17, 0]
   tab.click("Pause")
   tab.click("Leave the stage")
   expect tab.is_focused("Take the stage")

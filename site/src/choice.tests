@@ -1,6 +1,8 @@
 import test_tabs { BrowserTab, css, role, wait }
 import ./copier { Copier }
-import ./helpers { billing_of, open_muted, play_to_the_curtain, rings_of, text_of }
+import ./helpers {
+  billing_of, open_muted, play_to_the_curtain, play_to_the_review, rings_of, text_of,
+}
 
 with test_tabs
 
@@ -25,7 +27,7 @@ test "a typed stage gives the same act after a reload, and the same poles on ano
   expect tab.value("Stage") == ""
   expect watch_the_gala(tab, "4217") == first
 
-  wait(1500ms)
+  helpers.let_the_review_settle()
   tab.click("Your turn")
   rings = rings_of(tab)
   expect billing_of(tab) == "Stage 4217 · Royal gala" and tab.count(css(".phantom")) == 0
@@ -100,8 +102,7 @@ test "a link's message goes once a stage or a bill is chosen" {
 }
 
 fn copy_the_link(tab: BrowserTab) {
-  play_to_the_curtain(tab)
-  wait(1500ms)
+  play_to_the_review(tab)
   tab.press_in("Copy the link", "enter")
 }
 

@@ -1,5 +1,8 @@
 import test_tabs { BrowserTab, css, wait }
-import ./helpers { open_muted, place_of, play_to_the_curtain, skated, stored_after, text_of }
+import ./helpers {
+  begin_from_title, open_muted, place_of, play_to_the_curtain, play_to_the_review, score_of, skated,
+  stored_after, text_of,
+}
 import ./rules/stage { Point }
 import ./rules/understudy
 
@@ -13,16 +16,9 @@ fn open_after(acts: [Ghost]) -> BrowserTab {
   tab
 }
 
-fn take_stage(tab: BrowserTab, stage: Int) {
-  tab.type("Stage", "{stage}")
-  tab.click("Take the stage")
-}
-
-// Lets the act run out, goes back to the title, and returns what the review said of the ghost.
-fn finish_act(tab: BrowserTab) -> Text {
-  play_to_the_curtain(tab)
+// Goes back to the title, and returns what the review said of the ghost.
+fn leave_the_review(tab: BrowserTab) -> Text {
   said = text_of(tab, ".race")
-  wait(1500ms)
   tab.click("Leave the stage")
   said
 }
@@ -32,8 +28,9 @@ fn listed(tab: BrowserTab) -> List<Text> { tab.texts(css(".your-stages li")) }
 test "her first act on a stage is listed after a reload, and choosing it sets the field and bill" {
   set_time_limit(2m)
   tab = open_muted()
-  take_stage(tab, 4217)
-  expect finish_act(tab) == "Your ghost will skate here next time"
+  begin_from_title(tab, 4217)
+  play_to_the_review(tab)
+  expect leave_the_review(tab) == "Your ghost will skate here next time"
   tab.reload()
   expect tab.is_visible("Your stages") and listed(tab) == ["Stage 4217 · Evening show 500"]
 
@@ -43,14 +40,15 @@ test "her first act on a stage is listed after a reload, and choosing it sets th
   expect tab.value("Stage") == "4217" and tab.attribute("Evening show", "aria-pressed") == "true"
   tab.press("enter")
   expect helpers.billing_of(tab) == "Stage 4217 · Evening show"
-  expect finish_act(tab) == "Level with your ghost"
+  play_to_the_review(tab)
+  expect leave_the_review(tab) == "Level with your ghost"
 }
 
 test "the understudy's acts and abandoned ones count for nothing" {
   set_time_limit(2m)
   tab = open_muted()
   tab.set_frame_rate(10)
-  take_stage(tab, 4217)
+  begin_from_title(tab, 4217)
   for button in ["Pause", "Start a new act", "Pause", "Leave the stage"] {
     wait(1s)
     tab.click(button)
@@ -59,7 +57,8 @@ test "the understudy's acts and abandoned ones count for nothing" {
   // That's long enough for the act behind the title to end.
   wait(100s)
   tab.click("Watch the understudy")
-  expect finish_act(tab) == ""
+  play_to_the_review(tab)
+  expect leave_the_review(tab) == ""
   expect tab.stored(:local, key) is none and not tab.is_visible("Your stages")
 }
 
@@ -68,8 +67,9 @@ test "the twenty latest stages are kept, whether or not the act there was better
   first = skated(1, :evening, seconds: 10)
   tab = open_after([first] + List.filled_by(18, n => skated(n + 2, :evening)))
   said = [20, 1, 21].map(stage => {
-    take_stage(tab, stage)
-    finish_act(tab)
+    begin_from_title(tab, stage)
+    play_to_the_review(tab)
+    leave_the_review(tab)
   })
 
   next_time = "Your ghost will skate here next time"
@@ -79,10 +79,10 @@ test "the twenty latest stages are kept, whether or not the act there was better
   expect stages == [21, 1] + List.filled_by(18, n => 20 - n)
   expect listed(tab)[1] == "Stage 1 · Evening show {first.score}"
 
-  take_stage(tab, 2)
+  begin_from_title(tab, 2)
   expect not has_ghost(tab)
   for button in ["Pause", "Leave the stage"] { tab.click(button) }
-  take_stage(tab, 1)
+  begin_from_title(tab, 1)
   wait(12s)
   expect lead_of(tab) == "−230" and first.applause_at(12 * 60) == 230
 }
@@ -93,8 +93,9 @@ test "an act that can't be saved says so, and the earlier ones stay" {
     each((8, "Your ghost couldn't be saved in this browser"), (7, "Level with your ghost"))
   tab = open_after([skated(7, :evening)])
   tab.set_storage_full(true)
-  take_stage(tab, stage)
-  expect finish_act(tab) == said
+  begin_from_title(tab, stage)
+  play_to_the_review(tab)
+  expect leave_the_review(tab) == said
   expect listed(tab) == ["Stage 7 · Evening show 500"]
   tab.reload()
   expect listed(tab) == ["Stage 7 · Evening show 500"]
@@ -107,8 +108,9 @@ test "a kept act that can't be read is as good as none, and the others stay" {
   tab.store(:local, key, saved[..saved.size - 1000])
   tab.reload()
   expect listed(tab) == ["Stage 8 · Evening show 500"]
-  take_stage(tab, 7)
-  expect finish_act(tab) == "Your ghost will skate here next time"
+  begin_from_title(tab, 7)
+  play_to_the_review(tab)
+  expect leave_the_review(tab) == "Your ghost will skate here next time"
   expect listed(tab) == ["Stage 7 · Evening show 500", "Stage 8 · Evening show 500"]
 }
 
@@ -116,16 +118,17 @@ test "a better act from another tab isn't overwritten, even if this one hasn't h
   set_time_limit(2m)
   better = skated(7, :evening, seconds: 10)
   tab = open_after([])
-  take_stage(tab, 7)
+  begin_from_title(tab, 7)
   tab.store(:local, key, stored_after([better, skated(8, :gala)]), is_heard: false)
-  expect finish_act(tab) == "{better.score - 500} behind your ghost"
+  play_to_the_review(tab)
+  expect leave_the_review(tab) == "{better.score - 500} behind your ghost"
   expect listed(tab) == ["Stage 7 · Evening show {better.score}", "Stage 8 · Royal gala 200"]
 }
 
 test "she races an act from another tab, even if this one hasn't heard of it" {
   tab = open_after([])
   tab.store(:local, key, stored_after([skated(7, :evening, until_tick: 60)]), is_heard: false)
-  take_stage(tab, 7)
+  begin_from_title(tab, 7)
   expect has_ghost(tab)
 }
 
@@ -134,14 +137,10 @@ test "two tabs that skate at the same time keep both acts, and each lists the ot
   tabs = [open_muted(), open_muted()]
   for n, tab in tabs {
     tab.set_frame_rate(10)
-    take_stage(tab, 4217 + n)
+    begin_from_title(tab, 4217 + n)
   }
 
-  for tab in tabs {
-    while tab.count(css(".review")) == 0 { wait(1s) }
-  }
-
-  wait(1500ms)
+  for tab in tabs { play_to_the_review(tab) }
   for tab in tabs {
     tab.click("Leave the stage")
     expect listed(tab).sorted()
@@ -163,9 +162,10 @@ fn has_ghost(tab: BrowserTab) -> Bool {
 test "an idle act's ghost is where she is throughout, with a pause in the middle" {
   set_time_limit(5m)
   tab = open_muted()
-  take_stage(tab, 4217)
+  begin_from_title(tab, 4217)
   expect not has_ghost(tab)
-  _ = finish_act(tab)
+  play_to_the_review(tab)
+  tab.click("Leave the stage")
   tab.reload()
   tab.click(css(".your-stages button"))
   tab.click("Take the stage")
@@ -186,7 +186,7 @@ test "an idle act's ghost is where she is throughout, with a pause in the middle
 
 test "there's no ghost on another bill or stage, behind the title, or for the understudy" {
   tab = open_after([skated(4217, :evening)])
-  take_stage(tab, 4217)
+  begin_from_title(tab, 4217)
   expect has_ghost(tab)
   for (stage, bill, button) in [
     (4217, "Matinée", "Take the stage"),
@@ -195,8 +195,7 @@ test "there's no ghost on another bill or stage, behind the title, or for the un
   ] {
     for step in ["Pause", "Leave the stage", bill] { tab.click(step) }
     expect not has_ghost(tab)
-    tab.type("Stage", "{stage}")
-    tab.click(button)
+    begin_from_title(tab, stage, button: button)
     expect not has_ghost(tab)
   }
 
@@ -207,7 +206,7 @@ test "there's no ghost on another bill or stage, behind the title, or for the un
 test "a pass puts her ahead, a wrong one takes that back, and a new act has the same ghost" {
   set_time_limit(2m)
   tab = open_after([skated(4217, :evening)])
-  take_stage(tab, 4217)
+  begin_from_title(tab, 4217)
 
   // This circle takes her by the third pole one way, and then the other.
   wait(2s)
@@ -227,10 +226,6 @@ test "a pass puts her ahead, a wrong one takes that back, and a new act has the 
 // What's on the screen at one moment, apart from the ghost.
 data Glance { place: Point, applause: Int, plates: Text }
 
-fn applause_in(text: Str) -> Int {
-  text.replace(",", "").to_int() else panic("{text} isn't a number")
-}
-
 fn glance(tab: BrowserTab) -> Glance {
   gauges = List.filled_by(tab.count(css(".ring")), n => {
     "{helpers.gauge_of(tab, ".ring:nth-child({n + 1} of .ring)")}"
@@ -238,7 +233,7 @@ fn glance(tab: BrowserTab) -> Glance {
 
   Glance {
     place: place_of(tab, ".skater"),
-    applause: applause_in(text_of(tab, ".applause strong")),
+    applause: helpers.number_from(text_of(tab, ".applause strong")),
     plates: "{gauges.join(" ")} {helpers.attribute(tab, ".assistant", "transform")}",
   }
 }
@@ -247,7 +242,7 @@ fn glance(tab: BrowserTab) -> Glance {
 fn watch(tab: BrowserTab, look: fn(Int)) {
   tab.reload()
   tab.set_frame_rate(10)
-  take_stage(tab, 4217)
+  begin_from_title(tab, 4217)
   for tenth in 0..200 {
     look(tenth)
     wait(100ms)
@@ -272,7 +267,8 @@ test "a better act becomes the ghost, which skates as she did and changes nothin
   tab = open_muted()
   var idle = List<Glance>(), better = List<Glance>()
   watch(tab, _ => idle.push(glance(tab)))
-  _ = finish_act(tab)
+  play_to_the_review(tab)
+  tab.click("Leave the stage")
 
   watch(tab, tenth => {
     better.push(glance(tab))
@@ -281,7 +277,7 @@ test "a better act becomes the ghost, which skates as she did and changes nothin
   })
 
   play_to_the_curtain(tab)
-  score = applause_in(text_of(tab, ".score strong"))
+  score = score_of(tab)
   expect score > 500 and text_of(tab, ".race") == "{score - 500} ahead of your ghost"
   expect [30, 35, 55, 80].map(tenth => better[tenth].applause) == [0, 10, 0, 10]
 
@@ -292,7 +288,8 @@ test "a better act becomes the ghost, which skates as she did and changes nothin
     expect lead_of(tab) == if was.applause == 0 { "Level" } else { "−{was.applause}" }
   })
 
-  expect finish_act(tab) == "{score - 500} behind your ghost"
+  play_to_the_review(tab)
+  expect leave_the_review(tab) == "{score - 500} behind your ghost"
   expect listed(tab) == ["Stage 4217 · Evening show {score}"]
 }
 
@@ -300,7 +297,7 @@ test "the ghost leaves when its own act ended, and its last applause stands" {
   set_time_limit(2m)
   short = skated(4217, :evening, seconds: 10, until_tick: 12 * 60)
   tab = open_after([short])
-  take_stage(tab, 4217)
+  begin_from_title(tab, 4217)
   wait(11900ms)
   expect has_ghost(tab) and short.score > 0
   for _ in 0..2 {
@@ -312,7 +309,7 @@ test "the ghost leaves when its own act ended, and its last applause stands" {
 test "G hides the ghost and its readout for later acts too, and it comes back in step" {
   set_time_limit(5m)
   tab = open_after([skated(4217, :evening, seconds: 40)])
-  take_stage(tab, 4217)
+  begin_from_title(tab, 4217)
   expect has_ghost(tab)
   tab.key_down("g")
   tab.key_repeat("g")
@@ -320,7 +317,7 @@ test "G hides the ghost and its readout for later acts too, and it comes back in
   expect not has_ghost(tab)
 
   tab.reload()
-  take_stage(tab, 4217)
+  begin_from_title(tab, 4217)
   wait(30s)
   expect not has_ghost(tab)
   tab.press("g")
@@ -334,7 +331,7 @@ test "G hides the ghost and its readout for later acts too, and it comes back in
 test "the interval hides and shows the ghost, and an act is kept and compared while it's hidden" {
   set_time_limit(2m)
   tab = open_after([skated(4217, :evening, until_tick: 60)])
-  take_stage(tab, 4217)
+  begin_from_title(tab, 4217)
   tab.click("Pause")
   tab.click("Hide the ghost")
   expect not has_ghost(tab)
@@ -343,7 +340,8 @@ test "the interval hides and shows the ghost, and an act is kept and compared wh
   tab.press("g")
   expect not has_ghost(tab) and tab.is_visible("Show the ghost")
   tab.click("Skate on")
-  expect finish_act(tab) == "500 ahead of your ghost"
+  play_to_the_review(tab)
+  expect leave_the_review(tab) == "500 ahead of your ghost"
   expect listed(tab) == ["Stage 4217 · Evening show 500"]
     and tab.has_text(css(".title"), "shows the ghost")
 }

@@ -43,6 +43,18 @@ pub fn on_stage(address: Str = "/") -> BrowserTab {
   tab
 }
 
+// Begins an act on a numbered stage. With no `bill`, it's the one that's already chosen.
+pub fn begin_from_title(
+  tab: BrowserTab,
+  stage: Int,
+  bill: Str? = none,
+  button: Str = "Take the stage",
+) {
+  tab.type("Stage", "{stage}")
+  if bill is some(title) { tab.click(title) }
+  tab.click(button)
+}
+
 pub fn open_in_window(width: Int, height: Int, is_touch: Bool = true) -> BrowserTab {
   tab = test_tabs.open_blank_tab()
   if is_touch { tab.add_touch_screen() }
@@ -58,6 +70,19 @@ pub fn on_a_phone(width: Int, height: Int) -> BrowserTab {
 }
 
 pub fn text_of(tab: BrowserTab, selector: Str) -> Text { tab.texts(css(selector)).join(" | ") }
+
+// A whole number as the page writes it, such as "4,890".
+pub fn number_from(text: Str) -> Int {
+  text.replace(",", "").to_int() else panic("{text} isn't a number")
+}
+
+// The plates that are spinning, waiting and broken.
+pub fn tally_of(tab: BrowserTab) -> List<Int> {
+  tab.texts(css(".tally dd")).map(text => number_from(text))
+}
+
+// The applause that the review gives.
+pub fn score_of(tab: BrowserTab) -> Int { number_from(text_of(tab, ".score strong")) }
 
 // A ring's spin, as a percentage.
 pub fn gauge_of(tab: BrowserTab, ring: Str) -> F64 {
@@ -88,6 +113,18 @@ pub fn take_a_run_up(tab: BrowserTab) -> Text {
   rings.min_by(ring => (place_of(tab, ring) - here).length()) else panic("there are no rings")
 }
 
+// Lets `time` pass, with the key held that turns her toward `goal`, unless she's within
+// `slack_degrees` of facing it.
+pub fn steer_toward(tab: BrowserTab, goal: Point, slack_degrees: F64, time: Duration) {
+  way = goal - place_of(tab, ".skater")
+  bearing = (stage.angle_of(way).to_degrees() - heading(tab) + 180.0).floor_mod(360.0) - 180.0
+  if bearing.abs() <= slack_degrees { return wait(time) }
+  key = if bearing > 0.0 { "right" } else { "left" }
+  tab.key_down(key)
+  wait(time)
+  tab.key_up(key)
+}
+
 // Steers by the keys until a pass counts, going with the ring's arrows or against them. Returns its
 // gauge from just before the pass.
 pub fn pass_through(tab: BrowserTab, ring: Str, with_arrows: Bool) -> F64 {
@@ -95,26 +132,36 @@ pub fn pass_through(tab: BrowserTab, ring: Str, with_arrows: Bool) -> F64 {
   is_clockwise = attribute(tab, "{ring} .arrows", "transform").starts_with("scale(1")
   berth = if is_clockwise == with_arrows { 30.0 } else { -30.0 }
   for _ in 0..600 {
-    here = place_of(tab, ".skater")
-    toward = (pole - here).normalize_or_zero()
-    way = pole + Point { x: toward.y, y: -toward.x } * berth - here
-    bearing = (stage.angle_of(way).to_degrees() - heading(tab) + 180.0).floor_mod(360.0) - 180.0
-    key = if bearing > 0.0 { "right" } else { "left" }
+    toward = (pole - place_of(tab, ".skater")).normalize_or_zero()
     gauge = gauge_of(tab, ring)
-    if bearing.abs() > 4.0 { tab.key_down(key) }
-    wait(17ms)
-    if bearing.abs() > 4.0 { tab.key_up(key) }
+    steer_toward(tab, pole + Point { x: toward.y, y: -toward.x } * berth, 4.0, 17ms)
     if tab.count(css(".verdict")) > 0 { return gauge }
   }
 
   panic("she never reached the ring")
 }
 
-// Stops within a tenth of a second of the curtain.
-pub fn play_to_the_curtain(tab: BrowserTab) {
+// Runs the act out, and stops within a tenth of a second of the curtain. It fails if that takes
+// longer than `within`.
+pub fn play_to_the_curtain(tab: BrowserTab, within: Duration = 181s) {
   tab.set_frame_rate(10)
-  while tab.count(css(".countdown")) == 0 { wait(1s) }
-  while tab.count(css(".review")) == 0 { wait(100ms) }
+  var played = 0s
+  for (sign, step) in [(":is(.countdown, .review)", 1s), (".review", 100ms)] {
+    while tab.count(css(sign)) == 0 {
+      expect played < within
+      wait(step)
+      played += step
+    }
+  }
+}
+
+// The review takes no presses for its first second and a half.
+pub fn let_the_review_settle() { wait(1500ms) }
+
+// Runs the act out, and waits until its review takes presses.
+pub fn play_to_the_review(tab: BrowserTab) {
+  play_to_the_curtain(tab)
+  let_the_review_settle()
 }
 
 // Taps whatever is now in the middle of a box.
@@ -124,14 +171,6 @@ pub fn tap_at(tab: BrowserTab, box: test_tabs.BoundingBox) {
 }
 
 pub fn is_muted(tab: BrowserTab) -> Bool { tab.attribute("Mute", "aria-pressed") == "true" }
-
-// Stands in for chance, so that every tab gets the same stage.
-pub data SameStage {}
-
-pub SameStage is Random {
-  fn below(self, n: Int) -> Int { 0 }
-  fn bytes(self, n: Int) -> List<u8> { List.filled(n, u8(0)) }
-}
 
 // An act, which the understudy steers for its first `seconds`, and nobody after that.
 pub fn skated(stage: Int, bill: Bill, seconds: Int = 0, until_tick: Int = 180 * 60) -> Ghost {

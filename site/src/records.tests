@@ -1,20 +1,17 @@
-import test_tabs { BrowserTab, css, wait }
-import ./helpers { open_muted, text_of }
+import test_tabs { css }
+import ./helpers { open_muted, play_to_the_curtain, text_of }
 
 with test_tabs
 
-fn play_out(tab: BrowserTab, button: Str) {
-  tab.click(button)
-  tab.set_frame_rate(10)
-  wait(140s)
-  expect tab.count(css(".review")) == 1
-}
+// An act in which nobody holds the assistant up is over by now.
+const usual_length = 140s
 
 test "a first score is a best, and is kept for its own bill" {
   set_time_limit(2m)
   tab = open_muted()
   tab.click("Matinée")
-  play_out(tab, "Take the stage")
+  tab.click("Take the stage")
+  play_to_the_curtain(tab, within: usual_length)
   score = text_of(tab, ".score strong")
   expect text_of(tab, ".aside") == "A new best!"
 
@@ -24,15 +21,13 @@ test "a first score is a best, and is kept for its own bill" {
   expect text_of(tab, ".aside") == "A gentle pace · Your best is {score}"
 }
 
-test "a better score replaces its bill's best and no other, and the review counts a wrong pass"
-    with Random = helpers.SameStage {} {
+test "a better score replaces its bill's best and no other, and the review counts a wrong pass" {
   set_time_limit(2m)
   tab = open_muted()
   tab.store(:local, "records", `{"applause":{"evening":99,"gala":50}}`)
-  tab.click("Take the stage")
+  helpers.begin_from_title(tab, 77_988)
   _ = helpers.pass_through(tab, helpers.take_a_run_up(tab), false)
-  tab.set_frame_rate(10)
-  wait(140s)
+  play_to_the_curtain(tab, within: usual_length)
   expect tab.texts(css(".notices dd"))[..2] == ["0", "1"]
   score = text_of(tab, ".score strong")
   expect text_of(tab, ".aside") == "A new best!"
@@ -47,7 +42,8 @@ test "the understudy's score isn't the player's" {
   set_time_limit(2m)
   tab = open_muted()
   tab.store(:local, "records", `{"applause":{"evening":2500}}`)
-  play_out(tab, "Watch the understudy")
+  tab.click("Watch the understudy")
+  play_to_the_curtain(tab, within: usual_length)
   expect text_of(tab, ".aside") == "Your best is 2,500"
 }
 
@@ -55,7 +51,8 @@ test "a better score from another tab isn't overwritten, even if this one hasn't
   set_time_limit(2m)
   tab = open_muted()
   tab.store(:local, "records", `{"applause":{"evening":2500}}`, is_heard: false)
-  play_out(tab, "Take the stage")
+  tab.click("Take the stage")
+  play_to_the_curtain(tab, within: usual_length)
   expect text_of(tab, ".aside") == "Your best is 2,500"
 }
 

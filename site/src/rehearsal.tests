@@ -1,30 +1,22 @@
 // Rehearsing the ending, from the title's button to the review.
 import test_tabs { BrowserTab, css, wait }
 import ./helpers {
-  attribute, billing_of, gauge_of, open_muted, play_to_the_curtain, rings_of, text_of,
+  attribute, begin_from_title, billing_of, gauge_of, open_muted, play_to_the_review, rings_of,
+  score_of, tally_of, text_of,
 }
 
 with test_tabs
 
-fn begin_from_title(tab: BrowserTab, stage: Int, bill: Str, button: Str) {
-  tab.type("Stage", "{stage}")
-  tab.click(bill)
-  tab.click(button)
-}
-
 fn rehearsing(stage: Int, bill: Str) -> BrowserTab {
   tab = open_muted()
-  begin_from_title(tab, stage, bill, "Rehearse the ending")
+  begin_from_title(tab, stage, bill: bill, button: "Rehearse the ending")
   tab
 }
-
-// The plates that are spinning, waiting and broken.
-fn tally_of(tab: BrowserTab) -> List<Text> { tab.texts(css(".tally dd")) }
 
 test "a rehearsal opens with the sixteen plates that go up first for the understudy" {
   set_time_limit(2m)
   tab = rehearsing(4217, "Evening show")
-  expect tally_of(tab) == ["16", "4", "0"] and text_of(tab, ".applause strong") == "0"
+  expect tally_of(tab) == [16, 4, 0] and text_of(tab, ".applause strong") == "0"
   expect text_of(tab, ".figure strong") == "★ 0 of 16"
   for n in 1..=16 {
     expect gauge_of(tab, ".ring:nth-child({n} of .ring)") == 70.0
@@ -43,7 +35,7 @@ test "with the field empty, a rehearsal's stage is drawn by chance" {
   tab = open_muted()
   billings = List.filled_by(2, _ => {
     tab.click("Rehearse the ending")
-    expect tally_of(tab) == ["16", "4", "0"]
+    expect tally_of(tab) == [16, 4, 0]
     billing = billing_of(tab)
     for button in ["Pause", "Leave the stage"] { tab.click(button) }
     billing
@@ -65,18 +57,11 @@ test "a new act from a rehearsal's interval is a rehearsal, and one from the tit
   wait(4s)
   expect text_of(tab, ".applause strong") != "0"
   for button in ["Pause", "Start a new act"] { tab.click(button) }
-  expect tally_of(tab) == ["16", "4", "0"] and text_of(tab, ".applause strong") == "0"
+  expect tally_of(tab) == [16, 4, 0] and text_of(tab, ".applause strong") == "0"
   expect billing_of(tab) == "Stage 4217 · Evening show · Rehearsal"
 
   for button in ["Pause", "Leave the stage", "Take the stage"] { tab.click(button) }
-  expect tally_of(tab) == ["3", "17", "0"] and billing_of(tab) == "Stage 4217 · Evening show"
-}
-
-// Lets the act run out, and returns its applause once the review takes presses.
-fn finish(tab: BrowserTab) -> Int {
-  play_to_the_curtain(tab)
-  wait(1500ms)
-  text_of(tab, ".score strong").replace(",", "").to_int() else panic("there's no score")
+  expect tally_of(tab) == [3, 17, 0] and billing_of(tab) == "Stage 4217 · Evening show"
 }
 
 fn all_that_is_kept(tab: BrowserTab) -> List<Text?> {
@@ -87,17 +72,19 @@ test "a rehearsal has no ghost, and changes no best and no stage in the list, th
   set_time_limit(5m)
   tab = open_muted()
   for stage in [4217, 1] {
-    begin_from_title(tab, stage, "Matinée", "Take the stage")
-    expect finish(tab) == 1000
+    begin_from_title(tab, stage, bill: "Matinée")
+    play_to_the_review(tab)
+    expect score_of(tab) == 1000
     tab.click("Leave the stage")
   }
 
   kept = all_that_is_kept(tab)
   expect kept.all(text => text is not none)
-  begin_from_title(tab, 4217, "Matinée", "Rehearse the ending")
+  begin_from_title(tab, 4217, bill: "Matinée", button: "Rehearse the ending")
   wait(1s)
   expect tab.count(css(":is(.phantom, .lead)")) == 0
-  expect finish(tab) > 1000 and all_that_is_kept(tab) == kept
+  play_to_the_review(tab)
+  expect score_of(tab) > 1000 and all_that_is_kept(tab) == kept
   expect not tab.screen().contains("best") and not tab.screen().contains("ghost")
 
   tab.reload()
@@ -112,13 +99,14 @@ test "a first rehearsal isn't kept either, even just after an act that was aband
   tab = helpers.on_stage()
   wait(1s)
   for button in ["Pause", "Leave the stage", "Rehearse the ending"] { tab.click(button) }
-  expect finish(tab) > 0 and all_that_is_kept(tab).all(text => text is none)
+  play_to_the_review(tab)
+  expect score_of(tab) > 0 and all_that_is_kept(tab).all(text => text is none)
 }
 
 test "a rehearsal's review has its own headline, and a legend and rosettes from sixteen plates" {
   set_time_limit(2m)
   tab = rehearsing(4217, "Royal gala")
-  _ = finish(tab)
+  play_to_the_review(tab)
   expect text_of(tab, ".review h1") == "End of the rehearsal"
   expect text_of(tab, ".billing") == "Stage 4217 · Royal gala · Rehearsal"
   expect helpers.numbers_in(text_of(tab, ".legend")) == [16.0, 20.0]
@@ -141,10 +129,9 @@ test "a rehearsal's review offers another, on the same stage or a new one" {
   set_time_limit(2m)
   (button, is_same) = each(("Skate again", true), ("A new stage", false))
   tab = rehearsing(4217, "Royal gala")
-  _ = finish(tab)
+  play_to_the_review(tab)
   tab.click(button)
-  expect tally_of(tab) == ["16", "4", "0"]
-    and billing_of(tab).ends_with(" · Royal gala · Rehearsal")
+  expect tally_of(tab) == [16, 4, 0] and billing_of(tab).ends_with(" · Royal gala · Rehearsal")
   expect billing_of(tab).starts_with("Stage 4217 ") == is_same
 }
 
@@ -152,20 +139,21 @@ test "the reviews lead from a rehearsal to the whole act and her ghost, and back
   set_time_limit(5m)
   tab = open_muted()
   tab.store(:local, "ghosts", helpers.stored_after([helpers.skated(4217, :matinee)]))
-  begin_from_title(tab, 4217, "Matinée", "Rehearse the ending")
-  _ = finish(tab)
+  begin_from_title(tab, 4217, bill: "Matinée", button: "Rehearse the ending")
+  play_to_the_review(tab)
   expect not tab.is_visible("Rehearse the ending")
 
   tab.click("Skate the whole act")
-  expect tally_of(tab) == ["3", "17", "0"] and billing_of(tab) == "Stage 4217 · Matinée"
+  expect tally_of(tab) == [3, 17, 0] and billing_of(tab) == "Stage 4217 · Matinée"
   expect tab.count(css(":is(.phantom, .lead)")) == 2
-  expect finish(tab) == 1000 and text_of(tab, ".race") == "Level with your ghost"
+  play_to_the_review(tab)
+  expect score_of(tab) == 1000 and text_of(tab, ".race") == "Level with your ghost"
   expect text_of(tab, ".aside") == "A new best!" and not tab.is_visible("Skate the whole act")
 
   tab.click("Rehearse the ending")
-  expect tally_of(tab) == ["16", "4", "0"] and tab.count(css(":is(.phantom, .lead)")) == 0
+  expect tally_of(tab) == [16, 4, 0] and tab.count(css(":is(.phantom, .lead)")) == 0
   expect billing_of(tab) == "Stage 4217 · Matinée · Rehearsal"
-  _ = finish(tab)
+  play_to_the_review(tab)
   expect tab.count(css(":is(.aside, .race)")) == 0
 }
 
@@ -181,11 +169,12 @@ fn turn_of(tab: BrowserTab, is_steered: Bool) -> F64 {
 test "the understudy earns what she always did, and the rehearsal after her is the player's" {
   set_time_limit(2m)
   tab = open_muted()
-  begin_from_title(tab, 4217, "Royal gala", "Watch the understudy")
-  expect finish(tab) == 4890
+  begin_from_title(tab, 4217, bill: "Royal gala", button: "Watch the understudy")
+  play_to_the_review(tab)
+  expect score_of(tab) == 4890
 
   tab.click("Rehearse the ending")
-  expect tally_of(tab) == ["16", "4", "0"]
+  expect tally_of(tab) == [16, 4, 0]
   expect turn_of(tab, false) == 0.0 and turn_of(tab, true) < -60.0
   expect billing_of(tab) == "Stage 4217 · Royal gala · Rehearsal"
 }
@@ -204,11 +193,11 @@ test "the keys alone lead to a rehearsal, steer it, and lead on to the whole act
   key = each("enter", "space")
   tab = open_muted(address: "/?stage=4217&bill=gala")
   tab_to_and_press(tab, "Rehearse the ending", key)
-  expect tally_of(tab) == ["16", "4", "0"] and turn_of(tab, true) < -60.0
-  _ = finish(tab)
+  expect tally_of(tab) == [16, 4, 0] and turn_of(tab, true) < -60.0
+  play_to_the_review(tab)
   tab_to_and_press(tab, "Skate the whole act", key)
   expect billing_of(tab) == "Stage 4217 · Royal gala"
-  _ = finish(tab)
+  play_to_the_review(tab)
   tab_to_and_press(tab, "Rehearse the ending", key)
   expect billing_of(tab) == "Stage 4217 · Royal gala · Rehearsal"
 }

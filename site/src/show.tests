@@ -1,5 +1,7 @@
-import test_tabs { wait }
-import ./helpers { billing_of, on_stage, open_muted, play_to_the_curtain, rings_of, text_of }
+import test_tabs
+import ./helpers {
+  billing_of, let_the_review_settle, on_stage, open_muted, play_to_the_curtain, rings_of, text_of,
+}
 
 with test_tabs
 
@@ -24,7 +26,7 @@ test "the review gives the stage, and offers it again or a different one" {
   (rings, billing) = (rings_of(tab), billing_of(tab))
   play_to_the_curtain(tab)
   expect text_of(tab, ".billing") == billing
-  wait(1500ms)
+  let_the_review_settle()
   tab.click(button)
   expect (rings_of(tab) == rings) == is_same and (billing_of(tab) == billing) == is_same
   expect billing_of(tab).ends_with(" · Royal gala")

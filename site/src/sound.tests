@@ -119,7 +119,7 @@ test "a whole act makes a sound for each thing that its review counts, and then 
   tab.click(if is_understudy { "Watch the understudy" } else { "Take the stage" })
   play_to_the_curtain(tab)
   [correct, wrong, closed, ..] = numbers_in(text_of(tab, ".notices dd")) else panic("no review")
-  [_, waiting, broken] = numbers_in(text_of(tab, ".tally dd")) else panic("no tally")
+  [_, waiting, broken] = helpers.tally_of(tab).map(count => F64(count)) else panic("no tally")
   expect (if is_understudy { closed } else { broken }) > 5.0
 
   stage = numbers_in(text_of(tab, ".billing"))[0].to_int() else panic("no stage")
@@ -129,7 +129,7 @@ test "a whole act makes a sound for each thing that its review counts, and then 
   expect Speaker.sounds().last() == :curtain
 
   // The sound is woken for each act, including one that's begun from the review.
-  wait(2s)
+  helpers.let_the_review_settle()
   tab.click(css(".review .primary"))
   expect Speaker.wakings == 2
 }

@@ -1,7 +1,9 @@
 // What a player can see of the three cards: the title, the interval and the review.
 import random
-import test_tabs { BoundingBox, BrowserTab, css, wait }
-import ../helpers { on_a_phone, open_in_window, play_to_the_curtain, tap_at, text_of }
+import test_tabs { BoundingBox, BrowserTab, css }
+import ../helpers {
+  on_a_phone, open_in_window, play_to_the_curtain, play_to_the_review, tap_at, text_of,
+}
 
 with test_tabs
 
@@ -157,7 +159,7 @@ test "on a small phone the review shows that there's more, and its last buttons 
   tap_at(tab, tab.bounding_box("Skate again"))
   expect tab.count(css(".review")) == 1
 
-  wait(1500ms)
+  helpers.let_the_review_settle()
   expect is_at_its_top(tab)
   tab.scroll_by(css(card), 0.0, 2000.0)
   expect has_no_sign(tab) and count_in_view(tab, ".notices") == 1
@@ -182,11 +184,10 @@ test "on a small phone the rehearsal's buttons can be tapped, and push nothing o
   tab = open_in_window(width, height)
   tab.type("Stage", "999999")
   expect count_in_view(tab, essentials) == 8 and count_in_view(tab, "input") == 1
-  for (button, spinning) in [("Rehearse the ending", "16"), ("Skate the whole act", "3")] {
+  for (button, spinning) in [("Rehearse the ending", 16), ("Skate the whole act", 3)] {
     reach_and_tap(tab, button)
-    expect tab.texts(css(".tally dd"))[0] == spinning
-    play_to_the_curtain(tab)
-    wait(1500ms)
+    expect helpers.tally_of(tab)[0] == spinning
+    play_to_the_review(tab)
     expect count_in_view(tab, ":is(h1, .score, .encore button)") == 4
     expect not hides_an_essential(tab) and is_at_its_top(tab) and is_signed_truly(tab)
     tab.scroll_by(css(card), 0.0, -2000.0)
@@ -252,8 +253,7 @@ test "in any window, the interval and the title have a sign just while there's m
 test "in any window, the review has a sign just while there's more below" {
   set_time_limit(5m)
   tab = on_a_phone(390, 800)
-  play_to_the_curtain(tab)
-  wait(1500ms)
+  play_to_the_review(tab)
   var faults = List<Text>()
   for (width, height) in windows() {
     tab.resize(width, height)
@@ -287,7 +287,6 @@ test "at 1280 by 800 each card fits and has no sign, and Enter begins the act" {
   for key in ["enter", "p"] { tab.press(key) }
   expect tab.is_visible("Interval") and fits_with_no_sign(tab)
   tab.press("p")
-  play_to_the_curtain(tab)
-  wait(1500ms)
+  play_to_the_review(tab)
   expect fits_with_no_sign(tab)
 }

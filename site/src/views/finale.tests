@@ -1,7 +1,7 @@
 import test_tabs { BrowserTab, css, wait }
 import ../helpers {
-  SameStage, attribute, heading, numbers_in, on_stage, open_muted, place_of, play_to_the_curtain,
-  tap_at, text_of,
+  attribute, begin_from_title, let_the_review_settle, numbers_in, on_stage, open_muted, place_of,
+  play_to_the_curtain, tally_of, tap_at, text_of,
 }
 import ../rules/stage { Point }
 
@@ -17,8 +17,13 @@ fn lines_of(tab: BrowserTab) -> List<List<Point>> {
   List.filled_by(tab.count(css(".stretch")), n => points_of(tab, ".stretch:nth-of-type({n + 1})"))
 }
 
-// Waits for the finale, and returns where she was seen once a second.
-fn watch_to_the_end(tab: BrowserTab) -> List<Point> {
+test "the finale draws the route that she was seen to skate, as one closed loop" {
+  set_time_limit(2m)
+  tab = open_muted()
+  tab.click("Watch the understudy")
+  first_pole = place_of(tab, ".ring:nth-child(1 of .ring)")
+
+  // She's seen once a second.
   tab.set_frame_rate(10)
   var seen = List<Point>()
   while tab.count(css(".review")) == 0 {
@@ -26,15 +31,6 @@ fn watch_to_the_end(tab: BrowserTab) -> List<Point> {
     wait(1s)
   }
 
-  seen
-}
-
-test "the finale draws the route that she was seen to skate, as one closed loop" {
-  set_time_limit(2m)
-  tab = open_muted()
-  tab.click("Watch the understudy")
-  first_pole = place_of(tab, ".ring:nth-child(1 of .ring)")
-  seen = watch_to_the_end(tab)
   dot = ["cx", "cy"].map(name => numbers_in(attribute(tab, ".kept:first-of-type", name))[0])
   expect (Point { x: dot[0], y: dot[1] } - first_pole).length() < 1.0
 
@@ -56,24 +52,24 @@ test "the finale draws the route that she was seen to skate, as one closed loop"
   expect numbers_in(text_of(tab, ".notices div:last-child dd"))[0].is_near(length / 100.0, 1.0)
   expect text_of(tab, ".review h1") == "A standing ovation!"
   expect numbers_in(text_of(tab, ".legend")) == [3.0, 20.0]
-  expect tab.texts(css(".tally dd")) == ["20", "0", "0"] and tab.count(css(".kept")) == 20
-  wait(settling_time)
+  expect tally_of(tab) == [20, 0, 0] and tab.count(css(".kept")) == 20
+  let_the_review_settle()
   tab.click("Your turn")
-  expect tab.texts(css(".tally dd")) == ["3", "17", "0"]
+  expect tally_of(tab) == [3, 17, 0]
 }
 
 test "an act with no passes earns only the curtain bonus, and a late Space doesn't skip its review" {
   set_time_limit(2m)
   tab = on_stage()
   tab.key_down("space")
-  _ = watch_to_the_end(tab)
+  play_to_the_curtain(tab)
   tab.key_repeat("space")
   tab.key_up("space")
   tab.press("space")
 
   kept = tab.count(css(".kept"))
   expect 0 < kept < 8 and tab.count(css(".lost")) == 20 - kept
-  expect tab.texts(css(".tally dd")) == ["{kept}", "0", "{20 - kept}"]
+  expect tally_of(tab) == [kept, 0, 20 - kept]
   expect text_of(tab, ".review h1") == "Fetch the broom"
   expect text_of(tab, ".score strong") == "{kept}00"
   expect tab.texts(css(".notices dd"))[..5] == ["0", "0", "0", "0", "{kept}00"]
@@ -110,15 +106,15 @@ test "for a second after the curtain, no tap or click on the review changes anyt
 
   wait(1s)
   tap_at(tab, tab.bounding_box("Skate again"))
-  expect tab.texts(css(".tally dd")) == ["3", "17", "0"]
+  expect tally_of(tab) == [3, 17, 0]
 }
 
 test "a rosette repeats the chosen stretch, and what's on the floor is what's saved" {
   set_time_limit(5m)
   tab = on_stage()
-  _ = watch_to_the_end(tab)
+  play_to_the_curtain(tab)
   at_seven_plates = lines_of(tab)[4]
-  wait(settling_time)
+  let_the_review_settle()
   tab.click("Rosette")
   expect tab.count(css(".rosette .lines path")) == 12 and tab.count(css(".stretch")) == 0
 
@@ -179,13 +175,13 @@ test "with the pointer left in the middle, the review is showing by 3:00" {
   wait(1s)
   expect place_of(tab, ".target").length() < 30.0
   wait(179s)
-  expect tab.count(css(".review")) == 1 and tab.texts(css(".tally dd"))[1] == "0"
+  expect tab.count(css(".review")) == 1 and tally_of(tab)[1] == 0
 }
 
 fn review_after_pause(pause: Duration?) -> Text {
   tab = open_muted()
   tab.set_frame_rate(10)
-  tab.click("Watch the understudy")
+  begin_from_title(tab, 77_988, button: "Watch the understudy")
   wait(30s)
   if pause is some(time) {
     tab.click("Pause")
@@ -195,13 +191,13 @@ fn review_after_pause(pause: Duration?) -> Text {
     expect tab.count(css(".readout")) > 0 and tab.count(css(".countdown")) == 0
   }
 
-  _ = watch_to_the_end(tab)
+  play_to_the_curtain(tab)
   review = text_of(tab, ".review")
   tab.close()
   review
 }
 
-test "five minutes' pause brings the curtain no nearer" with Random = SameStage {} {
+test "five minutes' pause brings the curtain no nearer" {
   set_time_limit(5m)
   expect review_after_pause(5m) == review_after_pause(none)
 }
@@ -229,22 +225,15 @@ fn hound_assistant(tab: BrowserTab, marks: [Point], seconds: Int) {
     }
 
     was = hand
-    here = place_of(tab, ".skater")
-    way = goal + stage.direction(stage.angle_of(here - goal) + 1.0) * 75.0 - here
-    bearing = (stage.angle_of(way).to_degrees() - heading(tab) + 180.0).floor_mod(360.0) - 180.0
-    key = if bearing > 0.0 { "right" } else { "left" }
-    if bearing.abs() > 9.0 { tab.key_down(key) }
-    wait(100ms)
-    if bearing.abs() > 9.0 { tab.key_up(key) }
+    angle = stage.angle_of(place_of(tab, ".skater") - goal) + 1.0
+    helpers.steer_toward(tab, goal + stage.direction(angle) * 75.0, 9.0, 100ms)
   }
 }
 
 test "a review at 3:00 goes only as far as the plates that went up" {
   set_time_limit(5m)
   tab = open_muted()
-  tab.type("Stage", "77847")
-  tab.click("Matinée")
-  tab.click("Take the stage")
+  begin_from_title(tab, 77_847, bill: "Matinée")
 
   // On this stage, that's long enough to leave four plates in his stack.
   hound_assistant(tab, marks_of(tab), 126)
@@ -257,7 +246,7 @@ test "a review at 3:00 goes only as far as the plates that went up" {
   wait(600ms)
 
   kept = tab.count(css(".kept"))
-  expect tab.texts(css(".tally dd")) == ["{kept}", "4", "{16 - kept}"]
+  expect tally_of(tab) == [kept, 4, 16 - kept]
   expect tab.texts(css(".notices dd"))[4] == (kept * 100).with_commas()
   expect numbers_in(text_of(tab, ".legend")) == [3.0, 16.0]
 
@@ -268,7 +257,7 @@ test "a review at 3:00 goes only as far as the plates that went up" {
 
   lines = lines_of(tab)
   expect lines.size == 15
-  wait(settling_time)
+  let_the_review_settle()
   tab.click("Rosette")
   expect tab.is_visible("At 16 plates")
   expect ["min", "max"].map(end => attribute(tab, "input", end)) == ["3", "16"]

@@ -1,5 +1,5 @@
 import test_tabs { BoundingBox, BrowserTab, css, wait }
-import ../helpers { SameStage, on_a_phone, on_stage }
+import ../helpers { on_a_phone, on_stage }
 
 with test_tabs
 
@@ -10,11 +10,11 @@ fn pause_at_the_countdown(tab: BrowserTab) {
   tab.press("p")
 }
 
-test "on a phone, the countdown hides no ring when all twenty are up" with Random = SameStage {} {
+test "on a phone, the countdown hides no ring when all twenty are up" {
   set_time_limit(5m)
   tab = on_a_phone(360, 640)
   tab.press("m")
-  tab.reload()
+  tab.visit("/?stage=527609")
   tab.tap("Watch the understudy")
   pause_at_the_countdown(tab)
   sign = tab.bounding_box(css(".countdown"))
