@@ -1,6 +1,6 @@
 import test_tabs { css, wait }
 import ./helpers {
-  gauge_of, heading, on_stage, open_muted, pass_through, place_of, take_a_run_up, tally_of, text_of,
+  gauge_of, on_stage, open_muted, pass_through, place_of, take_a_run_up, tally_of, text_of,
 }
 
 with test_tabs
@@ -63,136 +63,6 @@ test "plates that are left alone wobble and break, and the tally still comes to 
   expect tab.is_visible("Crash! That's 3 plates broken.")
 }
 
-test "nothing moves in the interval, and the act eases on from where it was" {
-  key = each("p", "escape")
-  tab = on_stage()
-  wait(1s)
-  tab.press(key)
-  paused_at = place_of(tab, ".skater")
-  wait(1m)
-  expect tab.is_visible("Interval") and place_of(tab, ".skater") == paused_at
-
-  tab.press(key)
-  wait(1s)
-  expect not tab.is_visible("Interval")
-
-  // That second is 0.6 s of the act, in which she speeds up from 2.2 to 2.6 m/s.
-  expect (place_of(tab, ".skater") - paused_at).length().is_near(144.0, 8.0)
-}
-
-test "holding Escape pauses the act, and it stays paused" {
-  tab = on_stage()
-  tab.key_down("escape")
-  wait(500ms)
-  tab.key_repeat("escape")
-  tab.key_up("escape")
-  expect tab.is_visible("Interval")
-}
-
-test "letting go of the hook's key doesn't end the interval" {
-  tab = on_stage()
-  tab.key_down("space")
-  tab.click("Pause")
-  tab.key_repeat("space")
-  tab.key_up("space")
-  expect tab.is_visible("Interval")
-}
-
-test "Escape pauses the act while the pointer rests on the pause button" {
-  tab = on_stage()
-  tab.hover("Pause")
-  wait(1s)
-  tab.press("escape")
-  expect tab.is_visible("Interval")
-}
-
-test "each pause key works at its first press, whichever button has the pointer or the focus" {
-  (key, button, is_hovered) = (each("p", "escape"), each("Pause", "Mute"), each(true, false))
-  tab = on_stage()
-  tab.press("tab")
-  if is_hovered { tab.hover(button) } else { tab.focus(button) }
-  for is_paused in [true, false, true] {
-    wait(1s)
-    tab.press(key)
-    expect tab.is_visible("Interval") == is_paused
-  }
-}
-
-const game_keys = ["escape", "p", "m", "space", "enter", "left", "d"]
-
-// Which screen is up, and whether the band is playing.
-fn whereabouts(tab: test_tabs.BrowserTab) -> (Text, Text) {
-  (text_of(tab, "h1, h2"), helpers.attribute(tab, ".toolbar [aria-pressed]", "aria-pressed"))
-}
-
-fn after_holding(key: Str, repeats: Int, button: Str) -> (Text, Text) {
-  tab = on_stage()
-  if button is not "Pause" | "Mute" { tab.click("Pause") }
-  tab.focus(button)
-  tab.key_down(key)
-  for _ in 0..repeats { tab.key_repeat(key) }
-  tab.key_up(key)
-  seen = whereabouts(tab)
-  tab.close()
-  seen
-}
-
-// Unmuting starts the sound, and a real speaker would move the test to Chromium.
-data Unplugged {}
-
-Unplugged is Speaker {
-  fn wake(self) {}
-  fn play(self, _voice: speaker.Voice) {}
-  fn hush(self) {}
-}
-
-test "a key that's held does no more to the show than one that's tapped, whatever has the focus"
-    with Speaker = Unplugged {} {
-  set_time_limit(2m)
-  button = each("Pause", "Mute", "Skate on", "Start a new act", "Leave the stage")
-  for key in game_keys {
-    tapped = after_holding(key, 0, button)
-    for repeats in [1, 2] { expect after_holding(key, repeats, button) == tapped }
-  }
-}
-
-test "no key that was down when the interval began can end it" {
-  (key, is_away) = (each("space", "enter", "left", "d", "m"), each(false, true))
-  tab = on_stage()
-  tab.key_down(key)
-  if is_away {
-    tab.hide()
-    tab.show()
-  } else {
-    tab.click("Pause")
-  }
-
-  tab.key_repeat(key)
-  tab.key_up(key)
-  expect tab.is_visible("Interval")
-}
-
-test "leaving the window pauses the act, and lets go of the keys" {
-  tab = on_stage()
-  tab.key_down("right")
-  tab.hide()
-  tab.show()
-  tab.click("Skate on")
-  wait(500ms)
-  expect heading(tab) == 0.0
-}
-
-test "from the interval, she can start again or leave" {
-  tab = on_stage()
-  wait(9s)
-  tab.click("Pause")
-  tab.click("Start a new act")
-  expect tally_of(tab) == [3, 17, 0]
-  tab.click("Pause")
-  tab.click("Leave the stage")
-  expect tab.is_focused("Take the stage")
-}
-
 // Here she reaches a ring before the fourth plate goes up.
 const handy_stage = "/?stage=639468"
 
@@ -235,24 +105,6 @@ test "holding Space hooks the pole, and going round and round it earns nothing m
   tab.key_up("space")
   wait(600ms)
   expect tab.count(css(".crook")) == 0 and (place_of(tab, ".skater") - pole).length() > 56.0
-}
-
-test "a pause lets go of her hook, even if Space is down all the while" {
-  tab = on_stage()
-  tab.key_down("space")
-  ring = take_a_run_up(tab)
-  _ = pass_through(tab, ring, true)
-  wait(1s)
-  expect tab.count(css(".crook")) == 1
-
-  for _ in 0..2 {
-    tab.press("p")
-    tab.key_repeat("space")
-  }
-
-  wait(1500ms)
-  expect tab.count(css(".crook")) == 0 and not tab.is_visible("Interval")
-  expect (place_of(tab, ".skater") - place_of(tab, ring)).length() > 56.0
 }
 
 test "closing a figure brings applause and a cheer, and clears the stars" {

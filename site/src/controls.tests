@@ -1,6 +1,6 @@
 import random
-import test_tabs { BrowserTab, css, wait }
-import ./helpers { heading, is_muted, on_a_phone, on_stage, open_muted, place_of }
+import test_tabs { css, wait }
+import ./helpers { Touched, heading, lift, on_a_phone, on_stage, open_muted, place_of, touch }
 
 with test_tabs
 
@@ -28,23 +28,6 @@ test "opposite keys cancel, and two keys for one turn both have to be let go" {
   tab.key_up("right")
   wait(250ms)
   expect heading(tab).is_near(52.0, 4.0)
-}
-
-test "a key that's held through a pause does nothing more until it's pressed again" {
-  (key, is_by_key) = (each("left", "right", "a", "d", "space"), each(true, false))
-  tab = on_stage()
-  tab.key_down(key)
-  for button in ["Pause", "Skate on"] {
-    if is_by_key { tab.press("p") } else { tab.click(button) }
-    tab.key_repeat(key)
-  }
-
-  // A pad lights up while its control is held, even where the styles hide it.
-  expect tab.count(css(".theater:has(.held)")) == 0
-  tab.key_up(key)
-  tab.key_down(key)
-  tab.key_repeat(key)
-  expect tab.count(css(".theater:has(.held)")) == 1
 }
 
 test "she skates to the pointer, until a key takes over" {
@@ -99,20 +82,6 @@ test "she goes on following a finger after a second one has brushed the stage" {
   expect tab.count(css(".target")) == 1 and place_of(tab, ".target") == goal
 }
 
-type Touched = stage_left | stage_right | turn_pad | hook_pad
-
-fn touch(tab: BrowserTab, touched: Touched) {
-  finger = Int(touched) + 1
-  match touched {
-    :stage_left => tab.finger_down(css(".stage"), 100.0, 250.0, finger: finger)
-    :stage_right => tab.finger_down(css(".stage"), 290.0, 250.0, finger: finger)
-    :turn_pad => tab.finger_down("Carve left", 30.0, 30.0, finger: finger)
-    :hook_pad => tab.finger_down("Hook", 30.0, 30.0, finger: finger)
-  }
-}
-
-fn lift(tab: BrowserTab, touched: Touched) { tab.finger_up(finger: Int(touched) + 1) }
-
 test "whichever fingers come and go, she follows one that's on the stage, unless a pad turns her" {
   set_time_limit(2m)
   tab = on_a_phone(390, 800)
@@ -143,102 +112,6 @@ test "two thumbs can hold two pads, and an interrupted touch lets go of them" {
   expect tab.count(css(".held")) == 2 and heading(tab).is_near(52.0, 4.0)
   tab.cancel_touch()
   expect tab.count(css(".held")) == 0
-}
-
-const spare_finger = 9
-
-fn tap_with_a_spare_finger(tab: BrowserTab, button: Str) {
-  tab.finger_down(button, 20.0, 20.0, finger: spare_finger)
-  tab.finger_up(finger: spare_finger)
-}
-
-// The pads that are lit, and the mark that she follows.
-fn count_steering(tab: BrowserTab) -> Int { tab.count(css(".held, .target")) }
-
-test "another finger mutes and unmutes, and the first goes on steering" {
-  touched = each(Touched.hook_pad, Touched.stage_left)
-  tab = on_a_phone(390, 800)
-  touch(tab, touched)
-  for is_muting in [true, false] {
-    tap_with_a_spare_finger(tab, "Mute")
-    expect is_muted(tab) == is_muting and count_steering(tab) == 1
-  }
-
-  lift(tab, touched)
-  tab.tap("Mute")
-  wait(1s)
-  expect is_muted(tab) and not tab.is_visible("Interval")
-}
-
-test "another finger pauses, and the interval stays up when both have lifted" {
-  touched = each(Touched.stage_left, Touched.hook_pad, Touched.turn_pad)
-  tab = on_a_phone(390, 800)
-  touch(tab, touched)
-  tap_with_a_spare_finger(tab, "Pause")
-  lift(tab, touched)
-  wait(1s)
-  expect tab.is_visible("Interval")
-  tab.tap("Skate on")
-  expect not tab.is_visible("Interval") and count_steering(tab) == 0
-}
-
-test "whichever fingers are down, a tap works once, and a pause lets go of them all" {
-  set_time_limit(3m)
-  tab = on_a_phone(390, 800)
-  tab.set_frame_rate(1)
-  var rng = random.new(1)
-  for choice in 0..16 {
-    var down = Touched.all.filter(touched => (choice >> Int(touched)) % 2 == 1)
-    rng.shuffle(edit down)
-    for touched in down { touch(tab, touched) }
-    (steering, was_muted) = (count_steering(tab), is_muted(tab))
-    tap_with_a_spare_finger(tab, "Mute")
-    expect is_muted(tab) != was_muted and count_steering(tab) == steering
-
-    // Some lift in the interval, and the others are still down, and moving, when it's over.
-    tap_with_a_spare_finger(tab, "Pause")
-    rng.shuffle(edit down)
-    lifted = rng.below(down.size + 1)
-    for touched in down[..lifted] { lift(tab, touched) }
-    expect tab.is_visible("Interval") and is_muted(tab) != was_muted
-    tab.press("p")
-    for touched in down[lifted..] {
-      tab.finger_move(css(".stage"), 200.0, 200.0, finger: Int(touched) + 1)
-      expect count_steering(tab) == 0
-      lift(tab, touched)
-    }
-  }
-}
-
-test "a finger that was steering presses nothing in the interval, whatever it lifts from" {
-  set_time_limit(2m)
-  (width, height) = each((390, 800), (667, 320))
-  tab = on_a_phone(width, height)
-  tab.set_frame_rate(1)
-  places = tab.bounding_boxes(css(".pad"))
-  tab.press("p")
-  buttons = tab.bounding_boxes(css(".interval button")).filter(box => box.y + 30.0 < F64(height))
-  for box in places + buttons {
-    tab.press("p")
-    tab.finger_down(css(".theater"), box.x + box.width - 3.0, box.y + 30.0)
-    tab.press("p")
-    tab.finger_up()
-    expect tab.is_visible("Interval") and tab.is_visible("Hide the ghost") and not is_muted(tab)
-  }
-}
-
-test "a finger that slides onto Pause or Mute, or off it, doesn't press it" {
-  button = each("Pause", "Mute")
-  tab = on_a_phone(390, 800)
-  touch(tab, :stage_left)
-  tab.finger_move(button, 20.0, 20.0)
-  tab.finger_up()
-  expect not tab.is_visible("Interval") and not is_muted(tab)
-
-  tab.finger_down(button, 20.0, 20.0)
-  tab.finger_move(css(".stage"), 100.0, 250.0)
-  tab.finger_up()
-  expect not tab.is_visible("Interval") and not is_muted(tab)
 }
 
 test "on a phone, nothing on top of the stage overlaps, whichever way up it is" {

@@ -170,6 +170,21 @@ pub fn tap_at(tab: BrowserTab, box: test_tabs.BoundingBox) {
   tab.finger_up()
 }
 
+// The places for a finger in an act, on a phone that's 390 wide. Each has a finger of its own.
+pub type Touched = stage_left | stage_right | turn_pad | hook_pad
+
+pub fn touch(tab: BrowserTab, touched: Touched) {
+  finger = Int(touched) + 1
+  match touched {
+    :stage_left => tab.finger_down(css(".stage"), 100.0, 250.0, finger: finger)
+    :stage_right => tab.finger_down(css(".stage"), 290.0, 250.0, finger: finger)
+    :turn_pad => tab.finger_down("Carve left", 30.0, 30.0, finger: finger)
+    :hook_pad => tab.finger_down("Hook", 30.0, 30.0, finger: finger)
+  }
+}
+
+pub fn lift(tab: BrowserTab, touched: Touched) { tab.finger_up(finger: Int(touched) + 1) }
+
 pub fn is_muted(tab: BrowserTab) -> Bool { tab.attribute("Mute", "aria-pressed") == "true" }
 
 // An act, which the understudy steers for its first `seconds`, and nobody after that.
