@@ -173,14 +173,14 @@ class Tab:
         fingers = [{"id": n, "x": x, "y": y} for n, (x, y) in enumerate(places)]
         self.call("Input.dispatchTouchEvent", type=kind, touchPoints=fingers)
 
-    def move_mouse(self, x, y):
-        self.call("Input.dispatchMouseEvent", type="mouseMoved", x=x, y=y)
+    def move_mouse(self, x, y, held="none"):
+        self.call("Input.dispatchMouseEvent", type="mouseMoved", x=x, y=y, button=held)
 
-    def mouse_down(self, x, y):
-        self.call("Input.dispatchMouseEvent", type="mousePressed", x=x, y=y, button="left", clickCount=1)
+    def mouse_down(self, x, y, button="left"):
+        self.call("Input.dispatchMouseEvent", type="mousePressed", x=x, y=y, button=button, clickCount=1)
 
-    def mouse_up(self, x, y):
-        self.call("Input.dispatchMouseEvent", type="mouseReleased", x=x, y=y, button="left", clickCount=1)
+    def mouse_up(self, x, y, button="left"):
+        self.call("Input.dispatchMouseEvent", type="mouseReleased", x=x, y=y, button=button, clickCount=1)
 
     def set_key(self, name, is_down):
         key, code, number = KEYS[name]

@@ -184,6 +184,16 @@ def leaving_from_the_interval_does_not_end_it(browser):
         assert is_as_she_left_it(tab)
 
 
+def the_understudy_skates_on_after_another_tab_has_been_in_front(browser):
+    with open_window(browser) as tab:
+        tab.tap("Watch the understudy")
+        by_opening_another_tab(tab)
+        tab.wait_for("!document.hidden")
+        place = "document.querySelector('.skater').getAttribute('transform')"
+        tab.wait_for(f"{place} != '{tab.run(place)}'")
+        assert tab.has(".readout") and not is_paused(tab)
+
+
 CHECKS = [
     the_speaker_button_mutes_in_the_interval_and_the_backdrop_ends_it,
     a_press_outside_the_card_mutes_on_the_speaker_and_ends_the_pause_anywhere_else,
@@ -191,6 +201,7 @@ CHECKS = [
     back_and_then_forward_finds_the_interval_up_and_nothing_held,
     however_she_leaves_her_act_waits_with_nothing_held,
     leaving_from_the_interval_does_not_end_it,
+    the_understudy_skates_on_after_another_tab_has_been_in_front,
 ]
 
 if __name__ == "__main__":

@@ -101,6 +101,21 @@ test "a link's message goes once a stage or a bill is chosen" {
   expect text_of(tab, ".aside") == "A brisk pace"
 }
 
+test "the title keeps a link's choice through a new stage, and G there is remembered" {
+  set_time_limit(2m)
+  tab = helpers.on_stage(address: "/?stage=4217&bill=gala")
+  play_to_the_review(tab)
+  for button in ["A new stage", "Pause", "Leave the stage"] { tab.click(button) }
+  expect tab.value("Stage") == "4217" and chosen_bill(tab) == "Royal gala"
+  expect text_of(tab, ".for-keys").ends_with("G hides the ghost")
+
+  tab.press("g")
+  expect tab.stored(:local, "is_ghost_hidden") == "true"
+  tab.reload()
+  expect text_of(tab, ".for-keys").ends_with("G shows the ghost")
+  expect text_of(tab, ".your-stages li") == "Stage 4217 · Royal gala 200"
+}
+
 fn copy_the_link(tab: BrowserTab) {
   play_to_the_review(tab)
   tab.press_in("Copy the link", "enter")

@@ -30,6 +30,18 @@ test "opposite keys cancel, and two keys for one turn both have to be let go" {
   expect heading(tab).is_near(52.0, 4.0)
 }
 
+test "an arrow doesn't steer her with Ctrl, Alt or Meta held, and does with Shift" {
+  modifier = each("ctrl", "alt", "meta", "shift")
+  tab = on_stage()
+
+  // This takes her clear of the rim, which would turn her too.
+  wait(1s)
+  tab.key_down(modifier)
+  tab.key_down("right")
+  wait(500ms)
+  expect if modifier == "shift" { heading(tab).is_near(103.0, 4.0) } else { heading(tab) == 0.0 }
+}
+
 test "she skates to the pointer, until a key takes over" {
   tab = on_stage()
   tab.resize(1200, 890)

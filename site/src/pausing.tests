@@ -129,6 +129,16 @@ test "leaving the window pauses the act, and lets go of the keys" {
   expect heading(tab) == 0.0
 }
 
+test "leaving the window doesn't pause the understudy" {
+  tab = helpers.open_muted()
+  tab.click("Watch the understudy")
+  tab.hide()
+  tab.show()
+  was = place_of(tab, ".skater")
+  wait(500ms)
+  expect not tab.is_visible("Interval") and (place_of(tab, ".skater") - was).length() > 30.0
+}
+
 test "from the interval, she can start again or leave" {
   tab = on_stage()
   wait(9s)

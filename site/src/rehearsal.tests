@@ -125,6 +125,20 @@ test "a rehearsal's review has its own headline, and a legend and rosettes from 
   }
 }
 
+test "an idle rehearsal's first crash is announced, and its link is to the stage and bill alone" {
+  set_time_limit(2m)
+  tab = rehearsing(4217, "Royal gala")
+  tab.set_frame_rate(10)
+  while tally_of(tab)[2] == 0 { wait(100ms) }
+  expect text_of(tab, ".ringmaster span") == "Crash! That's 1 plate broken."
+
+  play_to_the_review(tab)
+  expect score_of(tab) == 310
+  tab.click("Copy the link")
+  link = tab.copied() else panic("nothing was copied")
+  expect link.ends_with("/?stage=4217&bill=gala") and not link.contains("rehears")
+}
+
 test "a rehearsal's review offers another, on the same stage or a new one" {
   set_time_limit(2m)
   (button, is_same) = each(("Skate again", true), ("A new stage", false))

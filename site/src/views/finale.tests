@@ -267,3 +267,19 @@ test "a review at 3:00 goes only as far as the plates that went up" {
     expect points_of(tab, ".rosette .lines path:first-child")[..line.size] == line
   }
 }
+
+// README.md gives these scores as its example.
+test "on stage 7 the understudy's review is the same each time, on each bill" {
+  set_time_limit(2m)
+  (bill, applause, passes, figures) = each(
+    ("matinee", "4,650", "119", "9"),
+    ("evening", "5,030", "124", "10"),
+    ("gala", "4,950", "125", "10"),
+  )
+  tab = open_muted(address: "/?stage=7&bill={bill}")
+  tab.click("Watch the understudy")
+  play_to_the_curtain(tab)
+  expect text_of(tab, ".score") == "{applause} applause"
+  expect tab.texts(css(".notices div"))[..3]
+    == ["Correct passes {passes}", "Wrong side 0", "Figures closed {figures}"]
+}
