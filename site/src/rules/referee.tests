@@ -1,7 +1,7 @@
 // Acts and rehearsals, skated in all sorts of ways, and judged from outside by where she goes.
 import ./act { Act, Bill, Event, Program, Steering }
 import ./plate { Plate }
-import ./stage { Point }
+import ./stage { Point, Spot }
 import ./understudy
 
 type Aim =
@@ -52,48 +52,61 @@ fn ticks_of(routine: [Move]) -> List<Move> {
   (routine + ending).flat_map(move => List.filled(Int(move.extra_ticks) + 1, move))
 }
 
+// What's drawn for each test.
+data Plan { bill: Bill, seed: Int, routine: List<Move> }
+
+// An act that's being skated to a plan.
+data Trial { act: Act, moves: List<Move> }
+
+// Each plan is tried both as a whole act and as a rehearsal.
+fn Trial.new(plan: Plan) -> Trial {
+  program = each(Program.whole_act, Program.rehearsal)
+  Trial { act: Act(plan.bill, plan.seed, program: program), moves: ticks_of(plan.routine) }
+}
+
+// A tick that has just been played. She went from `was` to `here`.
+data Tick { move: Move, was: Point, here: Point, events: List<Event> }
+
+// Plays a tick. It's none once the curtain has fallen.
+fn Trial.next(edit self) -> Tick? {
+  if @act.is_over() { return none }
+  move = @moves[@act.ticks % @moves.size]
+  was = @act.skater.position
+  events = @act.advance(steering_for(move, @act))
+  Tick { move, was, here: @act.skater.position, events }
+}
+
 test "among poles, hooked or not, she keeps moving, never jumps, and hits no pole or rim" (
-  bill: Bill,
-  seed: Int,
-  routine: List<Move>,
+  plan: Plan,
 ) {
   set_time_limit(2m)
-  var show = Act(bill, seed, program: each(Program.whole_act, Program.rehearsal))
-  moves = ticks_of(routine)
-  while not show.is_over() {
-    was = show.skater.position
-    _ = show.advance(steering_for(moves[show.ticks % moves.size], show))
-    here = show.skater.position
-
+  var trial = Trial(plan)
+  while trial.next() is some(tick) {
     // A tick is 1.67 cm at her slowest, and 5.67 at her fastest. A hook also pulls her in a little.
-    expect 1.6 < (here - was).length() < 6.1
-    expect show.plates.spinning.all(plate => distance_to(plate, here) > 10.0)
+    expect 1.6 < (tick.here - tick.was).length() < 6.1
+    expect trial.act.plates.spinning.all(plate => distance_to(plate, tick.here) > 10.0)
 
     // The rim would stop her dead at 526 cm, but she has always turned before that.
-    expect here.length() < 525.0
+    expect tick.here.length() < 525.0
   }
 }
 
 test "a hook that's held out catches the pole that she passes, and holds until that one falls" (
-  bill: Bill,
-  seed: Int,
-  routine: List<Move>,
+  plan: Plan,
 ) {
   set_time_limit(2m)
-  var show = Act(bill, seed, program: each(Program.whole_act, Program.rehearsal))
-  moves = ticks_of(routine)
-  while not show.is_over() {
-    move = moves[show.ticks % moves.size]
-    var pole = show.skater.hook?.pole
-    for event in show.advance(steering_for(move, show)) {
+  var trial = Trial(plan), pole: Spot? = none
+  while trial.next() is some(tick) {
+    for event in tick.events {
       if event is :passed(counted) { pole = counted.plate.spot }
       if event is :broke(plate) and plate.spot == pole { pole = none }
     }
 
-    if move.wants_hook and pole is not none { expect show.skater.hook?.pole == pole }
-    hook = show.skater.hook else continue
-    expect move.wants_hook and (hook.pole.point() - show.skater.position).length() <= 56.0
-    expect show.plates.spinning.any(plate => plate.spot == hook.pole)
+    if tick.move.wants_hook and pole is not none { expect trial.act.skater.hook?.pole == pole }
+    pole = trial.act.skater.hook?.pole
+    hooked = pole else continue
+    expect tick.move.wants_hook and (hooked.point() - tick.here).length() <= 56.0
+    expect trial.act.plates.spinning.any(plate => plate.spot == hooked)
   }
 }
 
@@ -163,30 +176,25 @@ fn calls_in(events: [Event], show: Act) -> List<Call> {
 }
 
 test "a referee agrees on every pass, its side, and what it does to her and to the plate" (
-  bill: Bill,
-  seed: Int,
-  routine: List<Move>,
+  plan: Plan,
 ) {
   set_time_limit(2m)
-  var show = Act(bill, seed, program: each(Program.whole_act, Program.rehearsal))
-  var referee = referee_for(show)
-  moves = ticks_of(routine)
-  while not show.is_over() {
-    was = show.skater.position
-    events = show.advance(steering_for(moves[show.ticks % moves.size], show))
-    expect calls_in(events, show) == referee.follow(was, show.skater.position)
+  var trial = Trial(plan)
+  var referee = referee_for(trial.act)
+  while trial.next() is some(tick) {
+    expect calls_in(tick.events, trial.act) == referee.follow(tick.was, tick.here)
 
-    for event in events {
+    for event in tick.events {
       if event is :raised(plate) { referee.standing.push(watched(plate)) }
     }
 
-    expect show.plates.spinning.map(plate => (plate.number, Int(plate.spin)))
+    expect trial.act.plates.spinning.map(plate => (plate.number, Int(plate.spin)))
       == referee.standing.map(plate => (plate.number, plate.spin))
   }
 
-  expect show.plates.broken.map(plate => plate.number) == referee.broken
-  expect show.correct_passes == referee.calls.count(call => call.is_correct)
-  expect show.wrong_passes == referee.calls.count(call => not call.is_correct)
+  expect trial.act.plates.broken.map(plate => plate.number) == referee.broken
+  expect trial.act.correct_passes == referee.calls.count(call => call.is_correct)
+  expect trial.act.wrong_passes == referee.calls.count(call => not call.is_correct)
 }
 
 // The referee's score card. `stars` has the plates' numbers, and `figures` the sizes of those
@@ -211,30 +219,23 @@ fn Card.close(edit self, standing: [Watched]) -> Int? {
 }
 
 test "a referee agrees on the stars, the figures and the applause, and on what's announced" (
-  bill: Bill,
-  seed: Int,
-  routine: List<Move>,
+  plan: Plan,
 ) {
   set_time_limit(2m)
-  var show = Act(bill, seed, program: each(Program.whole_act, Program.rehearsal))
-  var referee = referee_for(show), card = Card {}, crashes = List<Int>()
 
   // Few figures would close without the understudy, who gets twenty seconds in each routine.
-  moves = List.filled(20 * 60, Move {
-    aim: :like_the_understudy,
-    wants_hook: false,
-    extra_ticks: 0,
-  }) + ticks_of(routine)
+  helping =
+    List.filled(20 * 60, Move { aim: :like_the_understudy, wants_hook: false, extra_ticks: 0 })
+  var trial = Trial(Plan { ..plan, routine: helping + plan.routine })
+  var referee = referee_for(trial.act), card = Card {}, crashes = List<Int>()
+  expect trial.act.applause() == 0
 
-  while not show.is_over() {
-    expect show.applause() == card.applause
-    was = show.skater.position
-    events = show.advance(steering_for(moves[show.ticks % moves.size], show))
-    for call in referee.follow(was, show.skater.position) { card.note(call) }
+  while trial.next() is some(tick) {
+    for call in referee.follow(tick.was, tick.here) { card.note(call) }
 
     var cheered: Int? = none
     closed = card.close(referee.standing)
-    for event in events {
+    for event in tick.events {
       match event {
         :raised(plate) => referee.standing.push(watched(plate))
         :broke(plate) => crashes.push(plate.number)
@@ -244,43 +245,39 @@ test "a referee agrees on the stars, the figures and the applause, and on what's
     }
 
     expect cheered == closed and crashes == referee.broken
-    expect show.figures.progress(show.plates.spinning)
+    expect trial.act.is_over() or trial.act.applause() == card.applause
+    expect trial.act.figures.progress(trial.act.plates.spinning)
       == referee.standing.count(plate => card.stars.has(plate.number))
   }
 
   // Her twenty seconds are sure to close a figure of three, but not one of sixteen.
-  expect card.figures.size > 0 or show.program == :rehearsal
-  expect (show.figures.closed, show.figures.largest)
+  expect card.figures.size > 0 or trial.act.program == :rehearsal
+  expect (trial.act.figures.closed, trial.act.figures.largest)
     == (card.figures.size, card.figures.max() else 0)
-  expect show.applause() == card.applause + 100 * referee.standing.size
+  expect trial.act.applause() == card.applause + 100 * referee.standing.size
 }
 
 test "her route has where she was at every other tick, in the stretch for the plates then up" (
-  bill: Bill,
-  seed: Int,
-  routine: List<Move>,
+  plan: Plan,
 ) {
   set_time_limit(2m)
-  var show = Act(bill, seed, program: each(Program.whole_act, Program.rehearsal))
-  var seen = List<(Point, Int)>()
-  (start, at_first) = (show.skater.position, show.plates.spinning.size)
+  var trial = Trial(plan), seen = List<(Point, Int)>()
+  (start, at_first) = (trial.act.skater.position, trial.act.plates.spinning.size)
   var raised = at_first
-  moves = ticks_of(routine)
-  while not show.is_over() {
-    _ = show.advance(steering_for(moves[show.ticks % moves.size], show))
-    if show.ticks % 2 == 1 { continue }
-    seen.push((show.skater.position, raised))
-    raised = show.plates.spinning.size + show.plates.broken.size
+  while trial.next() is some(tick) {
+    if trial.act.ticks % 2 == 1 { continue }
+    seen.push((tick.here, raised))
+    raised = trial.act.plates.spinning.size + trial.act.plates.broken.size
   }
 
-  expect show.route.points() == [start] + seen.map(sight => sight.0)
-  for stretch in show.route.stretches {
+  expect trial.act.route.points() == [start] + seen.map(sight => sight.0)
+  for stretch in trial.act.route.stretches {
     expect stretch.points[1..]
       == seen.filter(sight => sight.1 == stretch.plates).map(sight => sight.0)
   }
 
   // The finale offers a rosette for each number of plates that went up.
-  for plates in at_first..=show.plates.raised() {
-    expect (show.route.stretch_at(plates)?.points.size else 0) >= 2
+  for plates in at_first..=trial.act.plates.raised() {
+    expect (trial.act.route.stretch_at(plates)?.points.size else 0) >= 2
   }
 }
