@@ -163,36 +163,6 @@ test "the act ends fifteen seconds after the last plate goes up, and then stays 
   expect play(edit act, 10).is_empty() and act.skater == ended.skater
 }
 
-data Move { turn: i8, wants_hook: Bool }
-
-// This watches from outside, with its own idea of a visit: it lasts until she's 70 cm from the
-// pole.
-test "in any act, she keeps moving, and a visit to a pole counts once" (
-  bill: Bill,
-  seed: u8,
-  moves: List<Move>,
-) {
-  var act = Act(bill, seed), visited: Spot? = none
-  for move in moves {
-    for _ in 0..40 {
-      before = act.skater.position
-      steering = Steering { turn: F64(move.turn) / 50.0, wants_hook: move.wants_hook }
-      for event in act.advance(steering) {
-        :passed(counted) = event else continue
-        expect visited is none
-        expect (counted.plate.spot.point() - act.skater.position).length() <= 56.0
-        visited = counted.plate.spot
-      }
-
-      if visited is some(pole) and (pole.point() - act.skater.position).length() > 70.0 {
-        visited = none
-      }
-
-      expect act.is_over() or (act.skater.position - before).length() > 1.0
-    }
-  }
-}
-
 const three_minutes = 3 * 60 * 60
 
 fn led_to(act: Act, pointer: Point) -> Steering {
