@@ -50,20 +50,3 @@ pub fn Plate.meet(edit self, sighting: Sighting, edit speed: Speed) -> Pass? {
   speed -= pass.toll(speed)
   Pass { plate: self, is_correct, spin_change }
 }
-
-// However long she stays by a pole, and whatever she does there, at most one pass counts. Nothing
-// calls this: it's here to be proved.
-pub fn passes_in_one_visit(plate: Plate, start: Speed, sightings: [Sighting]) -> Int {
-  require every sighting in sightings { sighting != :far }
-
-  claim result <= 1
-
-  var visited = copy plate, speed: Speed = start, passes = 0
-  for sighting in sightings {
-    invariant passes == 0 or (passes == 1 and visited.is_counted)
-
-    if visited.meet(sighting, edit speed) is not none { passes += 1 }
-  }
-
-  passes
-}

@@ -25,5 +25,8 @@ test "she has to go well away before another pass counts" {
 }
 
 test "circling a pole is one pass" {
-  expect passes_in_one_visit(half_spun(), 3000, List.filled(500, Sighting.alongside(:right))) == 1
+  var plate = half_spun(), speed: Speed = 3000
+  for tick in 0..500 {
+    expect (plate.meet(:alongside(:right), edit speed) is not none) == (tick == 0)
+  }
 }
