@@ -41,8 +41,8 @@ pub fn begin(booked: Booking) {
 }
 
 // Called after each tick.
-pub fn follow(show: Act) {
-  if edit @recording is some(made) { made.follow(show) }
+pub fn follow(act: Act) {
+  if edit @recording is some(made) { made.follow(act) }
 }
 
 // Called at the curtain.

@@ -190,12 +190,10 @@ pub fn is_muted(tab: BrowserTab) -> Bool { tab.attribute("Mute", "aria-pressed")
 // An act, which the understudy steers for its first `seconds`, and nobody after that.
 pub fn skated(stage: Int, bill: Bill, seconds: Int = 0, until_tick: Int = 180 * 60) -> Ghost {
   booked = Booking { stage, bill }
-  var show = booked.opening(), made = Ghost(booked)
-  while not show.is_over() and show.ticks < until_tick {
-    _ = show.advance(
-      if show.ticks < seconds * 60 { understudy.steering(show) } else { Steering {} }
-    )
-    made.follow(show)
+  var act = booked.opening(), made = Ghost(booked)
+  while not act.is_over() and act.ticks < until_tick {
+    _ = act.advance(if act.ticks < seconds * 60 { understudy.steering(act) } else { Steering {} })
+    made.follow(act)
   }
 
   made

@@ -25,14 +25,14 @@ pub fn start_over() {
 }
 
 // Called after each tick, with what happened in it.
-pub fn follow(events: [Event], show: Act) {
-  @highlights.retain(highlight => highlight.until_tick > show.ticks)
-  if show.ticks >= @remark_until_tick { @remark = "" }
+pub fn follow(events: [Event], act: Act) {
+  @highlights.retain(highlight => highlight.until_tick > act.ticks)
+  if act.ticks >= @remark_until_tick { @remark = "" }
   for event in events {
     @highlights_made += 1
-    until_tick = show.ticks + highlight_ticks
+    until_tick = act.ticks + highlight_ticks
     @highlights.push(Highlight { id: @highlights_made, event, until_tick })
-    @remark = commentary.remark(event, show) else continue
-    @remark_until_tick = show.ticks + remark_ticks
+    @remark = commentary.remark(event, act) else continue
+    @remark_until_tick = act.ticks + remark_ticks
   }
 }

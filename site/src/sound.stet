@@ -31,20 +31,20 @@ fn note(step: Int) -> F64 {
 }
 
 // Called after each tick, with what happened in it.
-pub fn play(events: [Event], show: Act) {
+pub fn play(events: [Event], act: Act) {
   for i, event in events {
     // Plates that fall together share one crash.
     if event is :broke(_) and events[..i].any(earlier => earlier is :broke(_)) { continue }
-    play_one(event, show)
+    play_one(event, act)
   }
 }
 
-fn play_one(event: Event, show: Act) {
+fn play_one(event: Event, act: Act) {
   match event {
     // The chimes climb the scale as the figure fills.
     :passed(counted) if counted.is_correct => {
-      spinning = show.plates.spinning
-      chime(note(3 + show.figures.progress(spinning) * 10 / max(spinning.size, 5)))
+      spinning = act.plates.spinning
+      chime(note(3 + act.figures.progress(spinning) * 10 / max(spinning.size, 5)))
     }
     :passed(_) => for pitch in [110.0, 116.5] { tone(pitch, :sawtooth, 0.05, 0.3) }
     :hooked => hiss(900.0, 0.12, 0.25)

@@ -101,11 +101,11 @@ test "a page that's muted from the start makes no sound at all" with Speaker = E
 
 // In how many ticks of an evening show any plate falls, if the understudy steers or nobody does.
 fn count_falls(stage: Int, is_understudy: Bool) -> Int {
-  var show = Act(:evening, stage), falls = 0
-  while not show.is_over() {
-    broken = show.plates.broken.size
-    _ = show.advance(if is_understudy { understudy.steering(show) } else { Steering {} })
-    if show.plates.broken.size > broken { falls += 1 }
+  var act = Act(:evening, stage), falls = 0
+  while not act.is_over() {
+    broken = act.plates.broken.size
+    _ = act.advance(if is_understudy { understudy.steering(act) } else { Steering {} })
+    if act.plates.broken.size > broken { falls += 1 }
   }
 
   falls

@@ -15,9 +15,9 @@ test "another stage may be any of the others, from the first to the last" {
 
 // Where each pole stood, and its side, once the understudy has all twenty up.
 fn layout(booking: Booking) -> List<Text> {
-  var show = booking.opening()
-  while not show.is_over() { _ = show.advance(understudy.steering(show)) }
-  show.plates.spinning.map(plate => "{plate.spot.x} {plate.spot.y} {plate.side.name}").sorted()
+  var act = booking.opening()
+  while not act.is_over() { _ = act.advance(understudy.steering(act)) }
+  act.plates.spinning.map(plate => "{plate.spot.x} {plate.spot.y} {plate.side.name}").sorted()
 }
 
 // People keep links and ghosts, so this mustn't change from one version to the next.

@@ -4,16 +4,16 @@ import ./figure
 
 pub const welcome = "Skate through a ring, the way that its arrows point."
 
-// `show` is the act just after the event.
-pub fn remark(event: Event, show: Act) -> Text? {
+// `act` is the act just after the event.
+pub fn remark(event: Event, act: Act) -> Text? {
   match event {
     :passed(counted) if not counted.is_correct => "Wrong side! That slowed it. Go with the arrows."
-    :passed(_) if show.correct_passes == 1 => "That's it! Star every plate to close a figure."
+    :passed(_) if act.correct_passes == 1 => "That's it! Star every plate to close a figure."
     :closed_figure(size) => "A figure of {size}! +{size * figure.applause_for_closing} applause."
-    :raised(_) if show.plates.waiting == 0 => "The last plate is up. Keep them going!"
+    :raised(_) if act.plates.waiting == 0 => "The last plate is up. Keep them going!"
     :raised(plate) if plate.number == 6 => "Hook a pole when you need a tighter turn."
     :raised(plate) if plate.number == 10 => "That's ten. Your figure has to grow!"
-    :broke(_) => "Crash! That's {show.plates.broken.size.with_noun("plate", "plates")} broken."
+    :broke(_) => "Crash! That's {act.plates.broken.size.with_noun("plate", "plates")} broken."
     else => none
   }
 }

@@ -43,36 +43,36 @@ pub fn Ghost.new(booking: Booking) -> Ghost {
 pub fn Ghost.moments(self) -> Int { @poses.size / pose_size }
 
 // Adds the tick that has just been played.
-pub fn Ghost.follow(edit self, show: Act) {
-  require show.ticks == @moments()
+pub fn Ghost.follow(edit self, act: Act) {
+  require act.ticks == @moments()
 
-  claim @moments() == show.ticks + 1 and @booking == old @booking and @score == show.applause()
+  claim @moments() == act.ticks + 1 and @booking == old @booking and @score == act.applause()
 
   // It's within a centimeter of her each way, with exactly her applause, which then stands.
-  claim @skater_at(show.ticks) is some(drawn)
-    and (drawn.position.x - show.skater.position.x).abs() <= 1.0
-    and (drawn.position.y - show.skater.position.y).abs() <= 1.0
+  claim @skater_at(act.ticks) is some(drawn)
+    and (drawn.position.x - act.skater.position.x).abs() <= 1.0
+    and (drawn.position.y - act.skater.position.y).abs() <= 1.0
   claim every tick: Int {
-    if tick >= show.ticks { @applause_at(tick) == show.figures.applause }
+    if tick >= act.ticks { @applause_at(tick) == act.figures.applause }
   }
 
   // No earlier moment changes.
-  claim every tick in 0..show.ticks {
+  claim every tick in 0..act.ticks {
     identical(@skater_at(tick), (old self).skater_at(tick))
       and @applause_at(tick) == (old self).applause_at(tick)
   }
 
-  if show.figures.applause != @applause_at(show.ticks) {
-    @cheers.push(Cheer { tick: show.ticks, applause: show.figures.applause })
+  if act.figures.applause != @applause_at(act.ticks) {
+    @cheers.push(Cheer { tick: act.ticks, applause: act.figures.applause })
   }
 
-  spot = Spot.nearest(show.skater.position)
-  heading = show.skater.heading.floor_mod(tau) / tau * F64(headings)
+  spot = Spot.nearest(act.skater.position)
+  heading = act.skater.heading.floor_mod(tau) / tau * F64(headings)
   @poses.put_be16(u16(spot.x + stage.radius))
   @poses.put_be16(u16(spot.y + stage.radius))
   @poses.push(u8(heading.to_int_clamped(0, headings - 1)))
-  @poses.push(u8((show.skater.speed - pass.slowest) / speed_step))
-  @score = show.applause()
+  @poses.push(u8((act.skater.speed - pass.slowest) / speed_step))
+  @score = act.applause()
 }
 
 fn Ghost.spot_at(self, tick: Int) -> Spot? {
@@ -101,10 +101,10 @@ pub fn Ghost.applause_at(self, tick: Int) -> Applause {
 }
 
 // Her applause less its own at the same moment, without either curtain bonus.
-pub fn Ghost.lead_of(self, show: Act) -> Int {
-  claim result == show.applause() - show.ovation() - @applause_at(show.ticks)
+pub fn Ghost.lead_of(self, act: Act) -> Int {
+  claim result == act.applause() - act.ovation() - @applause_at(act.ticks)
 
-  show.figures.applause - @applause_at(show.ticks)
+  act.figures.applause - @applause_at(act.ticks)
 }
 
 // Whether it can be drawn from start to end, as one that was damaged in storage may not be.

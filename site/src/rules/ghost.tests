@@ -7,27 +7,27 @@ data Seen { skater: Skater, applause: Int }
 
 // The understudy skates, but now and then someone else takes over, to hook and to go wrong.
 fn skated(booked: Booking, seed: Int) -> (Ghost, List<Seen>, Act) {
-  var show = booked.opening(), ghost = Ghost(booked), rng = random.new(seed)
-  var seen: List<Seen> = [Seen { skater: show.skater, applause: 0 }], meddling: Steering? = none
-  while not show.is_over() {
-    if show.ticks % 45 == 0 {
+  var act = booked.opening(), ghost = Ghost(booked), rng = random.new(seed)
+  var seen: List<Seen> = [Seen { skater: act.skater, applause: 0 }], meddling: Steering? = none
+  while not act.is_over() {
+    if act.ticks % 45 == 0 {
       wild = Steering { turn: rng.float() * 2.0 - 1.0, wants_hook: rng.chance(0.5) }
       meddling = if rng.chance(0.3) { wild } else { none }
     }
 
-    _ = show.advance(meddling else understudy.steering(show))
-    ghost.follow(show)
-    seen.push(Seen { skater: show.skater, applause: show.applause() - show.ovation() })
+    _ = act.advance(meddling else understudy.steering(act))
+    ghost.follow(act)
+    seen.push(Seen { skater: act.skater, applause: act.applause() - act.ovation() })
   }
 
-  (ghost, seen, show)
+  (ghost, seen, act)
 }
 
 test "a ghost that was saved is at each moment where she was, with her applause, and then leaves" {
   seed = each(0..9)
-  (made, seen, show) = skated(Booking { stage: 1 + seed * 111, bill: Bill.all[seed % 3] }, seed)
+  (made, seen, act) = skated(Booking { stage: 1 + seed * 111, bill: Bill.all[seed % 3] }, seed)
   ghost = json.decode<Ghost>(json.encode(made))
-  expect ghost.is_whole() and ghost.score == show.applause() and show.ovation() > 0
+  expect ghost.is_whole() and ghost.score == act.applause() and act.ovation() > 0
   for tick, was in seen {
     drawn = ghost.skater_at(tick) else panic("it left at tick {tick}")
     expect (drawn.position - was.skater.position).length() < 0.71
@@ -38,9 +38,9 @@ test "a ghost that was saved is at each moment where she was, with her applause,
     expect ghost.applause_at(tick) == was.applause
   }
 
-  expect ghost.skater_at(show.ticks + 1) is none
-  expect ghost.applause_at(show.ticks + 600) == show.figures.applause
-  expect seen[1..].any(was => was.skater.hook is not none) and show.wrong_passes > 0
+  expect ghost.skater_at(act.ticks + 1) is none
+  expect ghost.applause_at(act.ticks + 600) == act.figures.applause
+  expect seen[1..].any(was => was.skater.hook is not none) and act.wrong_passes > 0
 }
 
 fn with_poses(poses: List<u8>) -> Ghost {

@@ -17,25 +17,25 @@ data Move { aim: Aim, wants_hook: Bool, extra_ticks: u8 }
 fn distance_to(plate: Plate, point: Point) -> F64 { (plate.spot.point() - point).length() }
 
 // Steers for a point that's `miss` to one side of a pole.
-fn turn_past(show: Act, plate: Plate?, miss: F64) -> F64 {
+fn turn_past(act: Act, plate: Plate?, miss: F64) -> F64 {
   pole = plate?.spot.point() else Point.zero()
-  toward = (pole - show.skater.position).normalize_or_zero()
-  show.skater.turn_toward(pole + Point { x: toward.y, y: -toward.x } * miss)
+  toward = (pole - act.skater.position).normalize_or_zero()
+  act.skater.turn_toward(pole + Point { x: toward.y, y: -toward.x } * miss)
 }
 
-fn steering_for(move: Move, show: Act) -> Steering {
-  here = show.skater.position
+fn steering_for(move: Move, act: Act) -> Steering {
+  here = act.skater.position
   turn = match move.aim {
     :carve(turn) => F64(turn) / 50.0
-    :like_the_understudy => understudy.steering(show).turn
+    :like_the_understudy => understudy.steering(act).turn
     :at_the_nearest_pole(miss) => {
-      nearest = show.plates.spinning.min_by(plate => distance_to(plate, here).to_int_clamped())
-      turn_past(show, nearest, F64(miss) / 2.0)
+      nearest = act.plates.spinning.min_by(plate => distance_to(plate, here).to_int_clamped())
+      turn_past(act, nearest, F64(miss) / 2.0)
     }
     :round_the_newest_pole(is_clockwise) => {
-      turn_past(show, show.plates.spinning.last(), if is_clockwise { 50.0 } else { -50.0 })
+      turn_past(act, act.plates.spinning.last(), if is_clockwise { 50.0 } else { -50.0 })
     }
-    :at_the_rim => show.skater.turn_toward(here * 2.0)
+    :at_the_rim => act.skater.turn_toward(here * 2.0)
   }
 
   Steering { turn, wants_hook: move.wants_hook }
@@ -121,14 +121,14 @@ fn watched(plate: Plate) -> Watched {
   Watched { number: plate.number, pole: plate.spot.point(), is_clockwise, spin: 70_000 }
 }
 
-fn referee_for(show: Act) -> Referee {
-  drag = match show.bill {
+fn referee_for(act: Act) -> Referee {
+  drag = match act.bill {
     :matinee => 17
     :evening => 28
     :gala => 46
   }
 
-  Referee { drag, standing: show.plates.spinning.map(watched) }
+  Referee { drag, standing: act.plates.spinning.map(watched) }
 }
 
 // A pass is the first tick of a visit in which she's inside the ring, and has stopped closing in.
@@ -163,14 +163,14 @@ fn Referee.follow(edit self, was: Point, here: Point) -> List<Call> {
   calls
 }
 
-fn calls_in(events: [Event], show: Act) -> List<Call> {
+fn calls_in(events: [Event], act: Act) -> List<Call> {
   events.filter_map(event => {
     :passed(counted) = event else return none
     Call {
       number: counted.plate.number,
       is_correct: counted.is_correct,
       spin_change: counted.spin_change,
-      speed_left: show.skater.speed,
+      speed_left: act.skater.speed,
     }
   })
 }

@@ -1,20 +1,20 @@
 import ./act { Bill }
 
 fn performed(bill: Bill, seed: Int) -> Act {
-  var show = Act(bill, seed)
-  while not show.is_over() { _ = show.advance(steering(show)) }
-  show
+  var act = Act(bill, seed)
+  while not act.is_over() { _ = act.advance(steering(act)) }
+  act
 }
 
 fn idled(bill: Bill, seed: Int) -> Act {
-  var show = Act(bill, seed)
-  while not show.is_over() { _ = show.advance(Steering {}) }
-  show
+  var act = Act(bill, seed)
+  while not act.is_over() { _ = act.advance(Steering {}) }
+  act
 }
 
 test "every bill can be won, by steering alone" {
-  show = performed(each(Bill.matinee, Bill.evening, Bill.gala), 1)
-  expect show.plates.spinning.size == 20 and show.figures.largest == 20
+  act = performed(each(Bill.matinee, Bill.evening, Bill.gala), 1)
+  expect act.plates.spinning.size == 20 and act.figures.largest == 20
 }
 
 test "she keeps all twenty up on whichever stage is drawn" (bill: Bill, seed: Int) {
@@ -44,11 +44,11 @@ test "she keeps all twenty up on the stages where she once dropped one" {
 }
 
 test "her curtain falls fifteen seconds after the last plate, a little past two minutes" {
-  var show = Act(each(Bill.matinee, Bill.evening, Bill.gala), 1)
-  while show.plates.waiting > 0 and not show.is_over() { _ = show.advance(steering(show)) }
-  last_plate = show.ticks
-  while not show.is_over() { _ = show.advance(steering(show)) }
-  expect show.ticks == last_plate + 15 * 60 and 120 * 60 < show.ticks < 135 * 60
+  var act = Act(each(Bill.matinee, Bill.evening, Bill.gala), 1)
+  while act.plates.waiting > 0 and not act.is_over() { _ = act.advance(steering(act)) }
+  last_plate = act.ticks
+  while not act.is_over() { _ = act.advance(steering(act)) }
+  expect act.ticks == last_plate + 15 * 60 and 120 * 60 < act.ticks < 135 * 60
 }
 
 test "an act that nobody steers still ends, with most of its plates broken" {
@@ -56,13 +56,13 @@ test "an act that nobody steers still ends, with most of its plates broken" {
 }
 
 test "no pole goes up on top of her, though she's often near its mark" {
-  var show = Act(:gala, each(0..4))
-  while not show.is_over() {
-    for event in show.advance(steering(show)) {
+  var act = Act(:gala, each(0..4))
+  while not act.is_over() {
+    for event in act.advance(steering(act)) {
       :raised(plate) = event else continue
 
       // Her position is rounded to a centimeter before the rule sees it.
-      expect (plate.spot.point() - show.skater.position).length() > 129.0
+      expect (plate.spot.point() - act.skater.position).length() > 129.0
     }
   }
 }
