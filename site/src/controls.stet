@@ -1,7 +1,7 @@
 // What the player is holding down or pointing at, and the steering that it adds up to.
 import ./rules/act { Steering }
+import ./rules/floor { Point }
 import ./rules/skater { Skater }
-import ./rules/stage { Point }
 import ./views/camera
 
 pub type Control = left | right | hook

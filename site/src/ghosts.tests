@@ -3,7 +3,7 @@ import ./helpers {
   begin_from_title, open_muted, place_of, play_to_the_curtain, play_to_the_review, score_of, skated,
   stored_after, text_of,
 }
-import ./rules/stage { Point }
+import ./rules/floor { Point }
 import ./rules/understudy
 
 with test_tabs

@@ -2,9 +2,9 @@
 import test_tabs { BrowserTab, css, open_tab, wait }
 import ./rules/act { Bill, Steering }
 import ./rules/booking { Booking }
+import ./rules/floor { Point }
 import ./rules/ghost { Ghost }
 import ./rules/repertoire { Repertoire }
-import ./rules/stage { Point }
 import ./rules/understudy
 
 pub fn attribute(tab: BrowserTab, selector: Str, name: Str) -> Text {
@@ -117,7 +117,7 @@ pub fn take_a_run_up(tab: BrowserTab) -> Text {
 // `slack_degrees` of facing it.
 pub fn steer_toward(tab: BrowserTab, goal: Point, slack_degrees: F64, time: Duration) {
   way = goal - place_of(tab, ".skater")
-  bearing = (stage.angle_of(way).to_degrees() - heading(tab) + 180.0).floor_mod(360.0) - 180.0
+  bearing = (floor.angle_of(way).to_degrees() - heading(tab) + 180.0).floor_mod(360.0) - 180.0
   if bearing.abs() <= slack_degrees { return wait(time) }
   key = if bearing > 0.0 { "right" } else { "left" }
   tab.key_down(key)

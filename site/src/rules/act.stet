@@ -2,12 +2,12 @@
 // every screen.
 import ./assistant { Assistant }
 import ./figure { Figures }
+import ./floor { Point, Spot }
 import ./pass { Speed }
 import ./plate { Pass, Plate }
 import ./plates { Plates }
 import ./route { Route }
 import ./skater { Hook, Skater, ticks_per_second }
-import ./stage { Point, Spot }
 import ./tick { brushed, is_passing, run_down, tells_of }
 
 const ticks_per_route_point = 2
@@ -68,7 +68,7 @@ pub type Act {
     if @figures.includes(plate) { plate.number <= 20 - @plates.waiting }
   }
 
-pub fn Act.new(bill: Bill, seed: Int, program: Program = :whole_act) -> Act {
+pub fn Act.new(bill: Bill, stage: Int, program: Program = :whole_act) -> Act {
   claim result.ticks == 0 and result.curtain_tick == 3 * 60 * 60
   claim result.bill == bill and result.program == program and result.plates.broken.is_empty()
   claim (result.correct_passes, result.wrong_passes, result.figures.applause) == (0, 0, 0)
@@ -78,10 +78,10 @@ pub fn Act.new(bill: Bill, seed: Int, program: Program = :whole_act) -> Act {
   claim every plate in result.plates.spinning {
     plate.spin == 70_000
       and not result.figures.includes(plate)
-      and stage.is_clear_of_skater(plate.spot, Spot.nearest(result.skater.position))
+      and floor.is_clear_of_skater(plate.spot, Spot.nearest(result.skater.position))
   }
 
-  assistant = Assistant(seed)
+  assistant = Assistant(stage)
   for position in entrances {
     plates = set_stage(assistant, program.opening_plates, Spot.nearest(position)) else continue
     skater = Skater { position, heading: 0.0, speed: 1400 }

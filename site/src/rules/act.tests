@@ -20,20 +20,20 @@ fn spin_changes(events: [Event]) -> List<Int> {
   events.filter_map(event => if event is :passed(counted) { counted.spin_change } else { none })
 }
 
-test "an act opens with three plates up" (bill: Bill, seed: Int) {
-  expect Act(bill, seed).plates.spinning.size == 3
+test "an act opens with three plates up" (bill: Bill, stage: Int) {
+  expect Act(bill, stage).plates.spinning.size == 3
 }
 
 const usual_start = Skater { position: Point { x: -420.0, y: 260.0 }, heading: 0.0, speed: 1400 }
 
 test "a rehearsal opens with the sixteen plates that he'd bring first, and nothing earned" (
   bill: Bill,
-  seed: Int,
+  stage: Int,
 ) {
-  var assistant = Assistant(seed), brought = Plates()
+  var assistant = Assistant(stage), brought = Plates()
   while brought.raised() < 16 { _ = assistant.advance(edit brought, Spot { x: 540, y: 540 }) }
 
-  act = Act(bill, seed, program: :rehearsal)
+  act = Act(bill, stage, program: :rehearsal)
   expect act.plates.spinning == brought.spinning and act.plates.waiting == 4
   expect act.applause() == 0 and act.figures.progress(act.plates.spinning) == 0
   expect act.route.stretches.map(stretch => stretch.plates) == [16]
@@ -41,15 +41,15 @@ test "a rehearsal opens with the sixteen plates that he'd bring first, and nothi
 
 test "she starts in her usual place, unless a rehearsal has a pole within 130 cm of it" {
   var moved = List<Int>()
-  for seed in 1..=2000 {
-    expect Act(:evening, seed).skater == usual_start
-    act = Act(:evening, seed, program: :rehearsal)
+  for stage in 1..=2000 {
+    expect Act(:evening, stage).skater == usual_start
+    act = Act(:evening, stage, program: :rehearsal)
     spots = act.plates.spinning.map(plate => plate.spot.point())
     is_crowded = spots.any(spot => (spot - usual_start.position).length() < 130.0)
     expect spots.size == 16 and spots.all(spot => (spot - act.skater.position).length() >= 130.0)
     position = if is_crowded { Point { x: -260.0, y: 420.0 } } else { usual_start.position }
     expect act.skater == Skater { ..usual_start, position }
-    if is_crowded { moved.push(seed) }
+    if is_crowded { moved.push(stage) }
   }
 
   expect moved.size == 302 and moved[..3] == [6, 7, 15]
@@ -171,8 +171,8 @@ fn led_to(act: Act, pointer: Point) -> Steering {
 
 // The pointer keeps a little ahead of her, on a circle of 110 cm.
 fn led_round(act: Act, middle: Point) -> Steering {
-  angle = stage.angle_of(act.skater.position - middle) + 0.5
-  led_to(act, middle + stage.direction(angle) * 110.0)
+  angle = floor.angle_of(act.skater.position - middle) + 0.5
+  led_to(act, middle + floor.direction(angle) * 110.0)
 }
 
 // Where the assistant will take his first pole.
@@ -191,17 +191,17 @@ fn play_until(edit act: Act, tick: Int, steer: fn(Act) -> Steering) {
   for _ in act.ticks..tick { _ = act.advance(steer(act)) }
 }
 
-test "with the pointer resting in the middle, the act is over by 3:00" (bill: Bill, seed: Int) {
-  var act = Act(bill, seed)
+test "with the pointer resting in the middle, the act is over by 3:00" (bill: Bill, stage: Int) {
+  var act = Act(bill, stage)
   play_until(edit act, three_minutes, now => led_to(now, Point.zero()))
   expect act.is_over()
 }
 
 test "with the pointer resting in the middle, a plate goes up at least every 20 seconds" (
   bill: Bill,
-  seed: Int,
+  stage: Int,
 ) {
-  var act = Act(bill, seed), last_raised = 0
+  var act = Act(bill, stage), last_raised = 0
   while act.plates.waiting > 0 and not act.is_over() {
     if act.advance(led_to(act, Point.zero())).any(event => event is :raised(_)) {
       last_raised = act.ticks
@@ -326,10 +326,10 @@ fn steering_for(antic: Antic, act: Act) -> Steering {
 // His twenty marks don't crowd each other, so unless nineteen plates are up, a second one has room.
 test "in any act, he waits up to three seconds at a place, and no pole goes up on top of her" (
   bill: Bill,
-  seed: Int,
+  stage: Int,
   antics: List<Antic>,
 ) {
-  var act = Act(bill, seed), waited = 0
+  var act = Act(bill, stage), waited = 0
   routine = antics + [Antic.hound_him]
   while not act.is_over() {
     waited_at = place_of_wait(act)

@@ -1,18 +1,18 @@
 // The assistant, who walks on with each new plate. He only proposes a spot: `Plates.raise` decides.
 import math { pi, tau }
 import random
+import ./floor { Point, Spot }
 import ./pass { Side }
 import ./plate { Plate }
 import ./plates { Plates }
 import ./skater { ticks_per_second }
-import ./stage { Point, Spot }
 
 const stride = 250.0 / F64(ticks_per_second)
 const rest_ticks = 3 * ticks_per_second
 const patience_ticks = 3 * ticks_per_second
 
 // He rests just off the stage, and stands beside a pole to raise it.
-const resting_radius = F64(stage.radius) + 14.0
+const resting_radius = F64(floor.radius) + 14.0
 const elbow_room = Point { x: -24.0, y: -2.0 }
 
 const golden_angle = pi * (3.0 - 5.0.sqrt())
@@ -64,13 +64,14 @@ spec fn Assistant.is_innermost_open(self, mark: Mark, set: Plates, given_up: Spo
 }
 
 // He chalks twenty marks like the seeds of a sunflower, which spiral outward and never crowd. So
-// each new pole is a little farther out, and her figure has to grow.
-pub fn Assistant.new(seed: Int) -> Assistant {
-  var rng = random.new(seed), marks = List<Mark>()
+// each new pole is a little farther out, and her figure has to grow. The stage's number decides
+// which way the spiral faces and turns, and each plate's side.
+pub fn Assistant.new(stage: Int) -> Assistant {
+  var rng = random.new(stage), marks = List<Mark>()
   first_angle = rng.float() * tau
   twist = if rng.chance(0.5) { golden_angle } else { -golden_angle }
   for n in 0..plates.total {
-    point = stage.direction(first_angle + twist * F64(n)) * mark_spacing * (F64(n) + 0.5).sqrt()
+    point = floor.direction(first_angle + twist * F64(n)) * mark_spacing * (F64(n) + 0.5).sqrt()
     marks.push(Mark {
       spot: Spot.nearest(point),
       side: if rng.chance(0.5) { :left } else { :right },
@@ -101,9 +102,9 @@ pub spec fn Assistant.due_plate(
   she: Spot,
 ) -> Plate? {
   :carrying(mark, _) = errand else return none
-  has_room = stage.has_lane_by_rim(mark.spot)
-    and (every plate in standing { stage.have_lane_between(plate.spot, mark.spot) })
-  if @is_walking or waiting == 0 or not has_room or not stage.is_clear_of_skater(mark.spot, she) {
+  has_room = floor.has_lane_by_rim(mark.spot)
+    and (every plate in standing { floor.have_lane_between(plate.spot, mark.spot) })
+  if @is_walking or waiting == 0 or not has_room or not floor.is_clear_of_skater(mark.spot, she) {
     return none
   }
 

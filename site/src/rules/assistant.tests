@@ -4,8 +4,8 @@ fn work(edit assistant: Assistant, edit set: Plates, skater_spot: Spot, seconds:
   for _ in 0..seconds * ticks_per_second { _ = assistant.advance(edit set, skater_spot) }
 }
 
-test "there's room for all twenty at once, each farther out than the last" (seed: Int) {
-  assistant = Assistant(seed)
+test "there's room for all twenty at once, each farther out than the last" (stage: Int) {
+  assistant = Assistant(stage)
   var set = Plates(), last_distance = 0.0
   for _ in 0..20 {
     mark = assistant.free_mark(set) else panic("there's no room")
@@ -89,11 +89,11 @@ fn stage_with_gaps(marks: [Mark], gaps: [Int]) -> Plates {
 type MarkNumber = Int where 0 <= it < 20
 
 test "on any stage, kept from the innermost gap, he puts the pole up in the next one" (
-  seed: Int,
+  stage: Int,
   first: MarkNumber,
   others: List<MarkNumber>,
 ) {
-  var assistant = Assistant(seed)
+  var assistant = Assistant(stage)
   gaps = [Int(first), (first + 7) % 20] + others.map(n => Int(n))
   var set = stage_with_gaps(assistant.marks, gaps)
   bare = assistant.marks

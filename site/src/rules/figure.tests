@@ -1,4 +1,4 @@
-import ./stage { Spot }
+import ./floor { Spot }
 
 fn numbered(number: Int) -> Plate {
   Plate { number, spot: Spot { x: 0, y: 0 }, side: :left, spin: 1 }

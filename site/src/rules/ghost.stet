@@ -4,9 +4,9 @@ import json { Json }
 import math { tau }
 import ./act { Act }
 import ./booking { Booking }
+import ./floor { Coordinate, Spot }
 import ./pass { Speed }
 import ./skater { Skater }
-import ./stage { Coordinate, Spot }
 
 pub type Applause = Int where it >= 0
 
@@ -68,8 +68,8 @@ pub fn Ghost.follow(edit self, act: Act) {
 
   spot = Spot.nearest(act.skater.position)
   heading = act.skater.heading.floor_mod(tau) / tau * F64(headings)
-  @poses.put_be16(u16(spot.x + stage.radius))
-  @poses.put_be16(u16(spot.y + stage.radius))
+  @poses.put_be16(u16(spot.x + floor.radius))
+  @poses.put_be16(u16(spot.y + floor.radius))
   @poses.push(u8(heading.to_int_clamped(0, headings - 1)))
   @poses.push(u8((act.skater.speed - pass.slowest) / speed_step))
   @score = act.applause()
@@ -79,7 +79,7 @@ fn Ghost.spot_at(self, tick: Int) -> Spot? {
   if not (0 <= tick < @moments()) { return none }
   x = try @poses.be16(tick * pose_size)
   y = try @poses.be16(tick * pose_size + 2)
-  Spot { x: try Coordinate.of(Int(x) - stage.radius), y: try Coordinate.of(Int(y) - stage.radius) }
+  Spot { x: try Coordinate.of(Int(x) - floor.radius), y: try Coordinate.of(Int(y) - floor.radius) }
 }
 
 // How to draw it after so many ticks. It's none once its act has ended.

@@ -1,6 +1,6 @@
 // One plate on its pole, and the rule that a pass counts once.
+import ./floor { Spot }
 import ./pass { Side, Speed, Spin }
-import ./stage { Spot }
 
 pub data Plate {
   key number: Int,

@@ -1,8 +1,8 @@
 // All twenty plates. Other files can only read them, so these methods are every way they can
 // change.
+import ./floor { Spot }
 import ./pass { Side, Speed }
 import ./plate { Pass, Plate, Sighting }
-import ./stage { Spot }
 
 pub const total = 20
 pub const first_spin = 70_000
@@ -15,10 +15,10 @@ pub type Plates {
   claim @waiting >= 0 and @waiting + @spinning.size + @broken.size == 20
 
   // There's skating room round every pole that's standing.
-  claim every plate in @spinning { stage.has_lane_by_rim(plate.spot) }
+  claim every plate in @spinning { floor.has_lane_by_rim(plate.spot) }
   claim every later in 0..@spinning.size {
     every earlier in 0..later {
-      stage.have_lane_between(@spinning[earlier].spot, @spinning[later].spot)
+      floor.have_lane_between(@spinning[earlier].spot, @spinning[later].spot)
     }
   }
 
@@ -43,21 +43,21 @@ pub fn Plates.new() -> Plates {
 pub fn Plates.raised(self) -> Int { total - @waiting }
 
 pub fn Plates.has_room_at(self, spot: Spot) -> Bool {
-  spec is_free = every plate in @spinning { stage.have_lane_between(plate.spot, spot) }
-  claim result == (is_free and stage.has_lane_by_rim(spot))
+  spec is_free = every plate in @spinning { floor.have_lane_between(plate.spot, spot) }
+  claim result == (is_free and floor.has_lane_by_rim(spot))
 
-  stage.has_lane_by_rim(spot) and @spinning.all(plate => stage.have_lane_between(plate.spot, spot))
+  floor.has_lane_by_rim(spot) and @spinning.all(plate => floor.have_lane_between(plate.spot, spot))
 }
 
 // Puts the next plate up at `spot`. Returns false if there's none left, or no room for it just now.
 pub fn Plates.raise(edit self, spot: Spot, side: Side, skater: Spot) -> Bool {
-  spec is_free = every plate in old @spinning { stage.have_lane_between(plate.spot, spot) }
+  spec is_free = every plate in old @spinning { floor.have_lane_between(plate.spot, spot) }
   spec dx = spot.x - skater.x
   spec dy = spot.y - skater.y
   claim result
     == (old @waiting > 0
       and is_free
-      and stage.has_lane_by_rim(spot)
+      and floor.has_lane_by_rim(spot)
       and dx * dx + dy * dy >= 130 * 130)
   claim if result {
     @spinning == old @spinning + [Plate { number: 21 - old @waiting, spot, side, spin: first_spin }]
@@ -67,7 +67,7 @@ pub fn Plates.raise(edit self, spot: Spot, side: Side, skater: Spot) -> Bool {
   }
 
   if @waiting == 0 or not @has_room_at(spot) { return false }
-  if not stage.is_clear_of_skater(spot, skater) { return false }
+  if not floor.is_clear_of_skater(spot, skater) { return false }
   @spinning.push(Plate { number: @raised() + 1, spot, side, spin: first_spin })
   @waiting -= 1
   true

@@ -1,7 +1,7 @@
 // Acts and rehearsals, skated in all sorts of ways, and judged from outside by where she goes.
 import ./act { Act, Bill, Event, Program, Steering }
+import ./floor { Point, Spot }
 import ./plate { Plate }
-import ./stage { Point, Spot }
 import ./understudy
 
 type Aim =
@@ -53,7 +53,7 @@ fn ticks_of(routine: [Move]) -> List<Move> {
 }
 
 // What's drawn for each test.
-data Plan { bill: Bill, seed: Int, routine: List<Move> }
+data Plan { bill: Bill, stage: Int, routine: List<Move> }
 
 // An act that's being skated to a plan.
 data Trial { act: Act, moves: List<Move> }
@@ -61,7 +61,7 @@ data Trial { act: Act, moves: List<Move> }
 // Each plan is tried both as a whole act and as a rehearsal.
 fn Trial.new(plan: Plan) -> Trial {
   program = each(Program.whole_act, Program.rehearsal)
-  Trial { act: Act(plan.bill, plan.seed, program: program), moves: ticks_of(plan.routine) }
+  Trial { act: Act(plan.bill, plan.stage, program: program), moves: ticks_of(plan.routine) }
 }
 
 // A tick that has just been played. She went from `was` to `here`.

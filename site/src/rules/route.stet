@@ -1,6 +1,6 @@
 // Where she has been, and the loops that the finale makes of it.
+import ./floor { Point }
 import ./skater { farthest }
-import ./stage { Point }
 
 // The part of her route that she skated once `plates` plates had gone up. Each stretch begins where
 // the one before it ended.

@@ -31,8 +31,8 @@ test "a plate that goes up at the very end has her last stride for its stretch" 
 test "a single point has no way home" { expect way_home([at(1.0, 1.0)]).is_empty() }
 
 test "the way home closes the loop, and stays on the stage" (a: i8, b: i8, c: i8, d: i8) {
-  line = [a, b, c, d].map(n => stage.direction(F64(n)) * (farthest - F64(Int(n).abs())))
+  line = [a, b, c, d].map(n => floor.direction(F64(n)) * (farthest - F64(Int(n).abs())))
   home = way_home(line)
   expect (home[0] - line[3]).length() < 1e-6 and (home[home.size - 1] - line[0]).length() < 1e-6
-  expect home.all(point => point.length() < F64(stage.radius))
+  expect home.all(point => point.length() < F64(floor.radius))
 }

@@ -1,8 +1,8 @@
 // How the skater moves, a tick at a time. Angles are in radians, and clockwise is positive.
 import math { pi, tau }
+import ./floor { Point, Spot }
 import ./pass { Side, Speed }
 import ./plate { Sighting }
-import ./stage { Point, Spot }
 
 part proofs/skater
 
@@ -15,7 +15,7 @@ const hook_friction = 5
 const sharpest_turn = 3.6 / F64(ticks_per_second)
 const rim_turn = 7.0 / F64(ticks_per_second)
 const rim_lookahead = 60.0
-pub const farthest = F64(stage.radius) - 14.0
+pub const farthest = F64(floor.radius) - 14.0
 
 const shoulder_width = 13.0
 const hook_length = 34.0
@@ -34,14 +34,14 @@ pub data Skater {
   lean: F64 = 0.0,
 }
 
-pub fn Skater.forward(self) -> Point { stage.direction(@heading) }
+pub fn Skater.forward(self) -> Point { floor.direction(@heading) }
 
 // How far she goes in a tick, in centimeters.
 pub fn Skater.stride(self) -> F64 { F64(@speed) / 10.0 / F64(ticks_per_second) }
 
 // The angle from her heading to a point, from -pi to pi.
 pub fn Skater.bearing_of(self, point: Point) -> F64 {
-  (stage.angle_of(point - @position) - @heading + pi).floor_mod(tau) - pi
+  (floor.angle_of(point - @position) - @heading + pi).floor_mod(tau) - pi
 }
 
 // The steering that takes her to a point, which eases off as she comes to face it.
@@ -68,14 +68,14 @@ pub fn Skater.sight(self, pole: Spot) -> Sighting {
   claim if distance > 56.0 { result is not :alongside(_) }
 
   offset = pole.point() - @position
-  if offset.length() > F64(stage.reach) + leaving_margin { return :far }
-  if offset.length() > F64(stage.reach) or offset.dot(@forward()) > 0.0 { return :near }
+  if offset.length() > F64(floor.reach) + leaving_margin { return :far }
+  if offset.length() > F64(floor.reach) or offset.dot(@forward()) > 0.0 { return :near }
   :alongside(@side_of(pole.point()))
 }
 
 // The lane between two rings means that she's never in both.
 pub proof fn is_alongside_one_pole_at_most(she: Skater, a: Spot, b: Spot) {
-  require is_on_stage(she.position), stage.have_lane_between(a, b)
+  require is_on_stage(she.position), floor.have_lane_between(a, b)
   require she.sight(a) is :alongside(_)
 
   claim she.sight(b) is not :alongside(_)
@@ -121,8 +121,8 @@ fn Skater.carve(edit self, turn: F64, top_speed: Speed) {
 fn Skater.swing(edit self, hook: Hook) {
   offset = @position - hook.pole.point()
   radius = offset.length() + (hook_length - offset.length()) * 0.1
-  angle = stage.angle_of(offset) + hook.side.clockwise * @stride() / radius
-  @position = hook.pole.point() + stage.direction(angle) * radius
+  angle = floor.angle_of(offset) + hook.side.clockwise * @stride() / radius
+  @position = hook.pole.point() + floor.direction(angle) * radius
   @heading = angle + hook.side.clockwise * pi / 2.0
   @speed = max(@speed - hook_friction, pass.slowest)
   @lean_into(hook.side.clockwise)
@@ -136,5 +136,5 @@ pub fn Skater.dodge(edit self, pole: Spot) {
   is_close_ahead = offset.length() < 2.0 * shoulder_width and offset.dot(@forward()) > 0.0
   if not is_close_ahead or @forward().cross(offset).abs() >= shoulder_width { return }
   twist = min(shoulder_width / offset.length(), 1.0).asin()
-  @heading = stage.angle_of(offset) - @side_of(pole.point()).clockwise * twist
+  @heading = floor.angle_of(offset) - @side_of(pole.point()).clockwise * twist
 }

@@ -65,7 +65,7 @@ test "however she's steered, she keeps moving and stays on the stage" (turns: Li
       before = skater.position
       skater.advance(F64(turn) / 50.0, pass.fastest)
       expect (skater.position - before).length() > skater.stride() * 0.8
-      expect skater.position.length() < F64(stage.radius)
+      expect skater.position.length() < F64(floor.radius)
     }
   }
 }

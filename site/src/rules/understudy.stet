@@ -1,10 +1,10 @@
 // The understudy skates the act by herself, with the same steering that a player has. She plays
 // behind the title, and shows in the tests that each bill can be won.
 import ./act { Act, Steering }
+import ./floor { Point }
 import ./pass { Side }
 import ./plate { Plate }
 import ./skater { Skater }
-import ./stage { Point }
 
 // She aims to pass this far from a pole.
 const berth = 34.0
@@ -78,7 +78,7 @@ fn first_in_the_way(act: Act, target: Plate) -> Plate? {
   act.plates.spinning.first_where(plate => {
     offset = plate.spot.point() - act.skater.position
     is_ahead = 20.0 < offset.dot(along) < min(lookahead, way.length())
-    is_ahead and not plate.is_counted and along.cross(offset).abs() < F64(stage.reach)
+    is_ahead and not plate.is_counted and along.cross(offset).abs() < F64(floor.reach)
   })
 }
 

@@ -1,13 +1,13 @@
 import ./act { Bill }
 
-fn performed(bill: Bill, seed: Int) -> Act {
-  var act = Act(bill, seed)
+fn performed(bill: Bill, stage: Int) -> Act {
+  var act = Act(bill, stage)
   while not act.is_over() { _ = act.advance(steering(act)) }
   act
 }
 
-fn idled(bill: Bill, seed: Int) -> Act {
-  var act = Act(bill, seed)
+fn idled(bill: Bill, stage: Int) -> Act {
+  var act = Act(bill, stage)
   while not act.is_over() { _ = act.advance(Steering {}) }
   act
 }
@@ -17,14 +17,14 @@ test "every bill can be won, by steering alone" {
   expect act.plates.spinning.size == 20 and act.figures.largest == 20
 }
 
-test "she keeps all twenty up on whichever stage is drawn" (bill: Bill, seed: Int) {
+test "she keeps all twenty up on whichever stage is drawn" (bill: Bill, stage: Int) {
   set_time_limit(2m)
-  expect performed(bill, seed).plates.spinning.size == 20
+  expect performed(bill, stage).plates.spinning.size == 20
 }
 
 // She has passed a weak plate on its wrong side, left one too long, and circled one until it fell.
 test "she keeps all twenty up on the stages where she once dropped one" {
-  (bill, seed) = each(
+  (bill, stage) = each(
     (Bill.evening, 966),
     (Bill.gala, 887),
     (Bill.gala, 1996),
@@ -40,7 +40,7 @@ test "she keeps all twenty up on the stages where she once dropped one" {
     (Bill.gala, 78_201),
     (Bill.gala, 99_765),
   )
-  expect performed(bill, seed).plates.spinning.size == 20
+  expect performed(bill, stage).plates.spinning.size == 20
 }
 
 test "her curtain falls fifteen seconds after the last plate, a little past two minutes" {

@@ -1,5 +1,5 @@
 // The audience looks down on the stage at a slant. This maps the floor to the picture, and back.
-import ../rules/stage { Point }
+import ../rules/floor { Point }
 
 // How much the floor's depth is shortened by.
 pub const tilt = 0.66

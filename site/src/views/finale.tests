@@ -3,7 +3,7 @@ import ../helpers {
   attribute, begin_from_title, let_the_review_settle, numbers_in, on_stage, open_muted, place_of,
   play_to_the_curtain, tally_of, tap_at, text_of,
 }
-import ../rules/stage { Point }
+import ../rules/floor { Point }
 
 with test_tabs
 
@@ -208,7 +208,7 @@ fn marks_of(tab: BrowserTab) -> List<Point> {
   second = place_of(tab, ".ring:nth-child(2 of .ring)")
   twist = 137.508.to_radians().copysign(first.cross(second))
   List.filled_by(20, n => {
-    stage.direction(stage.angle_of(second) + twist * F64(n - 1)) * 101.0 * (F64(n) + 0.5).sqrt()
+    floor.direction(floor.angle_of(second) + twist * F64(n - 1)) * 101.0 * (F64(n) + 0.5).sqrt()
   })
 }
 
@@ -225,8 +225,8 @@ fn hound_assistant(tab: BrowserTab, marks: [Point], seconds: Int) {
     }
 
     was = hand
-    angle = stage.angle_of(place_of(tab, ".skater") - goal) + 1.0
-    helpers.steer_toward(tab, goal + stage.direction(angle) * 75.0, 9.0, 100ms)
+    angle = floor.angle_of(place_of(tab, ".skater") - goal) + 1.0
+    helpers.steer_toward(tab, goal + floor.direction(angle) * 75.0, 9.0, 100ms)
   }
 }
 

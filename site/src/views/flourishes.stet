@@ -1,9 +1,9 @@
 // What's drawn for a moment when something happens, and the shards that stay. CSS animates them.
 import random
 import ../rules/act { Event }
+import ../rules/floor
 import ../rules/pass
 import ../rules/plate { Pass, Plate }
-import ../rules/stage
 import ./camera
 import ./poles { pole_height }
 
@@ -12,14 +12,14 @@ pub view Flourish(event: Event) {
     :passed(counted) => <Verdict counted={counted}/>
     :raised(plate) => <Ripple plate={plate}/>
     :broke(plate) => <Tumble plate={plate}/>
-    :closed_figure(_) => <g transform={camera.flat}><circle class="wave" r={stage.radius}/></g>
+    :closed_figure(_) => <g transform={camera.flat}><circle class="wave" r={floor.radius}/></g>
     :hooked => {}
   }
 }
 
 view Ripple(plate: Plate) {
   <g class={plate.side.name} transform="{camera.standing_at(plate.spot.point())} {camera.flat}">
-    <circle class="ripple" r={stage.reach}/>
+    <circle class="ripple" r={floor.reach}/>
   </g>
 }
 
@@ -47,9 +47,9 @@ view Tumble(plate: Plate) {
 fn pieces(plate: Plate) -> Text {
   var rng = random.new(plate.number), path = ""
   for piece in 0..9 {
-    middle = stage.direction(F64(piece) * 0.7 + rng.float()) * (10.0 + rng.float() * 34.0)
+    middle = floor.direction(F64(piece) * 0.7 + rng.float()) * (10.0 + rng.float() * 34.0)
     corners = [0.0, 2.1, 4.2].map(angle => {
-      middle + stage.direction(angle + rng.float() * 1.5) * (4.0 + rng.float() * 8.0)
+      middle + floor.direction(angle + rng.float() * 1.5) * (4.0 + rng.float() * 8.0)
     })
 
     path.add("{camera.line_through(corners)}Z")

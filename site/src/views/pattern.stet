@@ -1,15 +1,15 @@
 // The finale's floor pattern, seen from above. Its colors are attributes and not styles, so that
 // the drawing still looks right when it's saved as a file.
+import ../rules/floor
 import ../rules/plates { Plates }
 import ../rules/route { Route, Stretch }
-import ../rules/stage
 import ./camera
 
 // Her route runs from aqua at the opening, through violet and rose, to gold for all twenty plates.
 pub fn hue(plates_up: Int) -> Int { 170 + (plates_up - 3) * 14 }
 
 // The line and its way home, as one closed path.
-fn closed_path(line: [stage.Point]) -> Text {
+fn closed_path(line: [floor.Point]) -> Text {
   "{camera.line_through(line + route.way_home(line))}Z"
 }
 
@@ -21,10 +21,10 @@ pub view Floor(children: view()) {
     role="img"
     aria-label="Her route, as a pattern on the floor"
   >
-    <circle r={stage.radius + 36} fill="#7d142e" stroke="#d9a441" stroke-width="3"/>
-    <circle r={stage.radius} fill="#0b1024" stroke="#d9a441" stroke-width="3"/>
+    <circle r={floor.radius + 36} fill="#7d142e" stroke="#d9a441" stroke-width="3"/>
+    <circle r={floor.radius} fill="#0b1024" stroke="#d9a441" stroke-width="3"/>
     <circle
-      r={stage.radius + 18}
+      r={floor.radius + 18}
       fill="none"
       stroke="#fff3cf"
       stroke-width="8"

@@ -1,8 +1,8 @@
 // The skater and the assistant. Each is drawn standing at the origin and facing right.
 import ../rules/assistant { Assistant }
+import ../rules/floor { Point }
 import ../rules/route { Route }
 import ../rules/skater { Skater }
-import ../rules/stage { Point }
 import ./camera
 
 const hand_height = 46.0

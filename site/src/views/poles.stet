@@ -1,11 +1,11 @@
 // A plate on its pole, and the ring on the floor that shows which way to skate and how it's doing.
+import ../rules/floor
 import ../rules/pass
 import ../rules/plate { Plate }
-import ../rules/stage
 import ./camera
 
 pub const pole_height = 84.0
-const reach = F64(stage.reach)
+const reach = F64(floor.reach)
 
 // Three of these go round the ring, and point clockwise until they're mirrored.
 pub const arrow = "M-37-9A38 38 0 0 1 2-40L1-50L24-33L-2-24L-1-33A33 33 0 0 0-37-9Z"

@@ -1,9 +1,9 @@
 // Everything on the stage that moves.
 import ../reactions { Highlight }
 import ../rules/act { Act }
+import ../rules/floor { Point }
 import ../rules/plate { Plate }
 import ../rules/skater { Skater }
-import ../rules/stage { Point }
 import ./camera
 import ./flourishes { Flourish, Shards }
 import ./performers { AssistantFigure, GhostFigure, SkaterFigure, Spotlight, Trail }

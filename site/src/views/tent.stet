@@ -2,10 +2,10 @@
 // browser doesn't have to paint it again for each frame.
 import math { pi, tau }
 import random
-import ../rules/stage { Point }
+import ../rules/floor { Point }
 import ./camera
 
-const rim = F64(stage.radius)
+const rim = F64(floor.radius)
 const rows = 9
 const coats = 3
 const footlights = 48
@@ -16,7 +16,7 @@ fn spectators(row: Int, coat: Int) -> Text {
   radius = rim + 112.0 + F64(row) * 62.0
   seats = (radius * tau / 50.0).to_int_clamped()
   for seat in 0..seats {
-    place = stage.direction((F64(seat) + rng.float() * 0.4) * tau / F64(seats)) * radius
+    place = floor.direction((F64(seat) + rng.float() * 0.4) * tau / F64(seats)) * radius
     is_by_curtain = place.y < 0.0 and place.x.abs() < 165.0 and row < 3
     if rng.below(coats) != coat or is_by_curtain { continue }
     path.add("M{camera.pair(camera.project(place))} m-15 16 c0-24 30-24 30 0z")
@@ -29,7 +29,7 @@ fn spectators(row: Int, coat: Int) -> Text {
 fn star(points: Int, outer: F64, inner: F64) -> Text {
   corners = List.filled_by(2 * points, corner => {
     radius = if corner % 2 == 0 { outer } else { inner }
-    stage.direction(F64(corner) * pi / F64(points)) * radius
+    floor.direction(F64(corner) * pi / F64(points)) * radius
   })
 
   "{camera.line_through(corners)}Z"
@@ -89,7 +89,7 @@ view Stage() {
     <circle class="piping" r={rim + 36.0}/>
   </g>
   for light in 0..footlights {
-    place = stage.direction((F64(light) + 0.5) * tau / F64(footlights)) * (rim + 18.0)
+    place = floor.direction((F64(light) + 0.5) * tau / F64(footlights)) * (rim + 18.0)
     <g transform={camera.standing_at(place)}>
       <circle r="22" fill="url(#glow)"/>
       <circle class="bulb" r="4"/>

@@ -1,5 +1,5 @@
-// The round stage, and where there's room on it. Distances are in centimeters from its middle, with
-// y pointing toward the audience.
+// The stage's round floor, and where there's room on it. Distances are in centimeters from its
+// middle, with y pointing toward the audience.
 import vectors { Vec2 }
 
 pub const radius = 540
