@@ -44,7 +44,7 @@ fn play_one(event: Event, act: Act) {
     // The chimes climb the scale as the figure fills.
     :passed(counted) if counted.is_correct => {
       spinning = act.plates.spinning
-      chime(note(3 + act.figures.progress(spinning) * 10 / max(spinning.size, 5)))
+      chime(note(3 + act.figures.count_stars(spinning) * 10 / max(spinning.size, 5)))
     }
     :passed(_) => for pitch in [110.0, 116.5] { tone(pitch, :sawtooth, 0.05, 0.3) }
     :hooked => hiss(900.0, 0.12, 0.25)

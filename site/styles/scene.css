@@ -5,7 +5,7 @@
 .gauge { fill: none; stroke: var(--way); stroke-width: 6; }
 .arrows { fill: var(--way); }
 .star { fill: var(--cream); }
-.in-figure .arrows { opacity: 0.5; }
+.has-star .arrows { opacity: 0.5; }
 .wobbling .pool { fill: #ff554655; stroke: var(--alarm); stroke-opacity: 0.9; }
 .wobbling .gauge { stroke: var(--alarm); }
 .wobbling .arrows { opacity: 1; }

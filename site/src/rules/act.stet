@@ -65,7 +65,7 @@ pub type Act {
 
   // A plate that's still waiting has no star, so each one has to be passed to join a figure.
   claim every plate: Plate {
-    if @figures.includes(plate) { plate.number <= 20 - @plates.waiting }
+    if @figures.has_star(plate) { plate.number <= 20 - @plates.waiting }
   }
 
 pub fn Act.new(bill: Bill, stage: Int, program: Program = :whole_act) -> Act {
@@ -77,7 +77,7 @@ pub fn Act.new(bill: Bill, stage: Int, program: Program = :whole_act) -> Act {
   // Each plate is new, has no star, and leaves her time to pick a side.
   claim every plate in result.plates.spinning {
     plate.spin == 70_000
-      and not result.figures.includes(plate)
+      and not result.figures.has_star(plate)
       and floor.is_clear_of_skater(plate.spot, Spot.nearest(result.skater.position))
   }
 
@@ -191,7 +191,8 @@ pub fn Act.advance(edit self, steering: Steering) -> List<Event> {
   // The figure closes once every plate that's still up has a star, and nothing else is applauded.
   claim if is_on {
     counted = passes_in(result).first()
-    if standing.size > 0 and (every plate in standing { (old @figures).stars(plate, counted) }) {
+    if standing.size > 0
+        and (every plate in standing { (old @figures).has_star_after(plate, counted) }) {
       @figures.has_closed(standing.size, counted, old @figures)
     } else {
       @figures.has_recorded(counted, old @figures)
@@ -225,7 +226,7 @@ pub fn Act.advance(edit self, steering: Steering) -> List<Event> {
   prove @plates.spinning == standing and @plates.waiting == old @plates.waiting
   prove @figures.has_recorded(reported.first(), old @figures)
   prove every plate in standing {
-    @figures.includes(plate) == (old @figures).stars(plate, reported.first())
+    @figures.has_star(plate) == (old @figures).has_star_after(plate, reported.first())
   }
 
   if @figures.close(@plates.spinning) { events.push(:closed_figure(@plates.spinning.size)) }

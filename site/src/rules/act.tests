@@ -35,7 +35,7 @@ test "a rehearsal opens with the sixteen plates that he'd bring first, and nothi
 
   act = Act(bill, stage, program: :rehearsal)
   expect act.plates.spinning == brought.spinning and act.plates.waiting == 4
-  expect act.applause() == 0 and act.figures.progress(act.plates.spinning) == 0
+  expect act.applause() == 0 and act.figures.count_stars(act.plates.spinning) == 0
   expect act.route.stretches.map(stretch => stretch.plates) == [16]
 }
 
@@ -78,7 +78,7 @@ test "a rehearsal is long enough to close a figure of twenty, which scores as us
   var act = Act(bill, 4217, program: :rehearsal)
   while not act.is_over() { _ = act.advance(understudy.steering(act)) }
   expect (act.figures.closed, act.figures.largest) == (1, 20)
-  stars = 20 + act.figures.progress(act.plates.spinning)
+  stars = 20 + act.figures.count_stars(act.plates.spinning)
   expect act.applause() == 10 * stars + 20 * 20 + 100 * 20
 }
 
@@ -145,7 +145,7 @@ test "a crash closes the figure if the three plates that are left have stars" {
 
   expect (act.plates.spinning.size, act.applause()) == (4, 30)
   expect play(edit act, 1) is [:broke(_), :closed_figure(3)]
-  expect act.applause() == 30 + 60 and act.figures.progress(act.plates.spinning) == 0
+  expect act.applause() == 30 + 60 and act.figures.count_stars(act.plates.spinning) == 0
 }
 
 test "the act ends fifteen seconds after the last plate goes up, and then stays as it is" {

@@ -13,11 +13,11 @@ test "a figure closes once it has taken in every spinning plate" {
   var figures = Figures()
   for number in [1, 2, 2, 1] { brush(edit figures, number) }
   expect not figures.close(spinning)
-  expect (figures.progress(spinning), figures.applause) == (2, 20)
+  expect (figures.count_stars(spinning), figures.applause) == (2, 20)
 
   brush(edit figures, 3)
   expect figures.close(spinning)
-  expect (figures.progress(spinning), figures.applause) == (0, 90)
+  expect (figures.count_stars(spinning), figures.applause) == (0, 90)
   expect (figures.closed, figures.largest) == (1, 3)
 }
 
@@ -25,7 +25,7 @@ test "a new plate makes the figure longer, and a fallen one makes it shorter" {
   var figures = Figures()
   for number in [1, 2] { brush(edit figures, number) }
   expect not figures.close([1, 2, 3].map(numbered))
-  expect figures.progress([2, 3].map(numbered)) == 1
+  expect figures.count_stars([2, 3].map(numbered)) == 1
   expect figures.close([numbered(2)])
 }
 
@@ -33,7 +33,7 @@ test "a wrong pass undoes a correct one, and costs nothing more" {
   var figures = Figures()
   brush(edit figures, 1)
   for _ in 0..3 { brush(edit figures, 1, is_correct: false) }
-  expect figures.applause == 0 and not figures.includes(numbered(1))
+  expect figures.applause == 0 and not figures.has_star(numbered(1))
 }
 
 test "a wrong pass leaves the other stars, and a smaller figure leaves the largest" {

@@ -246,7 +246,7 @@ test "a referee agrees on the stars, the figures and the applause, and on what's
 
     expect cheered == closed and crashes == referee.broken
     expect trial.act.is_over() or trial.act.applause() == card.applause
-    expect trial.act.figures.progress(trial.act.plates.spinning)
+    expect trial.act.figures.count_stars(trial.act.plates.spinning)
       == referee.standing.count(plate => card.stars.has(plate.number))
   }
 

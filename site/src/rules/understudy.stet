@@ -53,14 +53,14 @@ fn most_pressing(act: Act) -> read Plate? {
   act.plates.spinning.min_by(plate => reluctance(act, plate))
 }
 
-// She likes a plate that's close, ahead of her, running down and not yet in her figure.
+// She likes a plate that's close, ahead of her, running down and without a star.
 fn reluctance(act: Act, plate: Plate) -> Int {
   point = aim(act.skater, plate)
   distance = (point - act.skater.position).length()
   bearing = act.skater.bearing_of(point).abs()
 
   detour = if plate.is_counted or is_inside_turn(act.skater, point, 150.0) { 700.0 } else { 0.0 }
-  repeat = if act.figures.includes(plate) { 220.0 } else { 0.0 }
+  repeat = if act.figures.has_star(plate) { 220.0 } else { 0.0 }
   alarm = F64(max(alarming_spin - plate.spin, 0)) / 50.0
   (distance + bearing * 90.0 + detour + repeat + F64(plate.spin) / 110.0 - alarm).to_int_clamped()
 }

@@ -10,11 +10,11 @@ const reach = F64(floor.reach)
 // Three of these go round the ring, and point clockwise until they're mirrored.
 pub const arrow = "M-37-9A38 38 0 0 1 2-40L1-50L24-33L-2-24L-1-33A33 33 0 0 0-37-9Z"
 
-pub view Ring(plate: Plate, is_in_figure: Bool, ticks: Int) {
+pub view Ring(plate: Plate, has_star: Bool, ticks: Int) {
   <g
     class="ring {plate.side.name}"
     class.wobbling={plate.is_wobbling()}
-    class.in-figure={is_in_figure}
+    class.has-star={has_star}
     transform="{camera.standing_at(plate.spot.point())} {camera.flat}"
   >
     <circle class="pool" r={reach}/>
@@ -28,7 +28,7 @@ pub view Ring(plate: Plate, is_in_figure: Bool, ticks: Int) {
     <g class="arrows" transform="scale({plate.side.clockwise} 1) rotate({ticks * 2 % 360})">
       for n in 0..3 { <path d={arrow} transform="rotate({n * 120})"/> }
     </g>
-    if is_in_figure {
+    if has_star {
       <path class="star" d="M0-24L7-9L23-7L11 4L14 20L0 12L-14 20L-11 4L-23-7L-7-9Z"/>
     }
   </g>

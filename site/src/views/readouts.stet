@@ -14,7 +14,7 @@ fn signed(lead: Int) -> Text {
 // `lead` is her applause less the ghost's, if one is showing.
 pub view Readouts(act: Act, lead: Int?, remark: Str) {
   live spinning = act.plates.spinning.size
-  live progress = act.figures.progress(act.plates.spinning)
+  live stars = act.figures.count_stars(act.plates.spinning)
 
   <div class="readout plates"><Tally plates={act.plates}/></div>
   <div class="readout applause">
@@ -29,8 +29,8 @@ pub view Readouts(act: Act, lead: Int?, remark: Str) {
   }
   <div class="readout figure">
     <span>"Figure"</span>
-    <strong>"★ {@progress} of {@spinning}"</strong>
-    <Bar filled={@progress} whole={max(@spinning, 1)}/>
+    <strong>"★ {@stars} of {@spinning}"</strong>
+    <Bar filled={@stars} whole={max(@spinning, 1)}/>
   </div>
   <div class="readout speed">
     <span>"Speed"</span>

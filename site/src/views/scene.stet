@@ -31,7 +31,7 @@ pub view Scene(act: Act, skater: Skater, ghost: Skater?, target: Point?, highlig
     // The ghost goes under everything that she needs to see.
     if ghost is some(pose) { <GhostFigure skater={pose} ticks={act.ticks}/> }
     for plate in act.plates.spinning {
-      <Ring plate={plate} is_in_figure={act.figures.includes(plate)} ticks={act.ticks}/>
+      <Ring plate={plate} has_star={act.figures.has_star(plate)} ticks={act.ticks}/>
     }
     <Trail route={act.route} skater={skater}/>
     <Spotlight skater={skater}/>
