@@ -15,7 +15,7 @@
   --gold: #ffc857;
   --aqua: #6fe3e1;
   --rose: #ff5fa2;
-  --phantom: #dbe7ff;
+  --ghost: #dbe7ff;
   --alarm: #ff5546;
   --velvet: #a81d3b;
   --font-heading: "Playfair Display", Didot, "Bodoni MT", Georgia, "Liberation Serif", serif;

@@ -30,7 +30,7 @@ test "a typed stage gives the same act after a reload, and the same poles on ano
   helpers.let_the_review_settle()
   tab.click("Your turn")
   rings = rings_of(tab)
-  expect billing_of(tab) == "Stage 4217 · Royal gala" and tab.count(css(".phantom")) == 0
+  expect billing_of(tab) == "Stage 4217 · Royal gala" and tab.count(css(".ghost-skater")) == 0
   for button in ["Pause", "Leave the stage"] { tab.click(button) }
   expect tab.count(css(".your-stages")) == 0
   for button in ["Matinée", "Take the stage"] { tab.click(button) }

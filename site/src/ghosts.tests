@@ -149,14 +149,14 @@ test "two tabs that skate at the same time keep both acts, and each lists the ot
 }
 
 fn gap_to_ghost(tab: BrowserTab) -> F64 {
-  (place_of(tab, ".phantom") - place_of(tab, ".skater")).length()
+  (place_of(tab, ".ghost-skater") - place_of(tab, ".skater")).length()
 }
 
 fn lead_of(tab: BrowserTab) -> Text { text_of(tab, ".lead strong") }
 
 fn has_ghost(tab: BrowserTab) -> Bool {
-  expect tab.count(css(".phantom")) == tab.count(css(".lead"))
-  tab.count(css(".phantom")) == 1
+  expect tab.count(css(".ghost-skater")) == tab.count(css(".lead"))
+  tab.count(css(".ghost-skater")) == 1
 }
 
 test "an idle act's ghost is where she is throughout, with a pause in the middle" {
@@ -272,7 +272,7 @@ test "a better act becomes the ghost, which skates as she did and changes nothin
 
   watch(tab, tenth => {
     better.push(glance(tab))
-    expect (place_of(tab, ".phantom") - idle[tenth].place).length() < 1.2
+    expect (place_of(tab, ".ghost-skater") - idle[tenth].place).length() < 1.2
     weave(tab, tenth)
   })
 
@@ -284,7 +284,7 @@ test "a better act becomes the ghost, which skates as she did and changes nothin
   watch(tab, tenth => {
     expect glance(tab) == idle[tenth]
     was = better[tenth]
-    expect (place_of(tab, ".phantom") - was.place).length() < 1.2
+    expect (place_of(tab, ".ghost-skater") - was.place).length() < 1.2
     expect lead_of(tab) == if was.applause == 0 { "Level" } else { "−{was.applause}" }
   })
 
@@ -302,7 +302,7 @@ test "the ghost leaves when its own act ended, and its last applause stands" {
   expect has_ghost(tab) and short.score > 0
   for _ in 0..2 {
     wait(300ms)
-    expect tab.count(css(".phantom")) == 0 and lead_of(tab) == "−{short.score}"
+    expect tab.count(css(".ghost-skater")) == 0 and lead_of(tab) == "−{short.score}"
   }
 }
 
@@ -324,7 +324,7 @@ test "G hides the ghost and its readout for later acts too, and it comes back in
 
   var kept_act = Act(:evening, 4217)
   for _ in 0..30 * 60 { _ = kept_act.advance(understudy.steering(kept_act)) }
-  expect (place_of(tab, ".phantom") - kept_act.skater.position).length() < 5.0
+  expect (place_of(tab, ".ghost-skater") - kept_act.skater.position).length() < 5.0
   expect lead_of(tab) == "−{kept_act.applause()}"
 }
 

@@ -82,7 +82,7 @@ test "a rehearsal has no ghost, and changes no best and no stage in the list, th
   expect kept.all(text => text is not none)
   begin_from_title(tab, 4217, bill: "Matinée", button: "Rehearse the ending")
   wait(1s)
-  expect tab.count(css(":is(.phantom, .lead)")) == 0
+  expect tab.count(css(":is(.ghost-skater, .lead)")) == 0
   play_to_the_review(tab)
   expect score_of(tab) > 1000 and all_that_is_kept(tab) == kept
   expect not tab.screen().contains("best") and not tab.screen().contains("ghost")
@@ -159,13 +159,13 @@ test "the reviews lead from a rehearsal to the whole act and her ghost, and back
 
   tab.click("Skate the whole act")
   expect tally_of(tab) == [3, 17, 0] and billing_of(tab) == "Stage 4217 · Matinée"
-  expect tab.count(css(":is(.phantom, .lead)")) == 2
+  expect tab.count(css(":is(.ghost-skater, .lead)")) == 2
   play_to_the_review(tab)
   expect score_of(tab) == 1000 and text_of(tab, ".race") == "Level with your ghost"
   expect text_of(tab, ".aside") == "A new best!" and not tab.is_visible("Skate the whole act")
 
   tab.click("Rehearse the ending")
-  expect tally_of(tab) == [16, 4, 0] and tab.count(css(":is(.phantom, .lead)")) == 0
+  expect tally_of(tab) == [16, 4, 0] and tab.count(css(":is(.ghost-skater, .lead)")) == 0
   expect billing_of(tab) == "Stage 4217 · Matinée · Rehearsal"
   play_to_the_review(tab)
   expect tab.count(css(":is(.aside, .race)")) == 0

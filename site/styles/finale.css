@@ -24,7 +24,7 @@
 .poster.review h1 { font-size: clamp(1.6rem, 2.8vw, 2.3rem); line-height: 1.1; }
 .score { margin: 0; text-align: center; font: italic 1.1rem var(--font-heading); }
 .score strong { font: 700 3rem/1 var(--font-heading); color: var(--gold); }
-.race { margin: -0.3rem 0 0; font-size: 0.85rem; font-weight: 700; text-align: center; color: var(--phantom); }
+.race { margin: -0.3rem 0 0; font-size: 0.85rem; font-weight: 700; text-align: center; color: var(--ghost); }
 .review .dots { grid-template-columns: repeat(20, 1fr); gap: 2px; }
 .review .dots i { width: 100%; }
 .review .tally { justify-content: space-around; }

@@ -19,7 +19,7 @@
 .readout.applause { top: 1rem; right: 4.25rem; text-align: right; }
 .readout.applause strong { font-size: 2.2rem; color: var(--gold); }
 .readout.lead { top: 6.2rem; right: 4.25rem; display: flex; justify-content: space-between; align-items: baseline; padding-block: 0.3rem; }
-.readout.lead strong { font-size: 1.15rem; color: var(--phantom); }
+.readout.lead strong { font-size: 1.15rem; color: var(--ghost); }
 .readout.lead.behind strong { color: #ff9d94; }
 .readout.figure { bottom: 1rem; left: 1rem; }
 .readout.speed { bottom: 1rem; right: 1rem; text-align: right; }

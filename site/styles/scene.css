@@ -32,10 +32,11 @@
 .wheel { fill: var(--rose); }
 .crook { fill: none; stroke: var(--cream); stroke-width: 3; stroke-linecap: round; }
 
-.phantom { opacity: 0.6; }
-.phantom :is(.skin, .costume, .skirt, .hair, .boot, .wheel) { fill: var(--phantom); }
-.phantom :is(.limb, .sash) { stroke: var(--phantom); }
-.halo { fill: none; stroke: var(--phantom); stroke-width: 2; stroke-dasharray: 4 5; }
+/* The class `ghost` is taken: in Stet's look it's a button with no border or fill. */
+.ghost-skater { opacity: 0.6; }
+.ghost-skater :is(.skin, .costume, .skirt, .hair, .boot, .wheel) { fill: var(--ghost); }
+.ghost-skater :is(.limb, .sash) { stroke: var(--ghost); }
+.halo { fill: none; stroke: var(--ghost); stroke-width: 2; stroke-dasharray: 4 5; }
 
 .trousers { fill: none; stroke: #120c22; stroke-width: 6; stroke-linecap: round; stroke-linejoin: round; }
 .jacket { fill: #8566c9; }

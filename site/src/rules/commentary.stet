@@ -19,7 +19,7 @@ pub fn remark(event: Event, act: Act) -> Text? {
 }
 
 // The review's headline goes by how many plates are still spinning at the curtain.
-pub table verdict(spinning: Int) -> Str {
+pub table headline(spinning: Int) -> Str {
   20      => "A standing ovation!"
   17..=19 => "Bravo, bravissima!"
   13..=16 => "The crowd is charmed"

@@ -1,4 +1,4 @@
-test verdict {
+test headline {
   20 => "A standing ovation!"
   19 => "Bravo, bravissima!"
   17 => "Bravo, bravissima!"

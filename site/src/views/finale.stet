@@ -28,7 +28,7 @@ fn save_pattern() {
 
 fn headline_of(act: Act) -> Text {
   match act.program {
-    :whole_act => commentary.verdict(act.plates.spinning.size)
+    :whole_act => commentary.headline(act.plates.spinning.size)
     :rehearsal => "End of the rehearsal"
   }
 }
@@ -64,7 +64,7 @@ pub view Finale(act: Act) {
     </Floor>
     if @design == :route { <Spark skated={act.route}/> }
   </div>
-  <section class="poster review" class.settling={@is_settling} aria-labelledby="verdict">
+  <section class="poster review" class.settling={@is_settling} aria-labelledby="headline">
     <CardBody>
       <hgroup>
         <p class="billing">
@@ -72,7 +72,7 @@ pub view Finale(act: Act) {
           if show.is_watching { " · The understudy" }
         </p>
         // The heading takes the focus. If a button did, a late try at a hook would press it.
-        <h1 id="verdict" tabindex="-1" autofocus>{headline_of(act)}</h1>
+        <h1 id="headline" tabindex="-1" autofocus>{headline_of(act)}</h1>
       </hgroup>
       <p class="score"><strong>{act.applause().with_commas()}</strong> " applause"</p>
       if show.is_record {

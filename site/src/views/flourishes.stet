@@ -23,6 +23,7 @@ view Ripple(plate: Plate) {
   </g>
 }
 
+// What a pass did to its plate's spin, such as "+40%" over the pole.
 view Verdict(counted: Pass) {
   live change = pass.percent(counted.spin_change.abs())
 

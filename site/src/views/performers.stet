@@ -52,9 +52,10 @@ pub view SkaterFigure(skater: Skater, ticks: Int) {
   </g>
 }
 
-// It has no spotlight, trail or hook, and the styles take away her colors.
+// It has no spotlight, trail or hook, and the styles take away her colors. Its class can't be just
+// `ghost`, which is a kind of button in Stet's look.
 pub view GhostFigure(skater: Skater, ticks: Int) {
-  <g class="phantom" transform={camera.standing_at(skater.position)}>
+  <g class="ghost-skater" transform={camera.standing_at(skater.position)}>
     <ellipse class="halo" rx="17" ry="11"/>
     <Body skater={skater} ticks={ticks}/>
   </g>

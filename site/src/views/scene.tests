@@ -33,6 +33,6 @@ test "the ghost is drawn under every ring and under her, so it hides no arrows" 
     helpers.skated(4217, :evening, until_tick: 60),
   ]))
   tab.click("Take the stage")
-  expect tab.count(css(".ring")) == 3 and tab.count(css(".phantom ~ .ring")) == 3
-  expect tab.count(css(".phantom ~ .skater")) == 1
+  expect tab.count(css(".ring")) == 3 and tab.count(css(".ghost-skater ~ .ring")) == 3
+  expect tab.count(css(".ghost-skater ~ .skater")) == 1
 }
