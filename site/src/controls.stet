@@ -12,6 +12,12 @@ var held = Map<Source, Control>()
 
 // What was still down when everything was let go. A key's repeats don't take hold again, and nor
 // do a finger's moves.
+//
+// A finger from before a pause does nothing afterward. It could act in three ways, so three things
+// keep that true, and pausing.tests tries them all:
+// - This keeps it from steering as it moves.
+// - `is_touched` in views/interval.stet keeps it from clicking the interval as it lifts.
+// - `was_tapped` in views/toolbar.stet does that for the finger that tapped Pause.
 var dropped = Set<Source>()
 
 // The place on the floor that she's following, if she's being led and not turned.

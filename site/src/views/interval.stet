@@ -7,6 +7,8 @@ import ./card { CardBody }
 import ./title { Instructions }
 
 pub view Interval(...dialog) {
+  // Whether it has been pressed since it opened. This is one of three things that keep a finger
+  // from before a pause idle after it, which are listed at `dropped` in controls.stet.
   var is_touched = false
 
   // As a finger that was steering lifts, it may click whatever has opened under it.

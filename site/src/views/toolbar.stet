@@ -7,19 +7,24 @@ import ../sound
 pub view Toolbar() {
   live is_paused = show.phase == :paused
 
-  // Nothing behind the interval can be pressed, so the speaker button is lifted above it.
-  if @is_paused {
-    <div>
-      <div class="toolbar" popover="manual" on.mount={Window.show_above_modals(element)}>
-        <Mute/>
-      </div>
-    </div>
-  }
+  // In a pause there are two toolbars. The speaker button still has to work, so it moves to one
+  // that's above the interval. Pause stays behind, and is shifted down a row to keep its place.
+  if @is_paused { <ToolbarAboveInterval/> }
   <div class="toolbar" class.second-row={@is_paused}>
     if not @is_paused { <Mute/> }
     if show.phase is :skating | :paused {
       <Tool aria-label="Pause" on.press={show.pause()}><Icon name={icons.pause}/></Tool>
     }
+  </div>
+}
+
+// Nothing behind a modal dialog can be pressed. `show_above_modals` lifts a popover over it, but
+// only one that's its parent's only child, which is all that the outer <div> is for.
+view ToolbarAboveInterval() {
+  <div>
+    <div class="toolbar" popover="manual" on.mount={Window.show_above_modals(element)}>
+      <Mute/>
+    </div>
   </div>
 }
 
@@ -40,6 +45,9 @@ view Mute() {
 view Tool(on.press, children: view(), ...button) {
   var tool: HTMLElement? = none
   var fingers = Set<Int>()
+
+  // Whether the finger that has just lifted tapped it. This is one of three things that keep a
+  // finger from before a pause idle after it, which are listed at `dropped` in controls.stet.
   var was_tapped = false
 
   fn lift(event: PointerEvent) {
