@@ -9,6 +9,8 @@
 
 @palette { color: #ffc857 }
 
+/* A color that more than one rule uses has a name. The finale's pattern can be saved as a file, with
+   no styles, so views/pattern.stet has to spell its own out. */
 :root {
   --night: #150b1e;
   --cream: #fff6e5;
@@ -18,6 +20,23 @@
   --ghost: #dbe7ff;
   --alarm: #ff5546;
   --velvet: #a81d3b;
+  --brass: #d9a441;
+  --china: #fffdf8;
+  --china-shade: #a9a3b5;
+  --skin: #f2b98f;
+  --livery: #8566c9;
+
+  /* A card, a field or a choice on it, its quieter words, and bad news. */
+  --poster: #190c24;
+  --plum: #2e1a3c;
+  --mauve: #c3b2c8;
+  --coral: #ff9d94;
+
+  /* See-through colors, for the back and edge of what lies over the stage, and a line on a card. */
+  --smoke: color-mix(in srgb, var(--night) 85.1%, transparent);
+  --brass-edge: color-mix(in srgb, var(--brass) 40%, transparent);
+  --brass-faint: color-mix(in srgb, var(--brass) 26.67%, transparent);
+
   --font-heading: "Playfair Display", Didot, "Bodoni MT", Georgia, "Liberation Serif", serif;
   color-scheme: dark;
 }

@@ -29,14 +29,14 @@
 .review .dots i { width: 100%; }
 .review .tally { justify-content: space-around; }
 
-.notices { display: grid; grid-template-columns: 1fr 1fr; gap: 0.2rem 1.4rem; margin: 0; padding: 0.7rem 0; border-block: 1px solid #d9a44144; font-size: 0.88rem; }
+.notices { display: grid; grid-template-columns: 1fr 1fr; gap: 0.2rem 1.4rem; margin: 0; padding: 0.7rem 0; border-block: 1px solid var(--brass-faint); font-size: 0.88rem; }
 .notices div { display: flex; justify-content: space-between; gap: 0.4rem; }
-.notices dt { font-weight: 400; color: #c3b2c8; }
+.notices dt { font-weight: 400; color: var(--mauve); }
 .notices dd { margin: 0; font-weight: 700; white-space: nowrap; }
 
 .review [role="tab"] { flex: 1; justify-content: center; }
 .review [role="tabpanel"] { margin: 0; padding: 0; }
-.legend { display: flex; align-items: center; gap: 0.7rem; height: 1.8rem; margin: 0; font-size: 0.85rem; font-weight: 400; font-variant-numeric: tabular-nums; color: #c3b2c8; white-space: nowrap; }
+.legend { display: flex; align-items: center; gap: 0.7rem; height: 1.8rem; margin: 0; font-size: 0.85rem; font-weight: 400; font-variant-numeric: tabular-nums; color: var(--mauve); white-space: nowrap; }
 .legend i { flex: 1; height: 4px; border-radius: 2px; background: linear-gradient(to right in hsl increasing hue, hsl(var(--first-hue) 95% 66%), hsl(var(--last-hue) 95% 66%)); }
 .legend input { flex: none; width: 70%; margin-left: auto; }
 .encore { display: flex; gap: 0.5rem; }
@@ -44,8 +44,8 @@
 .sharing { position: relative; flex: 1; display: flex; flex-wrap: wrap; justify-content: center; align-items: center; font-size: 0.85rem; color: var(--aqua); }
 .sharing:has(label) { flex-basis: 100%; }
 .sharing [role="status"] { position: absolute; top: calc(50% + 0.55rem); font-size: 0.75rem; line-height: 1; pointer-events: none; }
-.sharing label { flex: 0 0 100%; min-width: 0; margin: 0; font-size: inherit; font-weight: 400; color: #c3b2c8; }
-.sharing textarea { scroll-margin-bottom: 1.6rem; min-height: 0; background: #2e1a3c; color: var(--cream); word-break: break-all; resize: none; }
+.sharing label { flex: 0 0 100%; min-width: 0; margin: 0; font-size: inherit; font-weight: 400; color: var(--mauve); }
+.sharing textarea { scroll-margin-bottom: 1.6rem; min-height: 0; background: var(--plum); color: var(--cream); word-break: break-all; resize: none; }
 .afterward { display: flex; flex-wrap: wrap; }
 .afterward button { flex: 1; padding-inline: 0.3rem; }
 

@@ -12,11 +12,11 @@
 }
 
 .verdict.wrong text { fill: var(--alarm); font-size: 30px; }
-.verdict.wrong .ripple { fill: #ff554666; stroke: var(--alarm); }
+.verdict.wrong .ripple { fill: color-mix(in srgb, var(--alarm) 40%, transparent); stroke: var(--alarm); }
 
 .toppling { animation: topple 0.8s ease-in forwards; }
 .tumbling { animation: tumble 0.35s ease-in forwards; }
-.shards { fill: #fffdf8; opacity: 0.4; animation: scatter 1.4s 0.35s cubic-bezier(0.1, 0.9, 0.3, 1) backwards; }
+.shards { fill: var(--china); opacity: 0.4; animation: scatter 1.4s 0.35s cubic-bezier(0.1, 0.9, 0.3, 1) backwards; }
 
 .cheering .audience path { animation: cheer 0.37s ease-in-out 4; }
 .cheering .audience .coat-1 { animation-delay: -0.12s; }

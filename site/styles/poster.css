@@ -14,25 +14,25 @@
   overflow-y: auto;
   gap: 0.7rem;
   padding: 1.6rem 1.7rem 1.4rem;
-  border: 2px solid #d9a441;
+  border: 2px solid var(--brass);
   border-radius: 1rem;
-  background: #190c24f2;
-  box-shadow: inset 0 0 0 5px #190c24, inset 0 0 0 6px #d9a44155, 0 1.5rem 4rem #000a;
+  background: color-mix(in srgb, var(--poster) 94.9%, transparent);
+  box-shadow: inset 0 0 0 5px var(--poster), inset 0 0 0 6px color-mix(in srgb, var(--brass) 33.33%, transparent), 0 1.5rem 4rem #000a;
 }
 
 .poster hgroup { text-align: center; }
 .poster h1 { margin: 0.3rem 0 0; font: 700 3.4rem/0.92 var(--font-heading); color: var(--cream); outline: none; }
 .poster h1 em { display: block; letter-spacing: 0; font-size: 0.5em; font-weight: 400; line-height: 1.35; color: var(--rose); }
 .billing { margin: 0; font-size: 0.7rem; font-weight: 600; letter-spacing: 0.13em; text-transform: uppercase; color: var(--gold); }
-.poster .segmented { scroll-margin-top: 0.8rem; display: flex; width: 100%; background: #2e1a3c; }
+.poster .segmented { scroll-margin-top: 0.8rem; display: flex; width: 100%; background: var(--plum); }
 .poster .segmented button { flex: 1 1 auto; padding-inline: 0.4rem; }
 .poster .segmented [aria-pressed="true"] { background: var(--velvet); color: var(--cream); }
 .poster .primary { min-height: 3rem; font-size: 1.1rem; font-weight: 700; }
 
 .entrance { display: flex; gap: 0.6rem; }
 .entrance .primary { flex: 1; padding-inline: 0.4rem; }
-.stage-field { display: flex; align-items: center; gap: 0.4rem; margin: 0; font-size: 0.85rem; color: #c3b2c8; }
-.stage-field input { width: 5.2rem; height: 100%; padding-inline: 0.3rem; background: #2e1a3c; color: var(--cream); font-size: 1rem; text-align: center; }
+.stage-field { display: flex; align-items: center; gap: 0.4rem; margin: 0; font-size: 0.85rem; color: var(--mauve); }
+.stage-field input { width: 5.2rem; height: 100%; padding-inline: 0.3rem; background: var(--plum); color: var(--cream); font-size: 1rem; text-align: center; }
 
 .side-doors { display: flex; flex-wrap: wrap; }
 .side-doors button { flex: 1; padding-inline: 0.3rem; font-size: 0.875rem; }
@@ -45,18 +45,18 @@
 .diagram .way { fill: none; stroke: var(--cream); stroke-width: 7; stroke-linecap: round; stroke-linejoin: round; }
 .diagram .way.wrong { stroke: var(--alarm); }
 
-.aside { margin: -0.3rem 0 0; font-size: 0.85rem; text-align: center; color: #c3b2c8; }
+.aside { margin: -0.3rem 0 0; font-size: 0.85rem; text-align: center; color: var(--mauve); }
 .aside.record { font-weight: 700; color: var(--rose); }
-.aside.problem { color: #ff9d94; }
-.instructions { margin: 0; font-size: 0.85rem; line-height: 1.7; text-align: center; color: #c3b2c8; }
+.aside.problem { color: var(--coral); }
+.instructions { margin: 0; font-size: 0.85rem; line-height: 1.7; text-align: center; color: var(--mauve); }
 
-.your-stages { padding-top: 0.7rem; border-top: 1px solid #d9a44144; text-align: center; }
+.your-stages { padding-top: 0.7rem; border-top: 1px solid var(--brass-faint); text-align: center; }
 .your-stages ul { margin: 0.3rem 0 0; padding: 0; list-style: none; }
 .your-stages li { margin: 0; }
 .your-stages button { width: 100%; justify-content: space-between; padding-inline: 0.5rem; }
 .your-stages b { color: var(--gold); font-variant-numeric: tabular-nums; }
 
-.interval { width: min(21rem, 90vw); gap: 0.6rem; border: 2px solid #d9a441; background: #190c24; color: var(--cream); text-align: center; }
+.interval { width: min(21rem, 90vw); gap: 0.6rem; border: 2px solid var(--brass); background: var(--poster); color: var(--cream); text-align: center; }
 .interval h2 { margin: 0; font: 700 2.2rem var(--font-heading); }
 :is(.interval, .encore) button:not([class]) { background: #3a2150; }
 .interval p { margin: 0; }

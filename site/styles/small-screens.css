@@ -6,9 +6,9 @@
   width: var(--pad-size);
   height: var(--pad-size);
   padding: 0;
-  border: 2px solid #d9a441;
+  border: 2px solid var(--brass);
   border-radius: 50%;
-  background: #150b1ed9;
+  background: var(--smoke);
   color: var(--cream);
   font-weight: 700;
   user-select: none;
