@@ -1,9 +1,11 @@
 @import "stet/look";
+@import "./styles/stage.css";
 @import "./styles/tent.css";
 @import "./styles/scene.css";
 @import "./styles/flourishes.css";
 @import "./styles/poster.css";
 @import "./styles/readouts.css";
+@import "./styles/pads.css";
 @import "./styles/finale.css";
 @import "./styles/small-screens.css";
 

@@ -54,10 +54,6 @@
 @keyframes draw { from { stroke-dashoffset: 1.01; } }
 @keyframes run-round { from { opacity: 1; } to { opacity: 1; stroke-dashoffset: -1000; } }
 
-@media (max-aspect-ratio: 1) {
-  .theater:has(.lights-down) { --stage-height: min(46%, 100vw); }
-}
-
 /* Where the review has to scroll, its details go last so that the buttons are in view. */
 @media (max-width: 600px), (max-height: 560px) {
   .review :is(.dots, .tally, .notices) { order: 1; }

@@ -1,8 +1,4 @@
-/* A poster hangs beside the stage, which moves over to make room. On a tall screen it goes below. */
-.theater { --poster-width: clamp(21rem, 48vw, 26rem); }
-.stage { transition: inset 0.5s ease; }
-.theater:has(.poster) .stage { left: calc(var(--poster-width) + 1.5rem); }
-
+/* The cards. stage.css decides how much room a poster gets, as --poster-width and --stage-height. */
 .poster {
   position: absolute;
   top: 50%;
@@ -49,6 +45,12 @@
 .aside.record { font-weight: 700; color: var(--rose); }
 .aside.problem { color: var(--coral); }
 .instructions { margin: 0; font-size: 0.85rem; line-height: 1.7; text-align: center; color: var(--mauve); }
+.for-touch { display: none; }
+
+@media (pointer: coarse) {
+  .for-touch { display: block; }
+  .for-keys { display: none; }
+}
 
 .your-stages { padding-top: 0.7rem; border-top: 1px solid var(--brass-faint); text-align: center; }
 .your-stages ul { margin: 0.3rem 0 0; padding: 0; list-style: none; }
@@ -95,9 +97,6 @@
 }
 
 @media (max-aspect-ratio: 1) {
-  .theater { --poster-width: min(30rem, 100vw - 1rem); --stage-height: min(36%, 80vw); }
-  .theater:has(.title) { --stage-height: min(36%, 80vw, 100% - 25.5rem); }
-  .theater:has(.poster) .stage { left: 0; bottom: calc(100% - var(--stage-height)); }
   .poster { top: var(--stage-height); left: 50%; translate: -50% 0; max-height: calc(100% - var(--stage-height) - 0.5rem); }
 }
 
@@ -111,17 +110,12 @@
   .lessons p { font-size: 0.85rem; }
 }
 
-/* On a phone that's on its side, the title takes room from the stage to show all down to its main button. */
+/* On a phone that's on its side, the title is packed tighter, to show all down to its main button. */
 @media (max-height: 440px) and (orientation: landscape) {
-  .theater:has(.title) { --poster-width: min(25rem, 60vw); }
   .poster.title { max-height: calc(100% - 0.5rem); gap: 0.3rem; padding-top: 0.6rem; }
   .title h1 { margin-top: 0; font-size: 1.45rem; }
   .title .lessons { margin: 0; }
   .title .lessons li { grid-template-columns: 2.7rem 1fr; }
   .title .lessons p { line-height: 1.2; }
   .title .primary { min-height: 2.75rem; }
-}
-
-@media (prefers-reduced-motion: reduce) {
-  .stage { transition: none; }
 }

@@ -24,6 +24,10 @@
 .readout.figure { bottom: 1rem; left: 1rem; }
 .readout.speed { bottom: 1rem; right: 1rem; text-align: right; }
 
+@media (pointer: coarse) {
+  .readout.figure, .readout.speed { bottom: var(--above-pads); }
+}
+
 .bar { height: 0.35rem; border-radius: 1rem; background: #ffffff22; overflow: hidden; }
 .bar i { display: block; height: 100%; background: var(--cream); }
 .speed .bar i { background: var(--rose); }

@@ -1,36 +1,5 @@
-.pads, .for-touch { display: none; }
-
-.pad {
-  position: absolute;
-  bottom: 1rem;
-  width: var(--pad-size);
-  height: var(--pad-size);
-  padding: 0;
-  border: 2px solid var(--brass);
-  border-radius: 50%;
-  background: var(--smoke);
-  color: var(--cream);
-  font-weight: 700;
-  user-select: none;
-  -webkit-user-select: none;
-}
-
-.pad svg { width: 1.8rem; height: 1.8rem; }
-.pad.held { background: var(--gold); color: var(--night); }
-.pad-left { left: 1rem; }
-.pad-right { left: calc(1.6rem + var(--pad-size)); }
-.pad-hook { right: 1rem; }
-
-/* The readouts along the bottom move up by this much, to clear the pads. */
-.theater { --pad-size: 4.6rem; --above-pads: 0.6rem; }
-
-@media (pointer: coarse) {
-  .pads, .for-touch { display: block; }
-  .for-keys { display: none; }
-  .theater { --above-pads: calc(var(--pad-size) + 1.7rem); }
-  .readout.figure, .readout.speed { bottom: var(--above-pads); }
-}
-
+/* How the readouts, the toolbar and the signs give way in a small or tall window. These override
+   readouts.css, so they come after it. */
 @media (max-width: 900px), (max-height: 560px) {
   .readout { min-width: 6.6rem; gap: 0.2rem; padding: 0.4rem 0.55rem; }
   .readout > span, .readout dt { font-size: 0.56rem; letter-spacing: 0.04em; }
@@ -62,8 +31,6 @@
 }
 
 @media (max-aspect-ratio: 1) {
-  .stage { inset: 4rem 0 calc(var(--above-pads) + 4.5rem); }
-  .theater:has(.poster) .stage { top: 0; }
   .readout.lead { inset: auto auto var(--above-pads) 50%; translate: -50% 0; flex-direction: column; align-items: center; }
   .ringmaster { inset: auto 0.6rem calc(var(--above-pads) + 4.8rem); }
 }

@@ -1,7 +1,3 @@
-/* Other sheets move the stage, so these can't go in style.css, whose own rules come after theirs. */
-.stage { position: absolute; inset: 0; user-select: none; -webkit-user-select: none; }
-.stage > svg { position: absolute; inset: 0; width: 100%; height: 100%; overflow: visible; pointer-events: none; }
-
 .coat-0 { fill: #26122e; }
 .coat-1 { fill: #321531; }
 .coat-2 { fill: #181026; }
