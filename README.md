@@ -111,6 +111,15 @@ The compiler also checks that every sound starts or plays by way of the two func
 
 Nobody has listened to the sound. The difficulty was tuned with programmed skaters, and not with people.
 
+## Known limits
+
+- When the browser's storage is blocked or full, its notice covers buttons on a phone until it's dismissed.
+- In some touch windows, such as 667×480, a readout, a pad or the countdown can reach a ring.
+- A pointer that comes to rest in an act's first half second leads her up to about 40 px astray, until it moves again.
+- M, P and G do nothing on a Russian layout, since they go by the letter that's typed.
+- A pen can't lead her by touching without also hooking, and a touch laptop has no pads, so it can't hook by touch. With large text, such as 20 px on a phone, the title is wider than its card.
+- The interval's own buttons, such as "Skate on", take no tap while another finger is down.
+
 ## The code
 
 - site/src/rules/ is the game, with no vars or views. Start with pass.stet, plate.stet and plates.stet. act.stet puts them together, in sixty fixed ticks a second, and its claims use tick.stet to say what a tick should do. referee.tests judges acts from outside. A rehearsal is an `Act` whose `Program` gives it a different opening. booking.stet has the stages' numbers and links, ghost.stet records an act, and repertoire.stet decides which are kept.
