@@ -149,6 +149,10 @@ class Tab:
         for _ in range(3):
             self.run("new Promise(requestAnimationFrame)")
 
+    def wait_for_the_stage(self):
+        """Waits out the half second in which the stage slides over a wide window, as an act begins."""
+        self.wait_for("document.querySelector('.stage').offsetLeft == 0")
+
     def tap(self, label):
         button = f"[...document.querySelectorAll('button')].find(it => (it.ariaLabel ?? it.innerText) == '{label}')"
         self.wait_for(button)

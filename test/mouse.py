@@ -18,7 +18,7 @@ def only_the_left_button_holds_the_hook_and_she_follows_the_pointer_with_any(bro
     for button in ["left", "right", "middle"]:
         with Tab(browser, "?stage=4217", (1280, 800), is_touch=False, script=PLACE_OF) as tab:
             tab.tap("Take the stage")
-            tab.wait_for("document.querySelector('.stage').offsetLeft == 0")
+            tab.wait_for_the_stage()
             tab.move_mouse(300, 400)
             tab.mouse_down(300, 400, button)
             tab.settle()

@@ -84,6 +84,7 @@ def a_pinch_anywhere_on_an_act_zooms_out_and_none_zooms_in(browser):
 def a_finger_steers_a_zoomed_act(browser):
     with open_phone(browser, 844, 390) as tab:
         tab.tap("Take the stage")
+        tab.wait_for_the_stage()
         zoom_to(tab, 1.5)
         for x in range(200, 300, 20):
             tab.touch("touchMove" if x > 200 else "touchStart", (x, 150))
