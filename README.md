@@ -122,7 +122,7 @@ The difficulty was tuned with programmed skaters, and not with people. The under
 
 - When the browser's storage is blocked or full, its notice covers buttons on a phone until it's dismissed.
 - In some touch windows, such as 667×480, a readout, a pad or the countdown can reach a ring.
-- A pointer that comes to rest in an act's first half second leads her up to about 40 px astray, until it moves again.
+- A pointer that comes to rest in an act's first half second leads her up to about 40 px astray, until it moves again. The stage is still sliding into place then, and a finger that lands beside it doesn't steer until it's put down again.
 - M, P and G do nothing on a Russian layout, since they go by the letter that's typed.
 - A pen can't lead her by touching without also hooking, and a touch laptop has no pads, so it can't hook by touch. With large text, such as 20 px on a phone, the title is wider than its card.
 - The interval's own buttons, such as "Skate on", take no tap while another finger is down.
